@@ -1,0 +1,74 @@
+// Averages each pixel's values across a burst, without the saturated values and the extremes.
+import ./network { InputCount, Network, Row, lanes }
+
+// Averages are kept in 256ths of a sensor count, because the outer corona can be fainter than one.
+pub const fractions = 256
+
+pub const max_mean = 65_535 * fractions
+
+// Stands for a position outside a frame. No saturation level is above it, so it's discarded too.
+pub const outside: u16 = 65_535
+
+pub type Saturation = u16 where it >= 1
+pub type MinFrames = InputCount where it >= 1
+
+pub data Rules {
+  saturation: Saturation,  // Values from this one up are discarded.
+  trim: InputCount,        // This many of the others are dropped at each end.
+  min_frames: MinFrames,   // A pixel has no average unless this many are left.
+}
+
+// The fewest frames from which a burst can give any pixel an average.
+pub fn Rules.frames_needed(self) -> Int { 2 * @trim + @min_frames }
+
+// For each lane, how many values were averaged and their mean in `fractions`, with halves rounded
+// up. Both are 0 if there were too few.
+pub data Averages { counts: [u16; lanes], means: [i32; lanes] }
+
+// Takes a row for each frame, and leaves the rows sorted.
+pub fn of_rows(edit rows: [Row], sorter: Network, rules: Rules) -> Averages {
+  require rows.size == sorter.inputs
+
+  sorter.sort(edit rows)
+  of_sorted_rows(rows, rules)
+}
+
+// The unusable values have sorted to the end. So a value is clear of them, and of the `trim` usable
+// ones before them, just when the value `trim` rows further on is usable.
+simd fn of_sorted_rows(rows: [Row], rules: Rules) -> Averages {
+  require rows.size <= network.max_inputs
+
+  saturation: u16 = rules.saturation
+  var sums = [u32(0); lanes], counts = [u16(0); lanes]
+  for at in rules.trim..rows.size - rules.trim {
+    row = rows[at]
+    further = rows[at + rules.trim]
+    for k in 0..lanes {
+      is_kept = further[k] < saturation
+      value = row[k]
+
+      // Neither can wrap with `max_inputs` rows, and a guard would slow the vector code.
+      sums[k] = sums[k] +% u32(if is_kept { value } else { 0 })
+      counts[k] = counts[k] +% u16(if is_kept { 1 } else { 0 })
+    }
+  }
+
+  min_frames = u16(rules.min_frames)
+  var means = [i32(0); lanes]
+  for k in 0..lanes {
+    counts[k] = if counts[k] >= min_frames { counts[k] } else { 0 }
+  }
+
+  for k in 0..lanes {
+    means[k] = if counts[k] > 0 { mean(sums[k], counts[k]) } else { 0 }
+  }
+
+  Averages { counts, means }
+}
+
+// Vectors can't divide integers, but this gives the same answer. A quotient that isn't exactly a
+// half is at least 2^-16 from one, and an F64's error is below 2^-28. A mean of u16s is never
+// clamped, but that's the conversion that vectors have.
+inline fn mean(sum: u32, count: u16) -> i32 {
+  i32((F64(sum) * F64(fractions) / F64(count) + 0.5).to_int_clamped(0, max_mean))
+}

@@ -5,6 +5,7 @@ import ./network { InputCount, Network, Row, lanes }
 pub const fractions = 256
 
 pub const max_mean = 65_535 * fractions
+pub type Mean = i32 where 0 <= it <= max_mean
 
 // Stands for a position outside a frame. No saturation level is above it, so it's discarded too.
 pub const outside: u16 = 65_535
@@ -23,7 +24,7 @@ pub fn Rules.frames_needed(self) -> Int { 2 * @trim + @min_frames }
 
 // For each lane, how many values were averaged and their mean in `fractions`, with halves rounded
 // up. Both are 0 if there were too few.
-pub data Averages { counts: [u16; lanes], means: [i32; lanes] }
+pub data Averages { counts: [u16; lanes], means: [Mean; lanes] }
 
 // Takes a row for each frame, and leaves the rows sorted.
 pub fn of_rows(edit rows: [Row], sorter: Network, rules: Rules) -> Averages {
@@ -54,7 +55,7 @@ simd fn of_sorted_rows(rows: [Row], rules: Rules) -> Averages {
   }
 
   min_frames = u16(rules.min_frames)
-  var means = [i32(0); lanes]
+  var means: [Mean; lanes] = [0; lanes]
   for k in 0..lanes {
     counts[k] = if counts[k] >= min_frames { counts[k] } else { 0 }
   }
@@ -69,6 +70,6 @@ simd fn of_sorted_rows(rows: [Row], rules: Rules) -> Averages {
 // Vectors can't divide integers, but this gives the same answer. A quotient that isn't exactly a
 // half is at least 2^-16 from one, and an F64's error is below 2^-28. A mean of u16s is never
 // clamped, but that's the conversion that vectors have.
-inline fn mean(sum: u32, count: u16) -> i32 {
+inline fn mean(sum: u32, count: u16) -> Mean {
   i32((F64(sum) * F64(fractions) / F64(count) + 0.5).to_int_clamped(0, max_mean))
 }

@@ -1,5 +1,5 @@
 // Exposure times, and bringing different exposures to one scale.
-import ./average { fractions, max_mean }
+import ./average { Mean, fractions }
 
 // One side of a shutter speed such as 1/2.5. The range keeps products of two exact.
 type Number = Decimal(9)
@@ -50,8 +50,7 @@ pub const marked = Int.min_value()
 
 // Returns what the longest exposure would have measured above the black level, in `fractions`. It
 // can be negative, since cutting off the noise below black would brighten the faint corona.
-pub inline fn brightness(mean: i32, black: u16, gain: Gain) -> Int {
-  require 0 <= mean <= max_mean
+pub inline fn brightness(mean: Mean, black: u16, gain: Gain) -> Int {
   claim never panics
   claim result != marked
 

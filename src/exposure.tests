@@ -1,3 +1,5 @@
+import ./average { max_mean }
+
 fn seconds(text: Str) -> Exposure { Exposure.read(text) else panic("that's an exposure") }
 
 test "one time is equal however it's written" {

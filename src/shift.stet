@@ -1,0 +1,64 @@
+// Brings a frame into line with the picture. Pixels are numbered row by row, from the top left.
+import ./average
+import ./pgm { Shape }
+
+// The picture's pixel (x, y) is the frame's pixel (x + dx, y + dy).
+pub data Offset { dx: i32, dy: i32 }
+
+// Fills `samples` with the frame's big-endian u16s for the picture's pixels from `first` on. Those
+// that the frame doesn't cover, or that are past the picture's end, become `average.outside`.
+// `read_from` has to fill its slice with the frame's own samples, starting at a pixel of the frame.
+pub fn align<E>(
+  shape: Shape,
+  offset: Offset,
+  first: Size,
+  edit samples: [u8],
+  read_from: fn(Size, edit [u8]) fails E,
+) {
+  require samples.size % 2 == 0
+
+  // Every pixel's number moves by the same amount, so a single read puts all the rows in place.
+  count = samples.size / 2
+  source = first + Int(offset.dy) * shape.width + offset.dx
+  present = overlap(count, source, shape.area())
+  if present.start < present.end {
+    read_from(source + present.start, edit samples[2 * present.start..2 * present.end])
+  }
+
+  // That also brought in the ends of neighboring rows, which are overwritten here.
+  rows = overlap(shape.height, offset.dy, shape.height)
+  var at = 0
+  while at < count {
+    (x, y) = ((first + at) % shape.width, (first + at) / shape.width)
+    size = min(shape.width - x, count - at)
+    edit row = samples[2 * at..2 * (at + size)]
+    if rows.start <= y < rows.end {
+      columns = overlap(size, x + offset.dx, shape.width)
+      mark_outside(edit row[..2 * columns.start])
+      mark_outside(edit row[2 * columns.end..])
+    } else {
+      mark_outside(edit row)
+    }
+
+    at += size
+  }
+}
+
+data Span { start: Int, end: Int }
+
+// Returns the positions below `count` that land in `0..limit` when they're moved by `shift`.
+fn overlap(count: Size, shift: Int, limit: Int) -> Span {
+  require limit >= 0
+  claim 0 <= result.start <= result.end <= count
+  claim every at in 0..count {
+    (result.start <= at < result.end) == (0 <= at + shift < limit)
+  }
+
+  Span { start: (-shift).clamp(0, count), end: (limit - shift).clamp(0, count) }
+}
+
+fn mark_outside(edit samples: [u8]) {
+  require samples.size % 2 == 0
+
+  for at in 0..samples.size by 2 { samples.store_be16(at, average.outside) }
+}

@@ -1,0 +1,40 @@
+const heading = "file,exposure,dx,dy\n"
+
+fn problem(text: Str) -> Text {
+  _ = parse(text) catch e { return e.message }
+  "none"
+}
+
+test "frames are grouped by exposure, with the longest first" {
+  bursts = parse(heading + "a,1/250,0,0\nb,2,1,-2\nc,0.004,3,4\nd,1/8,0,0\n")
+  expect bursts.map(burst => burst.exposure.text()) == ["2", "1/8", "1/250"]
+  expect bursts.map(burst => burst.gain / exposure.unit_gain) == [1, 16, 500]
+  expect bursts[0].entries == [Entry { file: "b", offset: Offset { dx: 1, dy: -2 } }]
+  expect bursts[2].entries.map(entry => entry.file) == ["a", "c"]
+}
+
+test "columns are found by name, and spaces and other columns are ignored" {
+  expect parse("dy, note, dx, file, exposure\r\n\r\n2, cloud, +1, a b, 1\r\n")
+    == parse(heading + "a b,1,1,2")
+}
+
+test "mistakes are reported with their lines" {
+  expect problem(each("", heading)) == "it lists no frames"
+  expect problem(heading + "a,1,0,0\na,2,0,0") == "a is listed twice, on line 3"
+  expect problem(heading + "a,0,0,0")
+    == "the exposure has to be seconds, such as 2, 0.004 or 1/250, on line 2"
+  expect problem(heading + "a,1,0.5,0") == "dx: must be a whole number, on line 2"
+  expect problem(heading + "a,1,0,2147483648")
+    == "dy: must be from -2147483648 to 2147483647, on line 2"
+  expect problem(heading + "a,1,0")
+    == "a row has a different number of cells than the header, on line 2"
+  expect problem("file,exposure,dx\na,1,0") == "dy: there's no column with this name, on line 2"
+  expect problem(heading + "a,5,0,0\nb,0.000001,0,0")
+    == "5 s is over 4000000 times as long as 1/1000000 s"
+}
+
+test "a burst can have as many frames as the map can count" {
+  full = heading + List.filled_by(32_767, n => "{n},1,0,0\n").join("")
+  expect problem(full) == "none"
+  expect problem(full + "x,1,0,0") == "a burst can have at most 32767 frames, on line 32769"
+}

@@ -1,0 +1,96 @@
+// The output: a FITS file with the picture as its primary image, and the map as an extension. Each
+// is a header, then big-endian integers row by row, and then padding.
+import ./average { Rules }
+import ./band { Block }
+import ./exposure { Exposure }
+import ./network { lanes }
+import ./pgm { Shape }
+
+const record_bytes = 2880
+const card_bytes = 80
+
+pub fn picture_header(shape: Shape, longest: Exposure, rules: Rules, black: u16) -> Text {
+  header(
+    [card("SIMPLE", "T", "a standard FITS file")] + axes(64, shape) + [
+      card("EXTEND", "T", "the map of frame counts follows"),
+      card("BSCALE", real(1.0 / F64(average.fractions)), "sensor counts for each stored unit"),
+      card("BLANK", "{exposure.marked}", "too few usable values"),
+      text_card("BUNIT", "adu", "sensor counts above the black level"),
+      text_card("ROWORDER", "TOP-DOWN", "as in the frames"),
+      card("EXPTIME", real(longest.seconds()), "every pixel is scaled to these seconds"),
+      card("BLACKLEV", "{black}", "subtracted from each average"),
+      card("SATLEVEL", "{rules.saturation}", "values from this one up were discarded"),
+      card("TRIM", "{rules.trim}", "values dropped at each end"),
+      card("MINFRAME", "{rules.min_frames}", "fewest values in an average"),
+    ]
+  )
+}
+
+pub fn map_header(shape: Shape) -> Text {
+  header(
+    [text_card("XTENSION", "IMAGE", "frames averaged for each pixel")] + axes(16, shape) + [
+      card("PCOUNT", "0", "no extra parameters"),
+      card("GCOUNT", "1", "one image"),
+      text_card("EXTNAME", "FRAMES", "0 where the picture is blank"),
+      text_card("ROWORDER", "TOP-DOWN", "as in the frames"),
+    ]
+  )
+}
+
+// Returns the zeros that end a record, for a file that has `written` bytes so far.
+pub fn padding(written: Size) -> List<u8> {
+  List.filled(written.round_up(record_bytes) - written, u8(0))
+}
+
+// Both of these encode the first `pixels` pixels of the blocks.
+pub simd fn picture_bytes(blocks: [Block], pixels: Size) -> List<u8> {
+  require pixels <= blocks.size * lanes
+
+  var bytes = List.filled(8 * lanes * blocks.size, u8(0))
+  for at, block in blocks {
+    edit part = bytes.chunk(at, 8 * lanes)
+    for k in 0..lanes { part.store_be64(8 * k, u64.wrap(block.values[k])) }
+  }
+
+  bytes.truncate(8 * pixels)
+  bytes
+}
+
+pub simd fn map_bytes(blocks: [Block], pixels: Size) -> List<u8> {
+  require pixels <= blocks.size * lanes
+
+  var bytes = List.filled(2 * lanes * blocks.size, u8(0))
+  for at, block in blocks {
+    edit part = bytes.chunk(at, 2 * lanes)
+    for k in 0..lanes { part.store_be16(2 * k, block.counts[k]) }
+  }
+
+  bytes.truncate(2 * pixels)
+  bytes
+}
+
+fn header(cards: [Text]) -> Text { (cards.join("") + "END").pad_end(record_bytes) }
+
+fn axes(bits: Int, shape: Shape) -> List<Text> {
+  [
+    card("BITPIX", "{bits}", "signed integers"),
+    card("NAXIS", "2", "a flat image"),
+    card("NAXIS1", "{shape.width}", "width"),
+    card("NAXIS2", "{shape.height}", "height"),
+  ]
+}
+
+fn card(key: Str, value: Str, comment: Str) -> Text {
+  "{key.pad_end(8)}= {value.pad_start(20)} / {comment}".pad_end(card_bytes)
+}
+
+// FITS puts text at the left of its field, and pads it to eight characters.
+fn text_card(key: Str, text: Str, comment: Str) -> Text {
+  card(key, "'{text.pad_end(8)}'".pad_end(20), comment)
+}
+
+// A FITS real has a decimal point, or an exponent with a capital E.
+fn real(number: F64) -> Text {
+  text = "{number}".upper_ascii()
+  if text.has('.') or text.has('E') { text } else { text + ".0" }
+}

@@ -11,7 +11,7 @@ pub type Mean = i32 where 0 <= it <= max_mean
 pub const outside: u16 = 65_535
 
 pub type Saturation = u16 where it >= 1
-pub type MinFrames = InputCount where it >= 1
+pub type MinFrames = Int where 1 <= it <= network.max_inputs
 
 pub data Rules {
   saturation: Saturation,  // Values from this one up are discarded.

@@ -20,6 +20,10 @@ pub fn open(path: Path, offset: Offset) -> Frame {
   Frame { file, header, offset }
 }
 
+pub fn Frame.name(self) -> Str { @file.name }
+
+pub fn Frame.invalid(self, message: Str) -> Invalid { Invalid { file: @file.name, message } }
+
 // Comments can make a header any length.
 fn read_header(file: io.File) -> Header {
   var wanted = 256

@@ -12,7 +12,7 @@ pub fn average_of(values: [u16], rules: Rules) -> Average? {
   count = usable.size - 2 * rules.trim
   if count < rules.min_frames { return none }
   sum = usable[rules.trim..rules.trim + count].sum(value => Int(value))
-  Average { count, mean: (2 * 256 * sum + count) / (2 * count) }
+  Average { count, mean: rounded(256 * sum, count) }
 }
 
 // Returns what a shifted frame has for a pixel of the picture, or none if it doesn't cover it.
@@ -21,3 +21,33 @@ pub fn sample_at(frame: [u16], shape: Shape, offset: Offset, pixel: Int) -> u16?
   y = pixel / shape.width + offset.dy
   if 0 <= x < shape.width and 0 <= y < shape.height { frame[y * shape.width + x] } else { none }
 }
+
+// A frame, with its exposure in thousandths of a second.
+pub data Shot { samples: List<u16>, millis: Int, offset: Offset }
+
+// A marked pixel has no value.
+pub data Pixel { value: Int?, count: Int }
+
+pub fn combine(shots: [Shot], shape: Shape, rules: Rules, black: Int) -> List<Pixel> {
+  times = Set.of(shots.map(shot => shot.millis)).keys().sorted().reversed()
+  List.filled_by(shape.width * shape.height, pixel => {
+    for millis in times {
+      values = shots.filter_map(shot => {
+        if shot.millis == millis {
+          sample_at(shot.samples, shape, shot.offset, pixel)
+        } else {
+          none
+        }
+      })
+
+      found = average_of(values, rules) else continue
+      gain = rounded(times[0] * 65_536, millis)
+      return Pixel { value: rounded((found.mean - 256 * black) * gain, 65_536), count: found.count }
+    }
+
+    Pixel { value: none, count: 0 }
+  })
+}
+
+// Divides, and rounds halves up.
+fn rounded(above: Int, below: Int) -> Int { (2 * above + below).floor_div(2 * below) }

@@ -6,6 +6,12 @@ import ./shift { Offset }
 
 pub data Entry { file: Text, offset: Offset }
 
+pub fn Entry.path_in(self, folder: Path) -> Path {
+  folder.inside(@file) else fail Invalid {
+    message: "\"{@file}\" isn't a path inside the folder, such as a.pgm or long/a.pgm",
+  }
+}
+
 // All the frames with one exposure time.
 pub data Burst { exposure: Exposure, gain: Gain, entries: List<Entry> }
 

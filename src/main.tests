@@ -1,0 +1,170 @@
+// These tests run the real main on a simulated machine.
+import random
+import server/scenarios {
+  CommandResult, check_all_or_nothing, read_file_bytes, run_command, write_file,
+}
+import ./pgm { Shape }
+import ./plain { Pixel, Shot }
+import ./shift { Offset }
+
+fn with_tool(scene: fn()) {
+  scenarios.run(main, autostart: false, files: [("in/frames.csv", "")], scene)
+}
+
+fn write_shots(shots: [Shot], shape: Shape, max_value: Int = 4095) {
+  var list = "file,exposure,dx,dy\n"
+  for at, shot in shots {
+    var bytes = "P5 {shape.width} {shape.height} {max_value}\n".into_bytes()
+    for sample in shot.samples {
+      if max_value < 256 { bytes.push(u8(sample)) } else { bytes.put_be16(sample) }
+    }
+
+    write_file("in/{at}.pgm", bytes)
+    list.add("{at}.pgm,{shot.millis}/1000,{shot.offset.dx},{shot.offset.dy}\n")
+  }
+
+  write_file("in/frames.csv", list)
+}
+
+fn output() -> List<u8> { read_file_bytes("out.fits") else panic("there's no output") }
+
+fn output_pixels(area: Int) -> List<Pixel> {
+  bytes = output()
+  map = 2880 + (8 * area).round_up(2880) + 2880
+  expect bytes.starts_with("SIMPLE") and bytes[map - 2880..].starts_with("XTENSION")
+  expect bytes.size == map + (2 * area).round_up(2880)
+  List.filled_by(area, at => {
+    stored = bytes.load_be64(2880 + 8 * at)
+    Pixel {
+      value: if stored == 1 << 63 { none } else { Int.wrap(stored) },
+      count: bytes.load_be16(map + 2 * at),
+    }
+  })
+}
+
+// A row of four pixels: faint corona, bright corona, a prominence, and an edge that drifts away.
+const row = Shape { width: 4, height: 1 }
+
+fn example() -> List<Shot> {
+  still = Offset { dx: 0, dy: 0 }
+  drifted = Offset { dx: 1, dy: 0 }
+  [
+    Shot { millis: 2000, offset: still, samples: [100, 4095, 4095, 150] },
+    Shot { millis: 2000, offset: still, samples: [3000, 4000, 4095, 150] },
+    Shot { millis: 2000, offset: drifted, samples: [0, 101, 4095, 4095] },
+    Shot { millis: 2000, offset: drifted, samples: [0, 100, 20, 4095] },
+    Shot { millis: 250, offset: still, samples: [100, 700, 4095, 106] },
+    Shot { millis: 250, offset: still, samples: [100, 702, 4095, 106] },
+    Shot { millis: 250, offset: drifted, samples: [0, 100, 701, 4095] },
+  ]
+}
+
+const usual = "in out.fits --saturation 4000 --black 100"
+
+test "an example that's worked out by hand" with scenarios {
+  with_tool(() => {
+    write_shots(example(), row)
+    expect run_command(usual) == CommandResult {
+      stdout: "2 s, 4 frames: 1 pixel\n1/4 s, 3 frames: 1 pixel\nmarked: 2 pixels\n",
+    }
+
+    expect output_pixels(4) == [
+      Pixel { value: 128, count: 2 },
+      Pixel { value: 601 * 8 * 256, count: 1 },
+      Pixel { value: none, count: 0 },
+      Pixel { value: none, count: 0 },
+    ]
+  })
+}
+
+test "the summary points out a burst that's too short to use" with scenarios {
+  with_tool(() => {
+    write_shots(example(), row)
+    expect run_command("{usual} --min-frames 2").stdout
+      .contains("1/4 s, 3 frames: 0 pixels (a burst needs 4 frames)\n")
+  })
+}
+
+test "random expeditions match the plain version, in any order" (seed: u64) with scenarios {
+  var rng = random.new(seed)
+  shape = Shape { width: 1 + rng.below(30), height: 1 + rng.below(12) }
+  max_value = [255, 4095, 65_535][rng.below(3)]
+  saturation = u16(max_value - rng.below(max_value / 2) * rng.below(2))
+  rules = Rules { saturation, trim: rng.below(3), min_frames: 1 + rng.below(3) }
+  black = rng.below(saturation)
+  var shots = List.filled_by(1 + rng.below(30), _ => Shot {
+    samples: List.filled_by(shape.area(), _ => u16(min(rng.below(max_value * 3 / 2), max_value))),
+    millis: [3000, 700, 1][rng.below(3)],
+    offset: Offset { dx: i32(rng.below(7) - 3), dy: i32(rng.below(5) - 2) },
+  })
+
+  command = "in out.fits --saturation {saturation} --black {black}"
+    + " --trim {rules.trim} --min-frames {rules.min_frames}"
+  with_tool(() => {
+    write_shots(shots, shape, max_value)
+    result = run_command(command)
+    expect result.exit_code == 0
+    expect output_pixels(shape.area()) == plain.combine(shots, shape, rules, black)
+
+    before = output()
+    rng.shuffle(edit shots)
+    write_shots(shots, shape, max_value)
+    expect run_command(command) == result
+    expect output() == before
+  })
+}
+
+fn expect_refusal(command: Str, message: Str) {
+  expect run_command(command) == CommandResult { exit_code: 1, stderr: "stacker: {message}\n" }
+  expect read_file_bytes("out.fits") is none
+}
+
+test "frames that can't be combined are refused" with scenarios {
+  with_tool(() => {
+    expect_refusal(usual, "frames.csv: it lists no frames")
+    write_shots(example(), row)
+    expect_refusal(
+      "in out.fits --saturation 4096",
+      "in/0.pgm: its values stop at 4095, which is below --saturation",
+    )
+
+    first = "but in/0.pgm is 4x1 with values up to 4095"
+    write_file("in/5.pgm", "P5 2 2 4095\n12345678")
+    expect_refusal(usual, "in/5.pgm: it's 2x2 with values up to 4095, {first}")
+    write_file("in/5.pgm", "P5 4 1 9000\n12345678")
+    expect_refusal(usual, "in/5.pgm: it's 4x1 with values up to 9000, {first}")
+    write_file("in/frames.csv", "file,exposure,dx,dy\nlost.pgm,1,0,0\n")
+    expect_refusal(usual, "in/lost.pgm: no such file or folder")
+    write_file("in/frames.csv", "file,exposure,dx,dy\n../a.pgm,1,0,0\n")
+    expect_refusal(
+      usual,
+      `frames.csv: "../a.pgm" isn't a path inside the folder, such as a.pgm or long/a.pgm`,
+    )
+  })
+}
+
+test "a wrong command line exits with 2" with scenarios {
+  options = each("", "--saturation 0", "--saturation 9 --black 9", "--saturation 9 --min-frames 0")
+  with_tool(() => { expect run_command("in out.fits {options}").exit_code == 2 })
+}
+
+test "the output can't replace an input" with scenarios {
+  input = each("in/6.pgm", "in/frames.csv")
+  with_tool(() => {
+    write_shots(example(), row)
+    before = read_file_bytes(input)
+    expect_refusal(
+      "in {input} --saturation 4000",
+      "{input}: it's an input, so it can't be the output",
+    )
+    expect read_file_bytes(input) == before
+  })
+}
+
+test "whatever fails, the output is the old one or the whole new one" with scenarios {
+  with_tool(() => {
+    write_shots(example(), row)
+    write_file("out.fits", "an earlier result")
+    check_all_or_nothing(usual)
+  })
+}

@@ -16,10 +16,30 @@ pub fn of_marked_blocks(size: Size) -> List<Block> {
   List.filled(size, Block { values: [exposure.marked; lanes], counts: [0; lanes] })
 }
 
-pub simd fn Block.has_marked(self) -> Bool {
+simd fn Block.has_marked(self) -> Bool {
   var fewest: u16 = 1
   for k in 0..lanes { fewest = min(fewest, @counts[k]) }
   fewest == 0
+}
+
+pub data Run { start: Size, end: Size }
+
+// Reading this many blocks costs about as much as starting another read.
+const max_gap = 16
+
+// Returns runs of blocks that hold all the marked pixels between them.
+pub fn marked_runs(blocks: [Block]) -> List<Run> {
+  var runs = List<Run>()
+  for at, block in blocks {
+    if not block.has_marked() { continue }
+    if edit runs.last() is some(last) and at - last.end <= max_gap {
+      last.end = at + 1
+    } else {
+      runs.push(Run { start: at, end: at + 1 })
+    }
+  }
+
+  runs
 }
 
 // Gives each marked pixel the burst's average, if it has one, and returns how many got one.

@@ -35,3 +35,15 @@ test "a shorter exposure fills only what the longer ones left" {
   expect pixel_at(blocks, 255) == (exposure.marked, 0)
   expect blocks.map(block => block.has_marked()) == [false, true]
 }
+
+fn runs_with_marks(marks: [Int]) -> List<(Int, Int)> {
+  var blocks = List.filled(60, Block { values: [0; lanes], counts: [1; lanes] })
+  for at in marks { blocks[at].counts[2 * at] = 0 }
+  marked_runs(blocks).map(run => (run.start, run.end))
+}
+
+test "runs cover the marked blocks, and bridge only short gaps" {
+  expect runs_with_marks([]).is_empty()
+  expect runs_with_marks([0, 1, 59]) == [(0, 2), (59, 60)]
+  expect runs_with_marks([3, 20, 38]) == [(3, 21), (38, 39)]
+}

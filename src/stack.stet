@@ -85,21 +85,30 @@ pub fn Stack.write(self, edit writer: Writer) -> List<Int> {
 
 // A burst's samples for a band should fit in a core's cache, unless that makes each read too short
 // to be worth its call.
-fn Stack.band_blocks(self) -> Int {
-  most_frames = @bursts.map(burst => burst.frames.size).max() else panic("a stack has a burst")
-  ((1 << 20) / (most_frames * block_bytes)).clamp(16, 256)
+fn Stack.band_blocks(self) -> Int { ((1 << 20) / (@most_frames() * block_bytes)).clamp(16, 256) }
+
+fn Stack.most_frames(self) -> Int {
+  @bursts.map(burst => burst.frames.size).max() else panic("a stack has a burst")
 }
 
+// The longest exposure usually gives most of the picture, so the others are read only where they're
+// needed.
 fn Stack.combine(self, first: Size, pixels: Size) -> Piece {
   var blocks = band.of_marked_blocks(pixels.ceil_div(lanes)), given = List<Int>()
-  frame_bytes = blocks.size * block_bytes
+  var buffer = List.filled(@most_frames() * blocks.size * block_bytes, u8(0))
   for burst in @bursts {
-    var samples = List.filled(burst.frames.size * frame_bytes, u8(0))
-    for at, source in burst.frames {
-      source.read_aligned(first, edit samples.chunk(at, frame_bytes))
+    var filled = 0
+    for run in band.marked_runs(blocks) {
+      frame_bytes = (run.end - run.start) * block_bytes
+      edit samples = buffer[..burst.frames.size * frame_bytes]
+      for at, source in burst.frames {
+        source.read_aligned(first + run.start * lanes, edit samples.chunk(at, frame_bytes))
+      }
+
+      filled += band.fill(edit blocks[run.start..run.end], samples, burst.recipe)
     }
 
-    given.push(band.fill(edit blocks, samples, burst.recipe))
+    given.push(filled)
   }
 
   Piece { picture: fits.picture_bytes(blocks, pixels), map: fits.map_bytes(blocks, pixels), given }

@@ -16,3 +16,13 @@ SPEC.md is a brief, so these were decided without the owner.
 5. The result is exactly the one that a plain sort gives.
 6. A speck that crosses a pixel in no more frames than are trimmed can't pull it outside the range of the clean frames, and light fainter than one count isn't rounded away.
 7. A run never damages my frames, and never leaves half a result.
+
+## Other rules
+- `--saturation` has no default, since converters often write 14-bit data under a 16-bit header. A level above the frames' largest value is refused, and so is a `--black` that isn't below it.
+- A burst that's too short to give any pixel isn't an error. The summary says so, and its exposure still sets the picture's scale if it's the longest.
+- A file name that's listed twice is refused, as is a name or a link that leads out of the folder.
+- A frame with missing or extra bytes is refused, even if no pixel needs it.
+- In frames.csv, other columns, blank lines and spaces around cells are ignored.
+- Each number in an exposure has at most nine decimal places, and is at most 1,000,000.
+- The output's integers set two limits: 32,767 frames in a burst, and a longest exposure of 4,000,000 times the shortest.
+- All the frames are open at once, so there can't be more than the system's hard limit on open files.

@@ -59,7 +59,7 @@ On four cores with AVX-512, 80 frames of 24 megapixels (3.8 GB, in five bursts) 
 
 ## What's proved, and what's tested
 Proved for every input:
-- Merging in a burst's averages never replaces a pixel that already has a value. Every other pixel takes that burst's average and count, or stays marked if there's none.
+- Merging a burst's averages into a block of pixels never replaces one that already has a value. Each of the others takes that burst's average and count, or stays marked if there's none. Finding the blocks that need a burst is only tested.
 - Scaling an average by a given ratio rounds to the nearest integer, never overflows, never gives the mark, and keeps any light above black.
 - The range of positions that's worked out to lie inside a shifted frame is exact. Blanking the samples outside it is only tested.
 - No PGM header can crash the code that parses it.

@@ -14,6 +14,7 @@ levels = {"saturation": demo.SATURATION, "black": demo.BLACK}
 places = [(x, y) for y in range(demo.HEIGHT) for x in range(demo.WIDTH)]
 
 summary = stack("eclipse", "corona.fits", **levels)
+assert summary.endswith("marked: 0 pixels\n")
 Model("eclipse", **levels).check("corona.fits", places)
 stack("eclipse", "strict.fits", **levels, trim=2, min_frames=4)
 Model("eclipse", **levels, trim=2, min_frames=4).check("strict.fits", places)

@@ -9,7 +9,27 @@ import ./pgm { Shape }
 const record_bytes = 2880
 const card_bytes = 80
 
-pub fn picture_header(shape: Shape, longest: Exposure, rules: Rules, black: u16) -> Text {
+// Where everything goes in the file, so that bands can be written in any order.
+pub data Layout { shape: Shape }
+
+pub fn Layout.picture_at(self, pixel: Int) -> Int { record_bytes + 8 * pixel }
+
+pub fn Layout.map_at(self, pixel: Int) -> Int {
+  @picture_at(@shape.area()).round_up(record_bytes) + record_bytes + 2 * pixel
+}
+
+// Returns all of the file but its pixels, as pieces and their positions.
+pub fn Layout.framing(self, longest: Exposure, rules: Rules, black: u16) -> List<(Int, List<u8>)> {
+  picture_end = @picture_at(@shape.area())
+  map_end = @map_at(@shape.area())
+  [
+    (0, picture_header(@shape, longest, rules, black).into_bytes()),
+    (picture_end, concat([padding(picture_end), map_header(@shape)])),
+    (map_end, padding(map_end)),
+  ]
+}
+
+fn picture_header(shape: Shape, longest: Exposure, rules: Rules, black: u16) -> Text {
   header(
     [card("SIMPLE", "T", "a standard FITS file")] + axes(64, shape) + [
       card("EXTEND", "T", "the map of frame counts follows"),
@@ -26,7 +46,7 @@ pub fn picture_header(shape: Shape, longest: Exposure, rules: Rules, black: u16)
   )
 }
 
-pub fn map_header(shape: Shape) -> Text {
+fn map_header(shape: Shape) -> Text {
   header(
     [text_card("XTENSION", "IMAGE", "frames averaged for each pixel")] + axes(16, shape) + [
       card("PCOUNT", "0", "no extra parameters"),
@@ -38,7 +58,7 @@ pub fn map_header(shape: Shape) -> Text {
 }
 
 // Returns the zeros that end a record, for a file that has `written` bytes so far.
-pub fn padding(written: Size) -> List<u8> {
+fn padding(written: Size) -> List<u8> {
   List.filled(written.round_up(record_bytes) - written, u8(0))
 }
 

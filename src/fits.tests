@@ -64,3 +64,15 @@ test "integers are big-endian, and a block's unused end is left out" {
 }
 
 expect [2880, 2881, 5759].map(written => padding(written).size) == [0, 2879, 1]
+
+test "the framing and the pixels fill the file, with no gap or overlap" {
+  area = each(1, 359, 360, 361, 1440)
+  layout = Layout { shape: Shape { width: area, height: 1 } }
+  longest = Exposure.read("1") else panic("that's an exposure")
+  framing = layout.framing(longest, Rules { saturation: 9, trim: 1, min_frames: 1 }, 0)
+  expect framing.map(((at, bytes)) => (at, at + bytes.size)) == [
+    (0, layout.picture_at(0)),
+    (layout.picture_at(area), layout.map_at(0)),
+    (layout.map_at(area), layout.map_at(area).round_up(2880)),
+  ]
+}

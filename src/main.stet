@@ -1,9 +1,9 @@
 // stacker FOLDER OUT --saturation LEVEL
 import cli
-import file_changes
 import io
 import system
 import ./average { MinFrames, Rules, Saturation }
+import ./draft
 import ./frame
 import ./network { InputCount }
 import ./plan
@@ -45,7 +45,7 @@ fn run(options: Options) {
 
   frames = stack.open(folder, listed, rules, options.black)
   var given = List<Int>()
-  file_changes.save_by_writer(out, f: (edit writer) => { given = frames.write(edit writer) })
+  draft.save(out, file => { given = frames.write(file) })
   print_summary(frames, given)
 }
 

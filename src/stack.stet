@@ -1,8 +1,8 @@
 // Combines an expedition's frames a band at a time, on all cores, so no frame is ever held whole.
 import cores
-import file_changes { Writer }
 import ./average { Rules }
 import ./band { Recipe, block_bytes }
+import ./draft { Draft }
 import ./exposure { Exposure }
 import ./fits
 import ./frame { Frame }
@@ -48,39 +48,50 @@ fn describe(header: Header) -> Text {
   "{header.shape.width}x{header.shape.height} with values up to {header.max_value}"
 }
 
-// A band of the output, encoded, and how many of its pixels each burst gave.
-data Piece { picture: List<u8>, map: List<u8>, given: List<Int> }
+// Hands out the bands in order, and adds up how many pixels each burst gave.
+locked port Progress = Tally { next_band, add, totals }
 
-// The map follows the picture in the file, so it's held until the picture is done.
-data Progress { writer: Writer, map: List<u8>, given: List<Int> }
+type Tally { started: Size = 0, given: List<Int> }
+
+fn Tally.next_band(edit self) -> Size { replace(edit @started, @started + 1) }
+
+fn Tally.add(edit self, given: [Int]) {
+  for at, pixels in given { @given[at] += pixels }
+}
+
+fn Tally.totals(self) -> List<Int> { @given }
 
 // Writes the FITS file, and returns how many pixels each burst gave.
-pub fn Stack.write(self, edit writer: Writer) -> List<Int> {
+pub fn Stack.write(self, out: Draft) -> List<Int> {
   longest = @bursts[0]
-  writer.add(
-    fits.picture_header(@shape, longest.exposure, longest.recipe.rules, longest.recipe.black)
-  )
+  layout = fits.Layout { shape: @shape }
+  for (at, bytes) in layout.framing(longest.exposure, longest.recipe.rules, longest.recipe.black) {
+    out.write_at(at, bytes)
+  }
 
+  bands = @shape.area().ceil_div(@band_blocks() * lanes)
+  with Progress = Tally { given: List.filled(@bursts.size, 0) } {
+    cores.each(min(cores.count(), bands), _ => @write_bands(out, layout))
+    Progress.totals()
+  }
+}
+
+// One core's work. It takes bands until there are none left, and writes each to its place.
+fn Stack.write_bands(self, out: Draft, layout: fits.Layout) {
   area = @shape.area()
   band_pixels = @band_blocks() * lanes
-  done = cores.fold(
-    List.filled_by(area.ceil_div(band_pixels), at => at * band_pixels),
-    :in_order,
-    Progress { writer: writer.take(), map: [], given: List.filled(@bursts.size, 0) },
-    first => @combine(first, min(band_pixels, area - first)),
-    (edit progress, take piece) => {
-      progress.writer.add(piece.picture)
-      progress.map.extend(piece.map)
-      for at, pixels in piece.given { progress.given[at] += pixels }
-    },
-  )
+  var buffer = List.filled(@most_frames() * @band_blocks() * block_bytes, u8(0))
+  var given = List.filled(@bursts.size, 0)
+  loop {
+    first = Progress.next_band() * band_pixels
+    if first >= area { break }
+    pixels = min(band_pixels, area - first)
+    blocks = @combine(first, pixels, edit buffer, edit given)
+    out.write_at(layout.picture_at(first), fits.picture_bytes(blocks, pixels))
+    out.write_at(layout.map_at(first), fits.map_bytes(blocks, pixels))
+  }
 
-  writer = take done.writer
-  writer.add(fits.padding(writer.position()))
-  writer.add(fits.map_header(@shape))
-  writer.add(done.map)
-  writer.add(fits.padding(writer.position()))
-  done.given
+  Progress.add(given)
 }
 
 // A burst's samples for a band should fit in a core's cache, unless that makes each read too short
@@ -93,11 +104,15 @@ fn Stack.most_frames(self) -> Int {
 
 // The longest exposure usually gives most of the picture, so the others are read only where they're
 // needed.
-fn Stack.combine(self, first: Size, pixels: Size) -> Piece {
-  var blocks = band.of_marked_blocks(pixels.ceil_div(lanes)), given = List<Int>()
-  var buffer = List.filled(@most_frames() * blocks.size * block_bytes, u8(0))
-  for burst in @bursts {
-    var filled = 0
+fn Stack.combine(
+  self,
+  first: Size,
+  pixels: Size,
+  edit buffer: [u8],
+  edit given: [Int],
+) -> List<band.Block> {
+  var blocks = band.of_marked_blocks(pixels.ceil_div(lanes))
+  for number, burst in @bursts {
     for run in band.marked_runs(blocks) {
       frame_bytes = (run.end - run.start) * block_bytes
       edit samples = buffer[..burst.frames.size * frame_bytes]
@@ -105,11 +120,9 @@ fn Stack.combine(self, first: Size, pixels: Size) -> Piece {
         source.read_aligned(first + run.start * lanes, edit samples.chunk(at, frame_bytes))
       }
 
-      filled += band.fill(edit blocks[run.start..run.end], samples, burst.recipe)
+      given[number] += band.fill(edit blocks[run.start..run.end], samples, burst.recipe)
     }
-
-    given.push(filled)
   }
 
-  Piece { picture: fits.picture_bytes(blocks, pixels), map: fits.map_bytes(blocks, pixels), given }
+  blocks
 }

@@ -51,3 +51,13 @@ assert specks(trimmed) == 0
 # The faintest light is weaker than a frame's noise, and still comes out right on average.
 faint = [error for truth, error in trimmed if truth < 2]
 assert len(faint) > 1000 and abs(sum(faint) / len(faint)) < 0.03
+
+# An output that's a link stays one, and the file that it leads to keeps its permissions.
+kept = Path("kept.fits")
+kept.write_text("an earlier result")
+assert Path("corona.fits").stat().st_mode == kept.stat().st_mode
+kept.chmod(0o640)
+Path("link.fits").symlink_to(kept)
+stack("eclipse", "link.fits", **levels)
+assert Path("link.fits").is_symlink() and kept.stat().st_mode & 0o777 == 0o640
+assert kept.read_bytes() == Path("corona.fits").read_bytes()

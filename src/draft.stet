@@ -1,0 +1,24 @@
+// Saves a file whose parts are written in any order, from any core.
+import file_changes { SaveOptions }
+import file_details
+import io
+import system { FileId, OpenFile }
+
+// A hidden file that will take the output's place.
+pub type Draft { file: FileId, path: Path }
+
+// Replaces the file whole or not at all, as `io.save` does. If `path` is a link, it replaces the
+// file that it leads to, so it has to be a path that the user gave.
+pub fn save(path: Path, fill: fn(Draft) fails io.Error) {
+  file_details.with_parent(file_details.resolve_link(path), (folder, name) => {
+    if name.is_empty() { fail io.error(path, :invalid) }
+    file_changes.with_uncommitted_file_in(folder, name, SaveOptions { mode: 0o666 }, pending => {
+      fill(Draft { file: pending.file, path })
+      pending.commit()
+    })
+  })
+}
+
+pub fn Draft.write_at(self, at: Int, bytes: [u8]) {
+  OpenFile.write_at(@file, at, bytes) catch reason { fail io.error(@path, reason) }
+}

@@ -22,3 +22,7 @@ pub fn save(path: Path, fill: fn(Draft) fails io.Error) {
 pub fn Draft.write_at(self, at: Int, bytes: [u8]) {
   OpenFile.write_at(@file, at, bytes) catch reason { fail io.error(@path, reason) }
 }
+
+pub fn Draft.sync(self) {
+  OpenFile.sync(@file) catch reason { fail io.error(@path, reason) }
+}

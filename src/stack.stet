@@ -1,5 +1,6 @@
 // Combines an expedition's frames a band at a time, on all cores, so no frame is ever held whole.
 import cores
+import tasks
 import ./average { Rules }
 import ./band { Recipe, block_bytes }
 import ./draft { Draft }
@@ -49,11 +50,13 @@ fn describe(header: Header) -> Text {
 }
 
 // Hands out the bands in order, and adds up how many pixels each burst gave.
-locked port Progress = Tally { next_band, add, totals }
+locked port Progress = Tally { next_band, bands_started, add, totals }
 
 type Tally { started: Size = 0, given: List<Int> }
 
 fn Tally.next_band(edit self) -> Size { replace(edit @started, @started + 1) }
+
+fn Tally.bands_started(self) -> Size { @started }
 
 fn Tally.add(edit self, given: [Int]) {
   for at, pixels in given { @given[at] += pixels }
@@ -70,9 +73,32 @@ pub fn Stack.write(self, out: Draft) -> List<Int> {
   }
 
   bands = @shape.area().ceil_div(@band_blocks() * lanes)
+  workers = min(cores.count(), bands)
+  sync_bands = sync_pixels / (@band_blocks() * lanes)
   with Progress = Tally { given: List.filled(@bursts.size, 0) } {
-    cores.each(min(cores.count(), bands), _ => @write_bands(out, layout))
+    cores.each(workers + Int(bands > sync_bands), core => {
+      if core < workers { @write_bands(out, layout) } else { sync_early(out, bands, sync_bands) }
+    })
+
     Progress.totals()
+  }
+}
+
+// About 10 MB of output.
+const sync_pixels = 1 << 20
+
+// Has the disk store the output while the rest is worked out, so the save's own sync is short.
+fn sync_early(out: Draft, bands: Int, sync_bands: Int) {
+  var synced = 0
+  loop {
+    started = Progress.bands_started()
+    if started >= bands { return }
+    if started - synced >= sync_bands {
+      out.sync()
+      synced = started
+    } else if tasks.sleep(500us) is not :woke {
+      return
+    }
   }
 }
 

@@ -25,7 +25,7 @@ simd fn Block.has_marked(self) -> Bool {
 pub data Run { start: Size, end: Size }
 
 // Reading this many blocks costs about as much as starting another read.
-const max_gap = 16
+const max_gap = 64
 
 // Returns runs of blocks that hold all the marked pixels between them.
 pub fn marked_runs(blocks: [Block]) -> List<Run> {

@@ -28,22 +28,22 @@ test "each pixel is averaged from its own samples" {
 
 test "a shorter exposure fills only what the longer ones left" {
   var blocks = of_marked_blocks(2)
-  expect fill_by(edit blocks, 5, 1, (_, pixel) => if pixel < 200 { 20 } else { 1000 }) == 200
-  expect fill_by(edit blocks, 3, 8, (_, pixel) => if pixel < 255 { 500 } else { 1000 }) == 55
-  expect pixel_at(blocks, each(0, 199)) == (10 * 256, 3)
-  expect pixel_at(blocks, each(200, 254)) == (490 * 8 * 256, 1)
-  expect pixel_at(blocks, 255) == (exposure.marked, 0)
+  expect fill_by(edit blocks, 5, 1, (_, pixel) => if pixel < 40 { 20 } else { 1000 }) == 40
+  expect fill_by(edit blocks, 3, 8, (_, pixel) => if pixel < 63 { 500 } else { 1000 }) == 23
+  expect pixel_at(blocks, each(0, 39)) == (10 * 256, 3)
+  expect pixel_at(blocks, each(40, 62)) == (490 * 8 * 256, 1)
+  expect pixel_at(blocks, 63) == (exposure.marked, 0)
   expect blocks.map(block => block.has_marked()) == [false, true]
 }
 
 fn runs_with_marks(marks: [Int]) -> List<(Int, Int)> {
-  var blocks = List.filled(60, Block { values: [0; lanes], counts: [1; lanes] })
-  for at in marks { blocks[at].counts[2 * at] = 0 }
+  var blocks = List.filled(200, Block { values: [0; lanes], counts: [1; lanes] })
+  for at in marks { blocks[at].counts[at % lanes] = 0 }
   marked_runs(blocks).map(run => (run.start, run.end))
 }
 
 test "runs cover the marked blocks, and bridge only short gaps" {
   expect runs_with_marks([]).is_empty()
-  expect runs_with_marks([0, 1, 59]) == [(0, 2), (59, 60)]
-  expect runs_with_marks([3, 20, 38]) == [(3, 21), (38, 39)]
+  expect runs_with_marks([0, 1, 199]) == [(0, 2), (199, 200)]
+  expect runs_with_marks([3, 68, 134]) == [(3, 69), (134, 135)]
 }

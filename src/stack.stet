@@ -122,7 +122,7 @@ fn Stack.write_bands(self, out: Draft, layout: fits.Layout) {
 
 // A burst's samples for a band should fit in a core's cache, unless that makes each read too short
 // to be worth its call.
-fn Stack.band_blocks(self) -> Int { ((1 << 20) / (@most_frames() * block_bytes)).clamp(16, 256) }
+fn Stack.band_blocks(self) -> Int { ((1 << 20) / (@most_frames() * block_bytes)).clamp(64, 1024) }
 
 fn Stack.most_frames(self) -> Int {
   @bursts.map(burst => burst.frames.size).max() else panic("a stack has a burst")

@@ -6,20 +6,34 @@ import ./network { Network, Row, lanes }
 // How one burst's samples become pixels.
 pub data Recipe { sorter: Network, rules: Rules, black: u16, gain: Gain }
 
-// As many neighboring pixels as are sorted at once. A pixel is marked just when its count is 0.
-pub data Block { values: [Int; lanes], counts: [u16; lanes] }
-
-// The bytes of one frame's samples for a block, as big-endian u16s.
+// A block is as many neighboring pixels as are sorted at once. These are the bytes of one frame's
+// samples for it, as big-endian u16s.
 pub const block_bytes = 2 * lanes
 
-pub fn of_marked_blocks(size: Size) -> List<Block> {
-  List.filled(size, Block { values: [exposure.marked; lanes], counts: [0; lanes] })
+// Holds whole blocks, already as the output's big-endian integers: an i64 for each pixel's value,
+// and a u16 for its count. A pixel is marked just when its count is 0.
+pub type Band { pub readonly picture: List<u8>, pub readonly map: List<u8> }
+
+pub fn Band.new() -> Band { Band { picture: [], map: [] } }
+
+// Starts again with this many blocks of marked pixels. Their values aren't cleared, since the first
+// burst that fills a block writes them all.
+pub fn Band.reset(edit self, blocks: Size) {
+  @picture.grow_to(8 * lanes * blocks, 0)
+  @map.clear()
+  @map.grow_to(2 * lanes * blocks, 0)
 }
 
-simd fn Block.has_marked(self) -> Bool {
-  var fewest: u16 = 1
-  for k in 0..lanes { fewest = min(fewest, @counts[k]) }
-  fewest == 0
+fn Band.blocks(self) -> Size { @map.size / (2 * lanes) }
+
+inline fn Band.has_marked(self, block: Size) -> Bool {
+  counts = @map.chunk(block, 2 * lanes)
+  var marks: u32 = 0
+  for k in 0..lanes {
+    marks |= if counts.load_be16(2 * k) == 0 { u32(1) << k } else { 0 }
+  }
+
+  marks != 0
 }
 
 pub data Run { start: Size, end: Size }
@@ -28,10 +42,10 @@ pub data Run { start: Size, end: Size }
 const max_gap = 64
 
 // Returns runs of blocks that hold all the marked pixels between them.
-pub fn marked_runs(blocks: [Block]) -> List<Run> {
+pub simd fn Band.marked_runs(self) -> List<Run> {
   var runs = List<Run>()
-  for at, block in blocks {
-    if not block.has_marked() { continue }
+  for at in 0..@blocks() {
+    if not @has_marked(at) { continue }
     if edit runs.last() is some(last) and at - last.end <= max_gap {
       last.end = at + 1
     } else {
@@ -42,60 +56,78 @@ pub fn marked_runs(blocks: [Block]) -> List<Run> {
   runs
 }
 
-// Gives each marked pixel the burst's average, if it has one, and returns how many got one.
-// `samples` holds each frame's samples for all the blocks, one frame after another.
-pub fn fill(edit blocks: [Block], samples: [u8], recipe: Recipe) -> Int {
-  require samples.size == recipe.sorter.inputs * blocks.size * block_bytes
-
-  frame_bytes = blocks.size * block_bytes
+// Gives each marked pixel of the run the burst's average, if it has one, and returns how many got
+// one. Each frame's samples for the run start `stride` bytes after those of the frame before.
+pub simd fn Band.fill(edit self, run: Run, samples: [u8], stride: Size, recipe: Recipe) -> Int {
   var rows = List.filled(recipe.sorter.inputs, [u16(0); lanes]), filled = 0
-  for at, edit block in blocks {
-    if not block.has_marked() { continue }
-    load(edit rows, samples, at * block_bytes, frame_bytes)
+  for at in run.start..run.end {
+    if not @has_marked(at) { continue }
+    load(edit rows, samples[(at - run.start) * block_bytes..], stride)
     averages = average.of_rows(edit rows, recipe.sorter, recipe.rules)
-    filled += block.fill(averages, recipe.black, recipe.gain)
+    edit values = @picture.chunk(at, 8 * lanes)
+    edit counts = @map.chunk(at, 2 * lanes)
+    filled += merge(edit values, edit counts, averages, recipe.black, recipe.gain)
   }
 
   filled
 }
 
-simd fn load(edit rows: [Row], samples: [u8], first: Size, frame_bytes: Size) {
-  for frame, edit row in rows {
-    start = frame * frame_bytes + first
+inline fn load(edit rows: [Row], samples: [u8], stride: Size) {
+  var start = 0
+  for edit row in rows {
     bytes = samples[start..start + block_bytes]
     for k in 0..lanes { row[k] = bytes.load_be16(2 * k) }
+    start += stride
   }
 }
 
-simd fn Block.fill(edit self, averages: Averages, black: u16, gain: Gain) -> Int {
+// Merges a burst's averages into a block, and returns how many pixels got one.
+simd fn merge(
+  edit values: [u8],
+  edit counts: [u8],
+  averages: Averages,
+  black: u16,
+  gain: Gain,
+) -> Int {
+  require values.size == 8 * lanes, counts.size == 2 * lanes
+
   // A pixel that a longer exposure gave is never replaced.
-  claim every k in 0..lanes {
-    if old @counts[k] > 0 {
-      @counts[k] == old @counts[k] and @values[k] == old @values[k]
+  tested claim every k in 0..lanes {
+    if old counts.load_be16(2 * k) > 0 {
+      counts.load_be16(2 * k) == old counts.load_be16(2 * k)
+        and values.load_be64(8 * k) == old values.load_be64(8 * k)
     }
   }
 
-  // Any other takes this burst's average and its count, or stays marked if there's none.
-  claim every k in 0..lanes {
-    if old @counts[k] == 0 {
-      @counts[k] == averages.counts[k]
-        and @values[k]
+  // Any other takes this burst's average and its count, or is marked if there's none.
+  tested claim every k in 0..lanes {
+    if old counts.load_be16(2 * k) == 0 {
+      counts.load_be16(2 * k) == averages.counts[k]
+        and Int.wrap(values.load_be64(8 * k))
           == if averages.counts[k] > 0 {
             exposure.brightness(averages.means[k], black, gain)
           } else {
-            old @values[k]
+            exposure.marked
           }
     }
   }
 
-  var filled = 0
+  var had = [u16(0); lanes], filled: u32 = 0
+  for k in 0..lanes { had[k] = counts.load_be16(2 * k) }
   for k in 0..lanes {
-    is_new = (@counts[k] == 0) & (averages.counts[k] > 0)
-    value = exposure.brightness(averages.means[k], black, gain)
-    @values[k] = if is_new { value } else { @values[k] }
-    @counts[k] = if is_new { averages.counts[k] } else { @counts[k] }
-    filled += Int(is_new)
+    brightness = exposure.brightness(averages.means[k], black, gain)
+    offered = u64.wrap(if averages.counts[k] > 0 { brightness } else { exposure.marked })
+    kept = values.load_be64(8 * k)
+    values.store_be64(8 * k, if had[k] == 0 { offered } else { kept })
   }
 
-  filled
+  for k in 0..lanes {
+    counts.store_be16(2 * k, if had[k] == 0 { averages.counts[k] } else { had[k] })
+  }
+
+  for k in 0..lanes {
+    filled |= if (had[k] == 0) & (averages.counts[k] > 0) { u32(1) << k } else { 0 }
+  }
+
+  filled.count_ones()
 }

@@ -1,45 +1,65 @@
 const rules = Rules { saturation: 1000, trim: 1, min_frames: 1 }
 
-// Fills the blocks from a burst whose value is `value_at(frame, pixel)`.
-fn fill_by(edit blocks: [Block], frames: Int, ratio: Int, value_at: fn(Int, Int) -> Int) -> Int {
-  var samples = List<u8>()
-  for frame in 0..frames {
-    for pixel in 0..blocks.size * lanes { samples.put_be16(u16(value_at(frame, pixel))) }
-  }
-
-  gain = ratio * exposure.unit_gain
-  fill(edit blocks, samples, Recipe { sorter: Network(frames), rules, black: 10, gain })
+fn marked_band(blocks: Size) -> Band {
+  var band = Band()
+  band.reset(blocks)
+  band
 }
 
-fn pixel_at(blocks: [Block], pixel: Int) -> (Int, Int) {
-  block = blocks[pixel / lanes]
-  (block.values[pixel % lanes], Int(block.counts[pixel % lanes]))
+// Fills the band from a burst whose value is `value_at(frame, pixel)`.
+fn Band.fill_by(edit self, frames: Int, ratio: Int, value_at: fn(Int, Int) -> Int) -> Int {
+  var samples = List<u8>()
+  for frame in 0..frames {
+    for pixel in 0..@blocks() * lanes { samples.put_be16(u16(value_at(frame, pixel))) }
+  }
+
+  recipe = Recipe { sorter: Network(frames), rules, black: 10, gain: ratio * exposure.unit_gain }
+  @fill(Run { start: 0, end: @blocks() }, samples, @blocks() * block_bytes, recipe)
+}
+
+fn Band.pixel_at(self, pixel: Int) -> (Int, Int) {
+  (Int.wrap(@picture.load_be64(8 * pixel)), Int(@map.load_be16(2 * pixel)))
 }
 
 test "each pixel is averaged from its own samples" {
-  var blocks = of_marked_blocks(3)
-  expect fill_by(edit blocks, 4, 1, (frame, pixel) => pixel + frame) == 3 * lanes
-  for pixel in 0..3 * lanes {
-    expect pixel_at(blocks, pixel) == ((pixel - 9) * 256 + 128, 2)
-  }
+  var band = marked_band(3)
+  expect band.fill_by(4, 1, (frame, pixel) => pixel + frame) == 3 * lanes
+  for pixel in 0..3 * lanes { expect band.pixel_at(pixel) == ((pixel - 9) * 256 + 128, 2) }
 
-  expect not blocks.any(block => block.has_marked())
+  expect not band.has_marked(each(0..3))
 }
 
 test "a shorter exposure fills only what the longer ones left" {
-  var blocks = of_marked_blocks(2)
-  expect fill_by(edit blocks, 5, 1, (_, pixel) => if pixel < 40 { 20 } else { 1000 }) == 40
-  expect fill_by(edit blocks, 3, 8, (_, pixel) => if pixel < 63 { 500 } else { 1000 }) == 23
-  expect pixel_at(blocks, each(0, 39)) == (10 * 256, 3)
-  expect pixel_at(blocks, each(40, 62)) == (490 * 8 * 256, 1)
-  expect pixel_at(blocks, 63) == (exposure.marked, 0)
-  expect blocks.map(block => block.has_marked()) == [false, true]
+  var band = marked_band(2)
+  expect band.fill_by(5, 1, (_, pixel) => if pixel < 40 { 20 } else { 1000 }) == 40
+  expect band.fill_by(3, 8, (_, pixel) => if pixel < 63 { 500 } else { 1000 }) == 23
+  expect band.pixel_at(each(0, 39)) == (10 * 256, 3)
+  expect band.pixel_at(each(40, 62)) == (490 * 8 * 256, 1)
+  expect band.pixel_at(63) == (exposure.marked, 0)
+  expect not band.has_marked(0) and band.has_marked(1)
+}
+
+test "nothing is left of the band before" {
+  var band = marked_band(3)
+  expect band.fill_by(3, 1, (_, _) => 20) == 3 * lanes
+  band.reset(2)
+  expect band.fill_by(3, 1, (_, pixel) => if pixel == 0 { 20 } else { 1000 }) == 1
+  expect band.pixel_at(each(1..2 * lanes)) == (exposure.marked, 0)
+}
+
+test "integers are big-endian" {
+  var band = marked_band(1)
+  _ = band.fill_by(260, 1, (_, pixel) => if pixel == 0 { 1000 } else { 8 })
+  expect band.picture[..8] == [0x80, 0, 0, 0, 0, 0, 0, 0]
+  expect band.picture[8..16] == [0xff, 0xff, 0xff, 0xff, 0xff, 0xff, 0xfe, 0]
+  expect band.map[..4] == [0, 0, 1, 2]
 }
 
 fn runs_with_marks(marks: [Int]) -> List<(Int, Int)> {
-  var blocks = List.filled(200, Block { values: [0; lanes], counts: [1; lanes] })
-  for at in marks { blocks[at].counts[at % lanes] = 0 }
-  marked_runs(blocks).map(run => (run.start, run.end))
+  var band = marked_band(200)
+  band.map.fill(1)
+  for at in marks { band.map.store_be16(2 * (at * lanes + at % lanes), 0) }
+  band.marked_runs().map(run => (run.start, run.end))
 }
 
 test "runs cover the marked blocks, and bridge only short gaps" {

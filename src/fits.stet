@@ -1,9 +1,7 @@
 // The output: a FITS file with the picture as its primary image, and the map as an extension. Each
 // is a header, then big-endian integers row by row, and then padding.
 import ./average { Rules }
-import ./band { Block }
 import ./exposure { Exposure }
-import ./network { lanes }
 import ./pgm { Shape }
 
 const record_bytes = 2880
@@ -60,33 +58,6 @@ fn map_header(shape: Shape) -> Text {
 // Returns the zeros that end a record, for a file that has `written` bytes so far.
 fn padding(written: Size) -> List<u8> {
   List.filled(written.round_up(record_bytes) - written, u8(0))
-}
-
-// Both of these encode the first `pixels` pixels of the blocks.
-pub simd fn picture_bytes(blocks: [Block], pixels: Size) -> List<u8> {
-  require pixels <= blocks.size * lanes
-
-  var bytes = List.filled(8 * lanes * blocks.size, u8(0))
-  for at, block in blocks {
-    edit part = bytes.chunk(at, 8 * lanes)
-    for k in 0..lanes { part.store_be64(8 * k, u64.wrap(block.values[k])) }
-  }
-
-  bytes.truncate(8 * pixels)
-  bytes
-}
-
-pub simd fn map_bytes(blocks: [Block], pixels: Size) -> List<u8> {
-  require pixels <= blocks.size * lanes
-
-  var bytes = List.filled(2 * lanes * blocks.size, u8(0))
-  for at, block in blocks {
-    edit part = bytes.chunk(at, 2 * lanes)
-    for k in 0..lanes { part.store_be16(2 * k, block.counts[k]) }
-  }
-
-  bytes.truncate(2 * pixels)
-  bytes
 }
 
 fn header(cards: [Text]) -> Text { (cards.join("") + "END").pad_end(record_bytes) }

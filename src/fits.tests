@@ -53,16 +53,6 @@ test "an exposure with many digits stays within its card" {
   expect cards_of(header_for(seconds))[11] == "BLACKLEV=                  512"
 }
 
-test "integers are big-endian, and a block's unused end is left out" {
-  var blocks = band.of_marked_blocks(2)
-  blocks[1].values[0] = -2
-  blocks[1].counts[0] = 258
-  picture = picture_bytes(blocks, lanes + 1)
-  expect picture[..8] == [0x80, 0, 0, 0, 0, 0, 0, 0]
-  expect picture[8 * lanes..] == [0xff, 0xff, 0xff, 0xff, 0xff, 0xff, 0xff, 0xfe]
-  expect map_bytes(blocks, lanes + 1)[2 * lanes..] == [1, 2]
-}
-
 expect [2880, 2881, 5759].map(written => padding(written).size) == [0, 2879, 1]
 
 test "the framing and the pixels fill the file, with no gap or overlap" {

@@ -2,7 +2,7 @@
 import cores
 import tasks
 import ./average { Rules }
-import ./band { Recipe, block_bytes }
+import ./band { Band, Recipe, block_bytes }
 import ./draft { Draft }
 import ./exposure { Exposure }
 import ./fits
@@ -107,14 +107,14 @@ fn Stack.write_bands(self, out: Draft, layout: fits.Layout) {
   area = @shape.area()
   band_pixels = @band_blocks() * lanes
   var buffer = List.filled(@most_frames() * @band_blocks() * block_bytes, u8(0))
-  var given = List.filled(@bursts.size, 0)
+  var combined = Band(), given = List.filled(@bursts.size, 0)
   loop {
     first = Progress.next_band() * band_pixels
     if first >= area { break }
     pixels = min(band_pixels, area - first)
-    blocks = @combine(first, pixels, edit buffer, edit given)
-    out.write_at(layout.picture_at(first), fits.picture_bytes(blocks, pixels))
-    out.write_at(layout.map_at(first), fits.map_bytes(blocks, pixels))
+    @combine(first, pixels, edit combined, edit buffer, edit given)
+    out.write_at(layout.picture_at(first), combined.picture[..8 * pixels])
+    out.write_at(layout.map_at(first), combined.map[..2 * pixels])
   }
 
   Progress.add(given)
@@ -134,21 +134,20 @@ fn Stack.combine(
   self,
   first: Size,
   pixels: Size,
+  edit combined: Band,
   edit buffer: [u8],
   edit given: [Int],
-) -> List<band.Block> {
-  var blocks = band.of_marked_blocks(pixels.ceil_div(lanes))
+) {
+  combined.reset(pixels.ceil_div(lanes))
   for number, burst in @bursts {
-    for run in band.marked_runs(blocks) {
+    for run in combined.marked_runs() {
       frame_bytes = (run.end - run.start) * block_bytes
       edit samples = buffer[..burst.frames.size * frame_bytes]
       for at, source in burst.frames {
         source.read_aligned(first + run.start * lanes, edit samples.chunk(at, frame_bytes))
       }
 
-      given[number] += band.fill(edit blocks[run.start..run.end], samples, burst.recipe)
+      given[number] += combined.fill(run, samples, frame_bytes, burst.recipe)
     }
   }
-
-  blocks
 }

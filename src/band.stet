@@ -38,22 +38,44 @@ inline fn Band.has_marked(self, block: Size) -> Bool {
 
 pub data Run { start: Size, end: Size }
 
+pub fn Run.size(self) -> Size { @end - @start }
+
 // Reading this many blocks costs about as much as starting another read.
 const max_gap = 64
 
-// Returns runs of blocks that hold all the marked pixels between them.
-pub simd fn Band.marked_runs(self) -> List<Run> {
-  var runs = List<Run>()
+// Returns runs of blocks that hold all the marked pixels between them. None is over `max_blocks`.
+simd fn Band.marked_runs(self, max_blocks: Int) -> List<Run> {
+  var runs = List<Run>(), last = Run { start: 0, end: 0 }
   for at in 0..@blocks() {
     if not @has_marked(at) { continue }
-    if edit runs.last() is some(last) and at - last.end <= max_gap {
-      last.end = at + 1
+    if last.size() == 0 or at - last.end > max_gap or at - last.start >= max_blocks {
+      if last.size() > 0 { runs.push(last) }
+      last.start = at
+    }
+
+    last.end = at + 1
+  }
+
+  if last.size() > 0 { runs.push(last) }
+  runs
+}
+
+// Runs whose samples are read together, and how many blocks they have in all.
+pub data Batch { runs: List<Run>, blocks: Size }
+
+// Returns batches that hold all the marked pixels between them. None is over `max_blocks`.
+pub fn Band.marked_batches(self, max_blocks: Int) -> List<Batch> {
+  var batches = List<Batch>()
+  for run in @marked_runs(max_blocks) {
+    if edit batches.last() is some(last) and last.blocks + run.size() <= max_blocks {
+      last.runs.push(run)
+      last.blocks += run.size()
     } else {
-      runs.push(Run { start: at, end: at + 1 })
+      batches.push(Batch { runs: [run], blocks: run.size() })
     }
   }
 
-  runs
+  batches
 }
 
 // Gives each marked pixel of the run the burst's average, if it has one, and returns how many got

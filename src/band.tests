@@ -55,15 +55,20 @@ test "integers are big-endian" {
   expect band.map[..4] == [0, 0, 1, 2]
 }
 
-fn runs_with_marks(marks: [Int]) -> List<(Int, Int)> {
+fn batches_with_marks(marks: [Int], max_blocks: Int = 200) -> List<List<(Int, Int)>> {
   var band = marked_band(200)
   band.map.fill(1)
   for at in marks { band.map.store_be16(2 * (at * lanes + at % lanes), 0) }
-  band.marked_runs().map(run => (run.start, run.end))
+  band.marked_batches(max_blocks).map(batch => batch.runs.map(run => (run.start, run.end)))
 }
 
 test "runs cover the marked blocks, and bridge only short gaps" {
-  expect runs_with_marks([]).is_empty()
-  expect runs_with_marks([0, 1, 199]) == [(0, 2), (199, 200)]
-  expect runs_with_marks([3, 68, 134]) == [(3, 69), (134, 135)]
+  expect batches_with_marks([]).is_empty()
+  expect batches_with_marks([0, 1, 199]) == [[(0, 2), (199, 200)]]
+  expect batches_with_marks([3, 68, 134]) == [[(3, 69), (134, 135)]]
+}
+
+test "no batch is over its limit" {
+  expect batches_with_marks([0, 1, 2, 3, 100, 101, 199], 3)
+    == [[(0, 3)], [(3, 4), (100, 102)], [(199, 200)]]
 }

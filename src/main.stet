@@ -1,5 +1,6 @@
 // stacker FOLDER OUT --saturation LEVEL
 import cli
+import cores
 import io
 import system
 import ./average { MinFrames, Rules, Saturation }
@@ -45,7 +46,7 @@ fn run(options: Options) {
 
   frames = stack.open(folder, listed, rules, options.black)
   var given = List<Int>()
-  draft.save(out, file => { given = frames.write(file) })
+  draft.save(out, file => { given = frames.write(file, frames.divide(cores.count())) })
   print_summary(frames, given)
 }
 

@@ -5,6 +5,7 @@ import server/scenarios {
 }
 import ./pgm { Shape }
 import ./plain { Pixel, Shot }
+import ./samples
 import ./shift { Offset }
 
 fn with_tool(scene: fn()) {
@@ -12,35 +13,16 @@ fn with_tool(scene: fn()) {
 }
 
 fn write_shots(shots: [Shot], shape: Shape, max_value: Int = 4095) {
-  var list = "file,exposure,dx,dy\n"
   for at, shot in shots {
-    var bytes = "P5 {shape.width} {shape.height} {max_value}\n".into_bytes()
-    for sample in shot.samples {
-      if max_value < 256 { bytes.push(u8(sample)) } else { bytes.put_be16(sample) }
-    }
-
-    write_file("in/{at}.pgm", bytes)
-    list.add("{at}.pgm,{shot.millis}/1000,{shot.offset.dx},{shot.offset.dy}\n")
+    write_file("in/{at}.pgm", samples.pgm_bytes(shot, shape, max_value))
   }
 
-  write_file("in/frames.csv", list)
+  write_file("in/frames.csv", samples.frame_list(shots))
 }
 
 fn output() -> List<u8> { read_file_bytes("out.fits") else panic("there's no output") }
 
-fn output_pixels(area: Int) -> List<Pixel> {
-  bytes = output()
-  map = 2880 + (8 * area).round_up(2880) + 2880
-  expect bytes.starts_with("SIMPLE") and bytes[map - 2880..].starts_with("XTENSION")
-  expect bytes.size == map + (2 * area).round_up(2880)
-  List.filled_by(area, at => {
-    stored = bytes.load_be64(2880 + 8 * at)
-    Pixel {
-      value: if stored == 1 << 63 { none } else { Int.wrap(stored) },
-      count: bytes.load_be16(map + 2 * at),
-    }
-  })
-}
+fn output_pixels(area: Int) -> List<Pixel> { samples.pixels_in(output(), area) }
 
 // A row of four pixels: faint corona, bright corona, a prominence, and an edge that drifts away.
 const row = Shape { width: 4, height: 1 }

@@ -2,7 +2,7 @@
 import cores
 import tasks
 import ./average { Rules }
-import ./band { Band, Recipe, block_bytes }
+import ./band { Band, Batch, Recipe, block_bytes }
 import ./draft { Draft }
 import ./exposure { Exposure }
 import ./fits
@@ -64,28 +64,56 @@ fn Tally.add(edit self, given: [Int]) {
 
 fn Tally.totals(self) -> List<Int> { @given }
 
+// How the work is divided, which never changes the result.
+pub data Division {
+  workers: Size,
+  band_blocks: Size,   // A worker combines and writes this many blocks at a time,
+  batch_blocks: Size,  // and holds a burst's samples for this many of them.
+  sync_bands: Size,    // The output is synced after this many bands.
+}
+
+pub fn Stack.divide(self, max_workers: Int) -> Division {
+  blocks = @shape.area().ceil_div(lanes)
+
+  // A batch should fit in a core's cache, unless that makes each read too short to be worth its
+  // call.
+  batch_blocks = min((768 * 1024 / (@most_frames() * block_bytes)).clamp(64, 1024), blocks)
+
+  // Long bands take fewer writes, but every core should get some.
+  band_blocks = (blocks / (4 * max_workers)).clamp(batch_blocks, 2048)
+  Division {
+    workers: min(min(max_workers, cores.most_threads), blocks.ceil_div(band_blocks)),
+    band_blocks,
+    batch_blocks,
+    sync_bands: 32_768 / band_blocks,  // That's about 10 MB.
+  }
+}
+
+fn Stack.most_frames(self) -> Int {
+  @bursts.map(burst => burst.frames.size).max() else panic("a stack has a burst")
+}
+
 // Writes the FITS file, and returns how many pixels each burst gave.
-pub fn Stack.write(self, out: Draft) -> List<Int> {
+pub fn Stack.write(self, out: Draft, division: Division) -> List<Int> {
   longest = @bursts[0]
   layout = fits.Layout { shape: @shape }
   for (at, bytes) in layout.framing(longest.exposure, longest.recipe.rules, longest.recipe.black) {
     out.write_at(at, bytes)
   }
 
-  bands = @shape.area().ceil_div(@band_blocks() * lanes)
-  workers = min(cores.count(), bands)
-  sync_bands = sync_pixels / (@band_blocks() * lanes)
+  bands = @shape.area().ceil_div(division.band_blocks * lanes)
   with Progress = Tally { given: List.filled(@bursts.size, 0) } {
-    cores.each(workers + Int(bands > sync_bands), core => {
-      if core < workers { @write_bands(out, layout) } else { sync_early(out, bands, sync_bands) }
+    cores.each(division.workers + Int(bands > division.sync_bands), core => {
+      if core < division.workers {
+        @write_bands(out, layout, division)
+      } else {
+        sync_early(out, bands, division.sync_bands)
+      }
     })
 
     Progress.totals()
   }
 }
-
-// About 10 MB of output.
-const sync_pixels = 1 << 20
 
 // Has the disk store the output while the rest is worked out, so the save's own sync is short.
 fn sync_early(out: Draft, bands: Int, sync_bands: Int) {
@@ -103,16 +131,27 @@ fn sync_early(out: Draft, bands: Int, sync_bands: Int) {
 }
 
 // One core's work. It takes bands until there are none left, and writes each to its place.
-fn Stack.write_bands(self, out: Draft, layout: fits.Layout) {
+fn Stack.write_bands(self, out: Draft, layout: fits.Layout, division: Division) {
   area = @shape.area()
-  band_pixels = @band_blocks() * lanes
-  var buffer = List.filled(@most_frames() * @band_blocks() * block_bytes, u8(0))
+  band_pixels = division.band_blocks * lanes
+  var buffer = List.filled(@most_frames() * frame_stride(division.batch_blocks), u8(0))
   var combined = Band(), given = List.filled(@bursts.size, 0)
   loop {
     first = Progress.next_band() * band_pixels
     if first >= area { break }
     pixels = min(band_pixels, area - first)
-    @combine(first, pixels, edit combined, edit buffer, edit given)
+    combined.reset(pixels.ceil_div(lanes))
+
+    // The longest exposure usually gives most of the picture, so the others are read only where
+    // they're needed.
+    for at, burst in @bursts {
+      batches = combined.marked_batches(division.batch_blocks)
+      if batches.is_empty() { break }
+      for batch in batches {
+        given[at] += burst.fill(edit combined, first, batch, edit buffer)
+      }
+    }
+
     out.write_at(layout.picture_at(first), combined.picture[..8 * pixels])
     out.write_at(layout.map_at(first), combined.map[..2 * pixels])
   }
@@ -120,34 +159,29 @@ fn Stack.write_bands(self, out: Draft, layout: fits.Layout) {
   Progress.add(given)
 }
 
-// A burst's samples for a band should fit in a core's cache, unless that makes each read too short
-// to be worth its call.
-fn Stack.band_blocks(self) -> Int { ((1 << 20) / (@most_frames() * block_bytes)).clamp(64, 1024) }
+// An odd number of blocks apart, the frames' samples don't compete for the same places in the
+// cache.
+fn frame_stride(blocks: Size) -> Size { (blocks | 1) * block_bytes }
 
-fn Stack.most_frames(self) -> Int {
-  @bursts.map(burst => burst.frames.size).max() else panic("a stack has a burst")
-}
+// Fills a batch of the band that starts at pixel `first`, and returns how many pixels it gave.
+fn Burst.fill(self, edit combined: Band, first: Size, batch: Batch, edit buffer: [u8]) -> Int {
+  stride = frame_stride(batch.blocks)
 
-// The longest exposure usually gives most of the picture, so the others are read only where they're
-// needed.
-fn Stack.combine(
-  self,
-  first: Size,
-  pixels: Size,
-  edit combined: Band,
-  edit buffer: [u8],
-  edit given: [Int],
-) {
-  combined.reset(pixels.ceil_div(lanes))
-  for number, burst in @bursts {
-    for run in combined.marked_runs() {
-      frame_bytes = (run.end - run.start) * block_bytes
-      edit samples = buffer[..burst.frames.size * frame_bytes]
-      for at, source in burst.frames {
-        source.read_aligned(first + run.start * lanes, edit samples.chunk(at, frame_bytes))
-      }
-
-      given[number] += combined.fill(run, samples, frame_bytes, burst.recipe)
+  // The system is quicker at several reads of one file than at one read of several.
+  for number, source in @frames {
+    var at = number * stride
+    for run in batch.runs {
+      end = at + run.size() * block_bytes
+      source.read_aligned(first + run.start * lanes, edit buffer[at..end])
+      at = end
     }
   }
+
+  var at = 0, filled = 0
+  for run in batch.runs {
+    filled += combined.fill(run, buffer[at..], stride, @recipe)
+    at += run.size() * block_bytes
+  }
+
+  filled
 }

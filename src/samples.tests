@@ -1,0 +1,35 @@
+// Turns the plain version's shots into input files, and an output file into its pixels.
+import ./pgm { Shape }
+import ./plain { Pixel, Shot }
+
+pub fn pgm_bytes(shot: Shot, shape: Shape, max_value: Int) -> List<u8> {
+  var bytes = "P5 {shape.width} {shape.height} {max_value}\n".into_bytes()
+  for sample in shot.samples {
+    if max_value < 256 { bytes.push(u8(sample)) } else { bytes.put_be16(sample) }
+  }
+
+  bytes
+}
+
+// Names the frames 0.pgm, 1.pgm and so on.
+pub fn frame_list(shots: [Shot]) -> Text {
+  var list = "file,exposure,dx,dy\n"
+  for at, shot in shots {
+    list.add("{at}.pgm,{shot.millis}/1000,{shot.offset.dx},{shot.offset.dy}\n")
+  }
+
+  list
+}
+
+pub fn pixels_in(bytes: [u8], area: Int) -> List<Pixel> {
+  map = 2880 + (8 * area).round_up(2880) + 2880
+  expect bytes.starts_with("SIMPLE") and bytes[map - 2880..].starts_with("XTENSION")
+  expect bytes.size == map + (2 * area).round_up(2880)
+  List.filled_by(area, at => {
+    stored = bytes.load_be64(2880 + 8 * at)
+    Pixel {
+      value: if stored == 1 << 63 { none } else { Int.wrap(stored) },
+      count: bytes.load_be16(map + 2 * at),
+    }
+  })
+}

@@ -26,12 +26,53 @@ pub fn Rules.frames_needed(self) -> Int { 2 * @trim + @min_frames }
 // up. Both are 0 if there were too few.
 pub data Averages { counts: [u16; lanes], means: [Mean; lanes] }
 
-// Takes a row for each frame, and leaves the rows sorted.
-pub fn of_rows(edit rows: [Row], sorter: Network, rules: Rules) -> Averages {
+const no_averages = Averages { counts: [0; lanes], means: [0; lanes] }
+
+// Takes a row for each frame, and may reorder each lane's values.
+pub inline fn of_rows(edit rows: [Row], sorter: Network, rules: Rules) -> Averages {
   require rows.size == sorter.inputs
 
+  if not may_have_average(rows, rules) { return no_averages }
   sorter.sort(edit rows)
-  of_sorted_rows(rows, rules)
+  if usable_lanes(rows[rows.size - 1], rules.saturation) == u32.max_value() {
+    of_usable_rows(rows[rules.trim..rows.size - rules.trim])
+  } else {
+    of_sorted_rows(rows, rules)
+  }
+}
+
+// Returns a bit for each lane.
+inline fn usable_lanes(row: Row, saturation: u16) -> u32 {
+  var usable: u32 = 0
+  for k in 0..lanes {
+    usable |= if row[k] < saturation { u32(1) << k } else { 0 }
+  }
+
+  usable
+}
+
+// False if so many of the first rows have nothing usable that the rest would be too few.
+inline fn may_have_average(rows: [Row], rules: Rules) -> Bool {
+  for at in 0..=rows.size - rules.frames_needed() {
+    if usable_lanes(rows[at], rules.saturation) != 0 { return true }
+  }
+
+  false
+}
+
+// The usual case, in which every lane averages the same rows.
+inline fn of_usable_rows(rows: [Row]) -> Averages {
+  require 1 <= rows.size <= network.max_inputs
+
+  var sums = [u32(0); lanes]
+  for row in rows {
+    for k in 0..lanes { sums[k] += u32(row[k]) }
+  }
+
+  count = u16(rows.size)
+  var means: [Mean; lanes] = [0; lanes]
+  for k in 0..lanes { means[k] = mean(sums[k], count) }
+  Averages { counts: [count; lanes], means }
 }
 
 // The unusable values have sorted to the end. So a value is clear of them, and of the `trim` usable
@@ -68,8 +109,10 @@ simd fn of_sorted_rows(rows: [Row], rules: Rules) -> Averages {
 }
 
 // Vectors can't divide integers, but this gives the same answer. A quotient that isn't exactly a
-// half is at least 2^-16 from one, and an F64's error is below 2^-28. A mean of u16s is never
-// clamped, but that's the conversion that vectors have.
+// half is at least 2^-16 from one, and an F64's error is below 2^-26, so adding 2^-17 more than a
+// half rounds every one the right way. Lanes with one count share the division. A mean of u16s is
+// never clamped, but that's the conversion that vectors have.
 inline fn mean(sum: u32, count: u16) -> Mean {
-  i32((F64(sum) * F64(fractions) / F64(count) + 0.5).to_int_clamped(0, max_mean))
+  scale = F64(fractions) / F64(count)
+  i32((F64(sum) * scale + (0.5 + 1.0 / 131_072.0)).to_int_clamped(0, max_mean))
 }

@@ -38,6 +38,7 @@ test "the longest burst of the brightest values doesn't overflow" {
   rows = List.filled(network.max_inputs, [u16(65_534); lanes])
   averages = of_sorted_rows(rows, Rules { saturation: 65_535, trim: 0, min_frames: 1 })
   expect averages == Averages { counts: [32_767; lanes], means: [65_534 * 256; lanes] }
+  expect of_usable_rows(rows) == averages
 }
 
 test "dividing floats rounds as dividing integers does" (whole: u16, rest: u16, size: MinFrames) {
@@ -45,8 +46,24 @@ test "dividing floats rounds as dividing integers does" (whole: u16, rest: u16, 
   expect mean(u32(sum), u16(size)) == (2 * 256 * sum + size) / (2 * size)
 }
 
+test "exact halves, and the quotients nearest to them, are rounded right" {
+  size = each(512, 1536, 25_088, 32_256, 32_767)
+  whole = each(0, 65_534)
+  for sum in whole * size..(whole + 1) * size {
+    expect mean(u32(sum), u16(size)) == (2 * 256 * sum + size) / (2 * size)
+  }
+}
+
 expect mean(1, 512) == 1
 expect mean(1, 513) == 0
+
+fn expect_plain(averages: Averages, rows: [Row], rules: Rules) {
+  for k in 0..lanes {
+    expected = plain.average_of(rows.map(row => row[k]), rules)
+    expect averages.counts[k] == (expected?.count else 0)
+    expect averages.means[k] == (expected?.mean else 0)
+  }
+}
 
 test "every lane matches a plain sort, in any order" (size: u8, saturation: Saturation, seed: u64) {
   var rng = random.new(seed), rows = List.filled(size % 40, [u16(0); lanes])
@@ -59,12 +76,7 @@ test "every lane matches a plain sort, in any order" (size: u8, saturation: Satu
 
   var shuffled = copy rows
   rng.shuffle(edit shuffled)
-  averages = of_rows(edit shuffled, Network(rows.size), rules)
-  for k in 0..lanes {
-    expected = plain.average_of(rows.map(row => row[k]), rules)
-    expect averages.counts[k] == (expected?.count else 0)
-    expect averages.means[k] == (expected?.mean else 0)
-  }
+  expect_plain(of_rows(edit shuffled, Network(rows.size), rules), rows, rules)
 }
 
 test "specks can't pull a pixel outside its clean values" (clean: [u8; 7], specks: [u16; 2]) {
@@ -73,4 +85,20 @@ test "specks can't pull a pixel outside its clean values" (clean: [u8; 7], speck
   expect count >= 3
   expect clean.any(value => 256 * Int(value) <= found)
   expect clean.any(value => 256 * Int(value) >= found)
+}
+
+test "a block with nothing to discard matches a plain sort" (size: u8, seed: u64) {
+  var rng = random.new(seed), rows = List.filled(size % 40, [u16(0); lanes])
+  rules = Rules { saturation: 65_535, trim: rng.below(6), min_frames: 1 + rng.below(4) }
+  for edit row in rows {
+    for edit value in row { value = u16(rng.below(65_535)) }
+  }
+
+  var sorted = copy rows
+  expect_plain(of_rows(edit sorted, Network(rows.size), rules), rows, rules)
+}
+
+test "the last frames alone can be just enough" {
+  expect of_pixel([1000, 1000, 4, 5, 6]) == (1, 5 * 256)
+  expect of_pixel([1000, 1000, 1000, 5, 6]) == (0, 0)
 }

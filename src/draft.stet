@@ -2,7 +2,8 @@
 import file_changes { SaveOptions }
 import file_details
 import io
-import system { FileId, OpenFile }
+import system { Disk, FileId, OpenFile }
+import tasks
 
 // A hidden file that will take the output's place.
 pub type Draft { file: FileId, path: Path }
@@ -19,7 +20,12 @@ pub fn save(path: Path, fill: fn(Draft) fails io.Error) {
   })
 }
 
+// Makes writes quicker, where the disk allows it. If there's no room, the writes will say so.
+pub fn Draft.reserve(self, size: Int) { _ = Disk.reserve(@file, 0, size) }
+
 pub fn Draft.write_at(self, at: Int, bytes: [u8]) {
+  // The cores never wait, so this is where they learn that another has failed.
+  if tasks.is_canceled() { fail io.error(@path, :canceled) }
   OpenFile.write_at(@file, at, bytes) catch reason { fail io.error(@path, reason) }
 }
 

@@ -55,8 +55,10 @@ pub fn Frame.read_aligned(self, first: Size, edit samples: [u8]) {
   })
 }
 
+// The handle's read blocks, which is quicker than letting other tasks run when there are none.
 fn Frame.read_fully(self, at: Int, edit into: [u8]) {
-  if @file.read_at(at, edit into) < into.size { fail @file.error(:changed) }
+  size = @file.handle.read(at, edit into) catch reason { fail @file.error(reason) }
+  if size < into.size { fail @file.error(:changed) }
 }
 
 simd fn widen(narrow: [u8], edit wide: [u8]) {

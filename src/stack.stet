@@ -85,7 +85,7 @@ pub fn Stack.divide(self, max_workers: Int) -> Division {
     workers: min(min(max_workers, cores.most_threads), blocks.ceil_div(band_blocks)),
     band_blocks,
     batch_blocks,
-    sync_bands: 32_768 / band_blocks,  // That's about 10 MB.
+    sync_bands: 65_536 / band_blocks,  // That's about 20 MB.
   }
 }
 
@@ -97,6 +97,7 @@ fn Stack.most_frames(self) -> Int {
 pub fn Stack.write(self, out: Draft, division: Division) -> List<Int> {
   longest = @bursts[0]
   layout = fits.Layout { shape: @shape }
+  out.reserve(layout.map_at(@shape.area()))
   for (at, bytes) in layout.framing(longest.exposure, longest.recipe.rules, longest.recipe.black) {
     out.write_at(at, bytes)
   }

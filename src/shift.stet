@@ -27,9 +27,8 @@ pub fn align<E>(
 
   // That also brought in the ends of neighboring rows, which are overwritten here.
   rows = overlap(shape.height, offset.dy, shape.height)
-  var at = 0
+  var at = 0, x = first % shape.width, y = first / shape.width
   while at < count {
-    (x, y) = ((first + at) % shape.width, (first + at) / shape.width)
     size = min(shape.width - x, count - at)
     edit row = samples[2 * at..2 * (at + size)]
     if rows.start <= y < rows.end {
@@ -40,7 +39,7 @@ pub fn align<E>(
       mark_outside(edit row)
     }
 
-    at += size
+    (at, x, y) = (at + size, 0, y + 1)
   }
 }
 
@@ -57,8 +56,9 @@ fn overlap(count: Size, shift: Int, limit: Int) -> Span {
   Span { start: (-shift).clamp(0, count), end: (limit - shift).clamp(0, count) }
 }
 
-fn mark_outside(edit samples: [u8]) {
-  require samples.size % 2 == 0
-
-  for at in 0..samples.size by 2 { samples.store_be16(at, average.outside) }
+// Both bytes of `average.outside` are 0xff. Most calls have nothing to mark.
+inline fn mark_outside(edit samples: [u8]) {
+  if not samples.is_empty() { samples.fill(0xff) }
 }
+
+expect average.outside == 0xffff

@@ -114,7 +114,7 @@ simd fn merge(
   require values.size == 8 * lanes, counts.size == 2 * lanes
 
   // A pixel that a longer exposure gave is never replaced.
-  tested claim every k in 0..lanes {
+  claim every k in 0..lanes {
     if old counts.load_be16(2 * k) > 0 {
       counts.load_be16(2 * k) == old counts.load_be16(2 * k)
         and values.load_be64(8 * k) == old values.load_be64(8 * k)
@@ -122,7 +122,7 @@ simd fn merge(
   }
 
   // Any other takes this burst's average and its count, or is marked if there's none.
-  tested claim every k in 0..lanes {
+  claim every k in 0..lanes {
     if old counts.load_be16(2 * k) == 0 {
       counts.load_be16(2 * k) == averages.counts[k]
         and Int.wrap(values.load_be64(8 * k))

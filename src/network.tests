@@ -1,9 +1,13 @@
-import arrays
 import random
 
 // Row `at` has bit `at` of the numbers from `first` on, one in each lane.
 fn bit_rows(first: Int, size: Int) -> List<Row> {
-  List.filled_by(size, at => arrays.filled_by(k => u16(((first + k) >> at) & 1)))
+  var rows = List.filled(size, [u16(0); lanes])
+  for at, edit row in rows {
+    for k in 0..lanes { row[k] = u16(((first + k) >> at) & 1) }
+  }
+
+  rows
 }
 
 // A network that sorts every input of zeros and ones sorts every input.

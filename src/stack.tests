@@ -7,6 +7,12 @@ import ./shift { Offset }
 
 with Fs, Disk, FileInfo, FileControl = FakeDisk.new()
 
+fn opened(shots: [Shot], shape: Shape, rules: Rules) -> Stack {
+  io.make_folders("in")
+  for at, shot in shots { io.save("in/{at}.pgm", samples.pgm_bytes(shot, shape, 4095)) }
+  open("in", plan.parse(samples.frame_list(shots)), rules, 100)
+}
+
 test "however cores divide the work, the result is the plain version's" (seed: u64) {
   var rng = random.new(seed)
   shape = Shape { width: 1 + rng.below(90), height: 1 + rng.below(5) }
@@ -21,9 +27,7 @@ test "however cores divide the work, the result is the plain version's" (seed: u
     offset: Offset { dx: i32(rng.below(7) - 3), dy: i32(rng.below(5) / 4) },
   })
 
-  io.make_folders("in")
-  for at, shot in shots { io.save("in/{at}.pgm", samples.pgm_bytes(shot, shape, 4095)) }
-  frames = open("in", plan.parse(samples.frame_list(shots)), rules, 100)
+  frames = opened(shots, shape, rules)
   division = Division {
     workers: 1 + rng.below(4),
     band_blocks: 1 + rng.below(5),
@@ -36,4 +40,46 @@ test "however cores divide the work, the result is the plain version's" (seed: u
   expected = plain.combine(shots, shape, rules, 100)
   expect samples.pixels_in(io.read("out.fits"), shape.area()) == expected
   expect given.sum() == expected.count(pixel => pixel.count > 0)
+}
+
+fn one_frame() -> Stack {
+  shot = Shot {
+    samples: List.filled_by(200, pixel => u16(pixel)),
+    millis: 1,
+    offset: Offset { dx: 0, dy: 0 },
+  }
+
+  opened([shot], Shape { width: 50, height: 4 }, Rules { saturation: 4000, trim: 0, min_frames: 1 })
+}
+
+fn Stack.save_on_three_cores(self, path: Path) {
+  division = Division { workers: 3, band_blocks: 1, batch_blocks: 1, sync_bands: 1 }
+  draft.save(path, out => { _ = @write(out, division) })
+}
+
+test "a disk that fails under several cores leaves the old output or the whole new one" {
+  frames = one_frame()
+  frames.save_on_three_cores("whole.fits")
+  io.save("out.fits", "an earlier result")
+  var has_failed = false
+  simulate(() => {
+    frames.save_on_three_cores("out.fits") catch _ { has_failed = true }
+  })
+
+  saved = io.read("out.fits")
+  expect saved == io.read("whole.fits") or (has_failed and saved == "an earlier result".bytes)
+}
+
+test "a frame that shrinks under one core stops the save, and is named" {
+  frames = one_frame()
+  io.open_to_write("in/0.pgm").resize(300)
+  simulate(only: [], () => {
+    expect frames.save_on_three_cores("out.fits") fails io.Error {
+      path: "in/0.pgm",
+      reason: :changed,
+      ..,
+    }
+  })
+
+  expect not io.exists("out.fits")
 }

@@ -55,11 +55,11 @@ OUT is one FITS file, which is replaced whole or not at all. It has two images o
 The exit code is 1 if a file is wrong or can't be read or written, and 2 for a wrong command line.
 
 ## Speed
-On four cores with AVX-512, 80 frames of 24 megapixels (3.8 GB, in five bursts) took 0.3 s from the system's cache and 2 s from disk, in about 65 MB of memory.
+On four cores with AVX-512, 210 frames of 24 megapixels (10 GB, in seven bursts of 30) took 0.17 s from the system's cache and 3 to 4 s from disk, in about 10 MB of memory. An eighth of the longest exposure was saturated. Shorter exposures are read only where they're needed, and about two thirds of the time is the system's work of reading frames and saving the result.
 
 ## What's proved, and what's tested
 Proved for every input:
-- Merging a burst's averages into a block of pixels never replaces one that already has a value. Each of the others takes that burst's average and count, or stays marked if there's none. Finding the blocks that need a burst is only tested.
+- Merging a burst's averages into a block of pixels never replaces one that already has a value. Each of the others takes that burst's average and count, or is marked if there's none. Finding the blocks that need a burst, and writing them to their places in the file, are only tested.
 - Scaling an average by a given ratio rounds to the nearest integer, never overflows, never gives the mark, and keeps any light above black.
 - The range of positions that's worked out to lie inside a shifted frame is exact. Blanking the samples outside it is only tested.
 - No PGM header can crash the code that parses it.
@@ -67,6 +67,7 @@ Proved for every input:
 Only tested:
 - The networks sort. Those of up to 20 inputs are tried on every input of zeros and ones, which settles them, and longer ones on random values.
 - Saturated values and outside positions stay out of averages, the longest usable exposure is chosen, the order of frames changes nothing, and the result equals a plain sort's. Whole outputs are compared with plain versions in Stet and in Python, and full-size ones at a sample of pixels.
+- The result is the same however the cores divide the work.
 - Specks vanish from the made-up eclipse, and its faintest light comes out right on average.
 - The output never replaces an input, and a kill, a power cut or a failing disk never leaves half of it.
 - The FITS layout is checked by the tests' own reader. It hasn't been opened in an astronomy program.

@@ -24,11 +24,18 @@ pub fn save(path: Path, fill: fn(Draft) fails io.Error) {
 pub fn Draft.reserve(self, size: Int) { _ = Disk.reserve(@file, 0, size) }
 
 pub fn Draft.write_at(self, at: Int, bytes: [u8]) {
+  claim if succeeds { OpenFile.write_at(_, at, bytes) returned _ }
+  claim if succeeds { OpenFile.write_at never failed }
+
   // The cores never wait, so this is where they learn that another has failed.
   if tasks.is_canceled() { fail io.error(@path, :canceled) }
   OpenFile.write_at(@file, at, bytes) catch reason { fail io.error(@path, reason) }
 }
 
 pub fn Draft.sync(self) {
+  // A system may report a lost write only once, so no failure can be ignored, or tried again.
+  claim if succeeds { OpenFile.sync returned _ }
+  claim if succeeds { OpenFile.sync never failed }
+
   OpenFile.sync(@file) catch reason { fail io.error(@path, reason) }
 }

@@ -1,6 +1,7 @@
 // stacker FOLDER OUT --saturation LEVEL
 import cli
 import cores
+import file_changes
 import io
 import system
 import ./average { MinFrames, Rules, Saturation }
@@ -27,6 +28,10 @@ Options is cli.Cli {
   saturation as "--saturation LEVEL"
   black as "--black LEVEL"
 }
+
+// The output is only replaced once all of it has been written, and no other file is changed.
+claim before file_changes.PendingFile.commit { Stack.write returned _ }
+claim never uses files except [files.read, draft.save, Stack.write]
 
 fn run(options: Options) {
   folder = options.folder.path()

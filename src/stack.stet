@@ -105,6 +105,11 @@ pub fn Stack.write(self, out: Draft, division: Division) -> List<Int> {
   bands = @shape.area().ceil_div(division.band_blocks * lanes)
   with Progress = Tally { given: List.filled(@bursts.size, 0) } {
     cores.each(division.workers + Int(bands > division.sync_bands), core => {
+      // No core ignores a failure of the disk, and `cores.each` fails if any core does.
+      claim if succeeds { Draft.sync never failed }
+      claim if succeeds { Draft.write_at never failed }
+      claim if succeeds { Frame.read_fully never failed }
+
       if core < division.workers {
         @write_bands(out, layout, division)
       } else {
@@ -118,6 +123,8 @@ pub fn Stack.write(self, out: Draft, division: Division) -> List<Int> {
 
 // Has the disk store the output while the rest is worked out, so the save's own sync is short.
 fn sync_early(out: Draft, bands: Int, sync_bands: Int) {
+  claim if succeeds { Draft.sync never failed }
+
   var synced = 0
   loop {
     started = Progress.bands_started()
@@ -133,6 +140,9 @@ fn sync_early(out: Draft, bands: Int, sync_bands: Int) {
 
 // One core's work. It takes bands until there are none left, and writes each to its place.
 fn Stack.write_bands(self, out: Draft, layout: fits.Layout, division: Division) {
+  claim if succeeds { Draft.write_at never failed }
+  claim if succeeds { Frame.read_fully never failed }
+
   area = @shape.area()
   band_pixels = division.band_blocks * lanes
   var buffer = List.filled(@most_frames() * frame_stride(division.batch_blocks), u8(0))

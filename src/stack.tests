@@ -1,6 +1,6 @@
 import io
 import random
-import system { FakeDisk }
+import system { FakeDisk, FsError }
 import ./plain { Shot }
 import ./samples
 import ./shift { Offset }
@@ -68,6 +68,34 @@ test "a disk that fails under several cores leaves the old output or the whole n
 
   saved = io.read("out.fits")
   expect saved == io.read("whole.fits") or (has_failed and saved == "an earlier result".bytes)
+}
+
+// As on Linux, the sync that fails loses what was written, and the next one succeeds.
+test "a sync that fails just once stops the save, whichever core makes it" {
+  frames = one_frame()
+  io.save("out.fits", "an earlier result")
+  Disk.failing_syncs = 1
+  simulate(only: [], () => {
+    expect frames.save_on_three_cores("out.fits") fails io.Error { reason: :other, .. }
+  })
+
+  Disk.drop_cache()
+  expect io.read_text("out.fits") == "an earlier result"
+}
+
+test "an early sync's failure is reported, whatever its reason" {
+  reason = each(FsError.other, :full, :busy, :read_only, :invalid, :unsupported)
+  io.save("out.fits", "an earlier result")
+  with Progress = Tally { started: 1, given: [] } {
+    expect draft.save("out.fits", out => {
+      out.write_at(0, "a band that's lost")
+      Disk.sync.answer_next(:failed(reason))
+      tasks.limit_waits(10ms, () => sync_early(out, 2, 1))
+    }) fails io.Error { path: "out.fits", reason: reason, .. }
+  }
+
+  expect io.read_text("out.fits") == "an earlier result"
+  expect io.list_names(".") == ["out.fits"]
 }
 
 test "a frame that shrinks under one core stops the save, and is named" {

@@ -1,10 +1,27 @@
 // Sorting networks that sort many pixels' values at once, one pixel in each vector lane.
+import ./proofs/batcher { after_layer, after_steps, are_runs_sorted, is_ascending, is_ready }
 
 // How many pixels are sorted side by side, which is one vector with AVX-512.
 pub const lanes = 32
 
 // One frame's values for neighboring pixels.
 pub type Row = [u16; lanes]
+
+// One pixel's values.
+pub spec fn lane(rows: [Row], k: Int) -> [u16] {
+  require 0 <= k < lanes
+  claim result.size == rows.size
+  claim every at in 0..rows.size { result[at] == rows[at][k] }
+
+  rows.map(row => row[k])
+}
+
+// Whether each lane has the values that it had before, in order.
+pub spec fn is_sorted_from(rows: [Row], before: [Row]) -> Bool {
+  every k in 0..lanes {
+    is_ascending(lane(rows, k)) and is_permutation(lane(rows, k), lane(before, k))
+  }
+}
 
 // Leaves the smaller value in row `low`, and the larger in row `high`.
 data Comparator { low: u16, high: u16 } where low < high
@@ -46,6 +63,10 @@ pub fn Network.new(inputs: InputCount) -> Network {
 
 // Whether merging two runs of this length compares input `low` with the one `distance` above it.
 inline fn is_compared(low: Int, run: Int, distance: Int) -> Bool {
+  claim if low >= 0 and run >= 1 and distance >= 1 {
+    result == batcher.compares(low, run, distance)
+  }
+
   is_same_merge = low / (2 * run) == (low + distance) / (2 * run)
   is_same_merge and (distance == run or low / distance % 2 == 1)
 }
@@ -80,20 +101,42 @@ pub simd fn Network.sort(self, edit rows: [Row]) {
 // Runs the network for `n` inputs in registers. Any missing rows count as larger than the others.
 simd fn sort_group<n>(edit rows: [Row]) {
   require n - 4 < rows.size <= n
+  claim is_sorted_from(rows, old rows)
 
   var wires = [[u16.max_value(); lanes]; n]
   for at in 0..n {
+    invariant every i in 0..n {
+      wires[i] == if i < at and i < rows.size { rows[i] } else { [u16.max_value(); lanes] }
+    }
+
     if at <= n - 4 or at < rows.size { wires[at] = rows[at] }
   }
 
+  spec loaded = wires
   sort_wires(edit wires)
   for at in 0..n {
+    invariant every i in 0..min(at, rows.size) { rows[i] == wires[i] }
+
     if at <= n - 4 or at < rows.size { rows[at] = wires[at] }
+  }
+
+  prove every k in 0..lanes {
+    is_ascending(lane(rows, k)) and is_permutation(lane(rows, k), lane(old rows, k))
+  } by {
+    batcher.padding_stays_last(lane(old rows, k), lane(loaded, k), lane(wires, k))
+    prove lane(rows, k) == lane(wires, k)[..rows.size]
   }
 }
 
 // The layers are written out so that each one's loop unrolls to nothing but its comparators.
 inline fn sort_wires<n>(edit wires: [Row; n]) {
+  proved require n <= group_size
+  claim is_sorted_from(wires, old wires)
+
+  prove every k in 0..lanes { are_runs_sorted(lane(wires, k), 1) } by {
+    batcher.single_values_are_sorted(lane(wires, k))
+  }
+
   run_layer(edit wires, 1, 1)
 
   run_layer(edit wires, 2, 2)
@@ -113,16 +156,48 @@ inline fn sort_wires<n>(edit wires: [Row; n]) {
   run_layer(edit wires, 16, 4)
   run_layer(edit wires, 16, 2)
   run_layer(edit wires, 16, 1)
+  prove every k in 0..lanes { is_ascending(lane(wires, k)) } by {
+    batcher.one_run_is_all(lane(wires, k), group_size)
+  }
 }
 
 inline fn run_layer<n>(edit wires: [Row; n], run: Int, distance: Int) {
+  proved require batcher.is_power_of_two(run), batcher.is_power_of_two(distance), distance <= run
+  proved require every k in 0..lanes { is_ready(lane(wires, k), run, distance) }
+  claim every k in 0..lanes { is_ready(lane(wires, k), run, distance / 2) }
+  claim every k in 0..lanes { is_permutation(lane(wires, k), lane(old wires, k)) }
+
   for low in 0..n - distance {
+    invariant every k in 0..lanes {
+      lane(wires, k) == after_steps(lane(old wires, k), run, distance, low)
+    }
+
     if is_compared(low, run, distance) {
+      spec before = wires
+
       // One loop for both compiles to a third more instructions.
       a = wires[low]
       b = wires[low + distance]
       for k in 0..lanes { wires[low][k] = min(a[k], b[k]) }
       for k in 0..lanes { wires[low + distance][k] = max(a[k], b[k]) }
+      proof lanes_are_exchanged(before, wires, low, low + distance)
     }
+  }
+
+  prove every k in 0..lanes { is_ready(lane(wires, k), run, distance / 2) } by {
+    batcher.layer_makes_progress(lane(old wires, k), run, distance)
+  }
+}
+
+proof fn lanes_are_exchanged(before: [Row], after: [Row], low: Int, high: Int) {
+  require 0 <= low < high < before.size, after.size == before.size
+  require every k in 0..lanes {
+    after[low][k] == min(before[low][k], before[high][k])
+      and after[high][k] == max(before[low][k], before[high][k])
+  }
+
+  require every at in 0..before.size { at == low or at == high or after[at] == before[at] }
+  claim every k in 0..lanes {
+    lane(after, k) == batcher.exchanged(lane(before, k), low, high)
   }
 }

@@ -1,4 +1,6 @@
 // Sorting networks that sort many pixels' values at once, one pixel in each vector lane.
+part proofs/network
+
 import ./proofs/batcher { after_layer, after_steps, are_runs_sorted, is_ascending, is_ready }
 
 // How many pixels are sorted side by side, which is one vector with AVX-512.
@@ -37,6 +39,23 @@ const group_size = 32
 // A series of compare-and-swap steps that depends only on the number of inputs. The steps that sort
 // each group of inputs are compiled in, so `comparators` has just those that merge the groups.
 pub type Network { pub readonly inputs: InputCount, comparators: List<Comparator> }
+  // The comparators finish sorting any input whose groups are sorted.
+  claim every xs: List<u16> {
+    if has_sorted_groups(xs, @inputs) { is_ascending(applied(@comparators, xs)) }
+  }
+
+spec fn has_sorted_groups(xs: [u16], inputs: Int) -> Bool {
+  xs.size == inputs and are_runs_sorted(xs, group_size)
+}
+
+// What these steps make of one lane.
+spec fn applied(comparators: [Comparator], xs: [u16]) -> [u16] {
+  claim result.size == xs.size
+  claim is_permutation(result, xs)
+
+  last = comparators.last() else return xs
+  batcher.exchanged(applied(comparators[..comparators.size - 1], xs), last.low, last.high)
+}
 
 // Builds Batcher's odd-even merge sort, which merges sorted runs of 1, 2, 4... inputs. It leaves
 // out the steps that reach past the last input, as if the missing inputs were larger than any
@@ -44,18 +63,40 @@ pub type Network { pub readonly inputs: InputCount, comparators: List<Comparator
 pub fn Network.new(inputs: InputCount) -> Network {
   var comparators = List<Comparator>(), run = group_size
   while run < inputs {
+    invariant batcher.is_power_of_two(run) and lead_to(comparators, inputs, run, run)
+
     var distance = run
     while distance >= 1 {
+      invariant distance == 0 or (batcher.is_power_of_two(distance) and distance <= run)
+      invariant lead_to(comparators, inputs, run, distance)
+
+      spec earlier = comparators
       for low in 0..inputs - distance {
+        invariant every xs: List<u16> {
+          applied(comparators, xs) == after_steps(applied(earlier, xs), run, distance, low)
+        }
+
         if is_compared(low, run, distance) {
           comparators.push(Comparator { low: u16(low), high: u16(low + distance) })
         }
+      }
+
+      prove every xs: List<u16> {
+        if has_sorted_groups(xs, inputs) { is_ready(applied(comparators, xs), run, distance / 2) }
+      } by {
+        batcher.layer_makes_progress(applied(earlier, xs), run, distance)
       }
 
       distance /= 2
     }
 
     run *= 2
+  }
+
+  prove every xs: List<u16> {
+    if has_sorted_groups(xs, inputs) { is_ascending(applied(comparators, xs)) }
+  } by {
+    batcher.one_run_is_all(applied(comparators, xs), run)
   }
 
   Network { inputs, comparators }
@@ -74,8 +115,12 @@ inline fn is_compared(low: Int, run: Int, distance: Int) -> Bool {
 // Sorts each lane, so that its smallest value ends up in the first row.
 pub simd fn Network.sort(self, edit rows: [Row]) {
   require rows.size == @inputs
+  claim is_sorted_from(rows, old rows)
 
   for start in 0..rows.size by group_size {
+    invariant start % group_size == 0 and has_groups_sorted_below(rows, old rows, start)
+
+    spec before = rows
     edit group = rows[start..min(start + group_size, rows.size)]
     match group.size {
       0..=4 => sort_group<4>(edit group)
@@ -87,14 +132,29 @@ pub simd fn Network.sort(self, edit rows: [Row]) {
       25..=28 => sort_group<28>(edit group)
       else => sort_group<32>(edit group)
     }
+
+    proof one_more_group(old rows, before, rows, start)
   }
 
-  for comparator in @comparators {
+  spec grouped = rows
+  prove has_groups_sorted_below(rows, old rows, rows.size)
+  prove every k in 0..lanes { has_sorted_groups(lane(rows, k), @inputs) } by {
+    groups_are_runs(lane(rows, k))
+  }
+
+  for _done, comparator in @comparators {
+    invariant every k in 0..lanes {
+      lane(rows, k) == applied(@comparators[.._done], lane(grouped, k))
+    }
+
+    spec before = rows
     rows.edit_two(comparator.low, comparator.high, (edit low, edit high) => {
       for k in 0..lanes {
         (low[k], high[k]) = (min(low[k], high[k]), max(low[k], high[k]))
       }
     })
+
+    proof lanes_are_exchanged(before, rows, comparator.low, comparator.high)
   }
 }
 
@@ -186,18 +246,5 @@ inline fn run_layer<n>(edit wires: [Row; n], run: Int, distance: Int) {
 
   prove every k in 0..lanes { is_ready(lane(wires, k), run, distance / 2) } by {
     batcher.layer_makes_progress(lane(old wires, k), run, distance)
-  }
-}
-
-proof fn lanes_are_exchanged(before: [Row], after: [Row], low: Int, high: Int) {
-  require 0 <= low < high < before.size, after.size == before.size
-  require every k in 0..lanes {
-    after[low][k] == min(before[low][k], before[high][k])
-      and after[high][k] == max(before[low][k], before[high][k])
-  }
-
-  require every at in 0..before.size { at == low or at == high or after[at] == before[at] }
-  claim every k in 0..lanes {
-    lane(after, k) == batcher.exchanged(lane(before, k), low, high)
   }
 }

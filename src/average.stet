@@ -1,5 +1,9 @@
 // Averages each pixel's values across a burst, without the saturated values and the extremes.
-import ./network { InputCount, Network, Row, lanes }
+part proofs/average
+
+import ./model
+import ./network { InputCount, Network, Row, lane, lanes }
+import ./proofs/batcher { is_ascending }
 
 // Averages are kept in 256ths of a sensor count, because the outer corona can be fainter than one.
 pub const fractions = 256
@@ -26,15 +30,36 @@ pub fn Rules.frames_needed(self) -> Int { 2 * @trim + @min_frames }
 // up. Both are 0 if there were too few.
 pub data Averages { counts: [u16; lanes], means: [Mean; lanes] }
 
+// Whether this lane is the average of just these values.
+pub spec fn Averages.is_of(self, k: Int, values: [u16]) -> Bool {
+  require 0 <= k < lanes
+
+  @counts[k] == values.size and @means[k] == model.mean(values.sum(), values.size)
+}
+
 const no_averages = Averages { counts: [0; lanes], means: [0; lanes] }
 
 // Takes a row for each frame, and may reorder each lane's values.
 pub inline fn of_rows(edit rows: [Row], sorter: Network, rules: Rules) -> Averages {
   require rows.size == sorter.inputs
+  claim every k in 0..lanes { result.is_of(k, model.kept(lane(old rows, k), rules)) }
 
   if not may_have_average(rows, rules) { return no_averages }
   sorter.sort(edit rows)
+  prove every k in 0..lanes {
+    model.kept(lane(old rows, k), rules) == kept_of_sorted(lane(rows, k), rules)
+  } by {
+    sorting_can_come_first(lane(old rows, k), lane(rows, k), rules)
+  }
+
   if usable_lanes(rows[rows.size - 1], rules.saturation) == u32.max_value() {
+    prove every k in 0..lanes {
+      kept_of_sorted(lane(rows, k), rules) == lane(rows[rules.trim..rows.size - rules.trim], k)
+    } by {
+      usable_values_come_first(lane(rows, k), rules)
+      prove lane(rows, k)[rows.size - 1] < rules.saturation
+    }
+
     of_usable_rows(rows[rules.trim..rows.size - rules.trim])
   } else {
     of_sorted_rows(rows, rules)
@@ -43,6 +68,14 @@ pub inline fn of_rows(edit rows: [Row], sorter: Network, rules: Rules) -> Averag
 
 // Returns a bit for each lane.
 inline fn usable_lanes(row: Row, saturation: u16) -> u32 {
+  claim if result == 0 {
+    every k in 0..lanes { row[k] >= saturation }
+  }
+
+  claim if result == u32.max_value() {
+    every k in 0..lanes { row[k] < saturation }
+  }
+
   var usable: u32 = 0
   for k in 0..lanes {
     usable |= if row[k] < saturation { u32(1) << k } else { 0 }
@@ -53,8 +86,22 @@ inline fn usable_lanes(row: Row, saturation: u16) -> u32 {
 
 // False if so many of the first rows have nothing usable that the rest would be too few.
 inline fn may_have_average(rows: [Row], rules: Rules) -> Bool {
+  proved require rows.size <= network.max_inputs
+  claim if result { rows.size >= rules.frames_needed() }
+  claim if not result {
+    every k in 0..lanes { model.kept(lane(rows, k), rules).size == 0 }
+  }
+
   for at in 0..=rows.size - rules.frames_needed() {
+    invariant every i in 0..at {
+      every k in 0..lanes { rows[i][k] >= rules.saturation }
+    }
+
     if usable_lanes(rows[at], rules.saturation) != 0 { return true }
+  }
+
+  prove every k in 0..lanes { model.kept(lane(rows, k), rules).size == 0 } by {
+    too_few_are_left(lane(rows, k), rules)
   }
 
   false
@@ -63,9 +110,13 @@ inline fn may_have_average(rows: [Row], rules: Rules) -> Bool {
 // The usual case, in which every lane averages the same rows.
 inline fn of_usable_rows(rows: [Row]) -> Averages {
   require 1 <= rows.size <= network.max_inputs
+  claim every k in 0..lanes { result.is_of(k, lane(rows, k)) }
 
   var sums = [u32(0); lanes]
-  for row in rows {
+  for _done, row in rows {
+    invariant every k in 0..lanes { sums[k] == lane(rows, k)[.._done].sum() }
+    invariant every k in 0..lanes { sums[k] <= 65_535 * _done }
+
     for k in 0..lanes { sums[k] += u32(row[k]) }
   }
 
@@ -79,13 +130,28 @@ inline fn of_usable_rows(rows: [Row]) -> Averages {
 // ones before them, just when the value `trim` rows further on is usable.
 simd fn of_sorted_rows(rows: [Row], rules: Rules) -> Averages {
   require rows.size <= network.max_inputs
+  proved require every k in 0..lanes { is_ascending(lane(rows, k)) }
+  claim every k in 0..lanes { result.is_of(k, kept_of_sorted(lane(rows, k), rules)) }
 
   saturation: u16 = rules.saturation
   var sums = [u32(0); lanes], counts = [u16(0); lanes]
   for at in rules.trim..rows.size - rules.trim {
+    invariant every k in 0..lanes {
+      adds_up(middle(lane(rows, k), rules, at), sums[k], counts[k])
+    }
+
     row = rows[at]
     further = rows[at + rules.trim]
     for k in 0..lanes {
+      invariant every j in 0..k {
+        adds_up(middle(lane(rows, j), rules, at + 1), sums[j], counts[j])
+      }
+
+      invariant every j in k..lanes {
+        adds_up(middle(lane(rows, j), rules, at), sums[j], counts[j])
+      }
+
+      proof middle_grows(lane(rows, k), rules, at)
       is_kept = further[k] < saturation
       value = row[k]
 
@@ -93,6 +159,10 @@ simd fn of_sorted_rows(rows: [Row], rules: Rules) -> Averages {
       sums[k] = sums[k] +% u32(if is_kept { value } else { 0 })
       counts[k] = counts[k] +% u16(if is_kept { 1 } else { 0 })
     }
+  }
+
+  prove every k in 0..lanes {
+    adds_up(middle(lane(rows, k), rules, rows.size), sums[k], counts[k])
   }
 
   min_frames = u16(rules.min_frames)
@@ -113,6 +183,16 @@ simd fn of_sorted_rows(rows: [Row], rules: Rules) -> Averages {
 // half rounds every one the right way. Lanes with one count share the division. A mean of u16s is
 // never clamped, but that's the conversion that vectors have.
 inline fn mean(sum: u32, count: u16) -> Mean {
+  proved require 1 <= count <= network.max_inputs, sum <= 65_535 * count
+  claim result == model.mean(sum, count)
+
+  proof quotient_bound(512 * sum + count, 2 * count, max_mean + 1)
+  proof floats_round_as_integers(
+    sum,
+    count,
+    u32(model.mean(sum, count)),
+    u16((512 * sum + count) % (2 * count)),
+  )
   scale = F64(fractions) / F64(count)
   i32((F64(sum) * scale + (0.5 + 1.0 / 131_072.0)).to_int_clamped(0, max_mean))
 }

@@ -14,7 +14,7 @@ SPEC.md is a brief, so these were decided without the owner.
 3. Reordering the frames within a burst changes no output integer.
 4. Each pixel comes from the longest exposure that has enough usable values there, and the map says how many were averaged. If no exposure has enough, the pixel is marked.
 5. The result is exactly the one that a plain sort gives.
-6. A speck that crosses a pixel in no more frames than are trimmed can't pull it outside the range of the clean frames, and light fainter than one count isn't rounded away.
+6. A speck that crosses a pixel in no more of a burst's frames than are trimmed can't pull it outside the range of the clean frames, and light fainter than one count isn't rounded away. The clean frames are those of the exposure that the pixel comes from under rule 4, which have a usable value there and no speck. Their range is on the picture's scale. So if a saturated speck leaves a burst with too few values, it's the shorter exposure's clean frames that count: with 1 s frames of 100, 101 and a speck, and 1/100 s frames of 1, 2 and 3, the range is 100 to 300, and the pixel is 200.
 7. A run never damages my frames, and never leaves half a result.
 
 ## Other rules

@@ -96,6 +96,41 @@ test "random expeditions match the plain version, in any order" (seed: u64) with
   })
 }
 
+// Stacks a single pixel from its values in frames of 1 s and of 1/100 s, saturated at 1,000.
+fn stack_pixel(long: [u16], short: [u16]) -> Pixel {
+  still = Offset { dx: 0, dy: 0 }
+  shots = long.map(value => Shot { millis: 1000, offset: still, samples: [value] })
+    + short.map(value => Shot { millis: 10, offset: still, samples: [value] })
+  write_shots(shots, Shape { width: 1, height: 1 })
+  expect run_command("in out.fits --saturation 1000").exit_code == 0
+  output_pixels(1)[0]
+}
+
+test "with no frame to spare, a speck that isn't saturated is still trimmed" with scenarios {
+  (speck, value) = each((u16(0), 100), (u16(999), 101))
+  with_tool(() => {
+    expect stack_pixel([100, 101, speck], [1, 2, 3]) == Pixel { value: value * 256, count: 1 }
+  })
+}
+
+test "a saturated speck can hand a pixel to a shorter exposure's clean frames" with scenarios {
+  with_tool(() => {
+    expect stack_pixel([100, 101, 4095], [1, 2, 3]) == Pixel { value: 200 * 256, count: 1 }
+
+    // Those bound it even if their own burst has a speck, unless that leaves too few there too.
+    expect stack_pixel([100, 101, 4095], [2, 3, 0]) == Pixel { value: 200 * 256, count: 1 }
+    expect stack_pixel([100, 101, 4095], [2, 3, 999]) == Pixel { value: 300 * 256, count: 1 }
+    expect stack_pixel([100, 101, 4095], [2, 3, 4095]) == Pixel { value: none, count: 0 }
+  })
+}
+
+test "a dark speck can hand a pixel to a longer exposure's clean frames" with scenarios {
+  with_tool(() => {
+    expect stack_pixel([998, 999, 1000], [9, 10, 11]) == Pixel { value: 1000 * 256, count: 1 }
+    expect stack_pixel([998, 999, 5], [9, 10, 11]) == Pixel { value: 998 * 256, count: 1 }
+  })
+}
+
 fn expect_refusal(command: Str, message: Str) {
   expect run_command(command) == CommandResult { exit_code: 1, stderr: "stacker: {message}\n" }
   expect read_file_bytes("out.fits") is none

@@ -1,6 +1,10 @@
 // README.md's rules for one pixel, with a plain sort. The claims compare the program with these, so
 // they call none of its code. None of this is compiled.
+part proofs/model
+
 import ./average { Rules }
+import ./network { max_inputs }
+import ./proofs/batcher { is_ascending }
 
 // The values that are averaged, out of all that one burst has for a pixel. It's empty if there are
 // too few.
@@ -13,4 +17,86 @@ pub spec fn kept(values: [u16], rules: Rules) -> [u16] {
 // In 256ths of a count, with halves rounded up. It's 0 if there are no values.
 pub spec fn mean(sum: Int, count: Int) -> Int {
   if count <= 0 { 0 } else { (2 * 256 * sum + count) / (2 * count) }
+}
+
+// What the picture and the map hold.
+pub spec data Pixel { value: Int, count: Int }
+
+pub spec fn marked() -> Pixel { Pixel { value: -(1 << 63), count: 0 } }
+
+// Takes black from a mean, and brings it to the longest exposure by a gain in 65,536ths.
+pub spec fn scaled(level: Int, black: Int, gain: Int) -> Int {
+  ((level - 256 * black) * gain + 32_768).floor_div(65_536)
+}
+
+// The pixel that one burst would give.
+pub spec fn from_burst(values: [u16], rules: Rules, black: Int, gain: Int) -> Pixel {
+  left = kept(values, rules)
+  if left.size == 0 { return marked() }
+  Pixel { value: scaled(mean(left.sum(), left.size), black, gain), count: left.size }
+}
+
+// Rule 1. No saturated value is averaged, and a frame that has one might as well not be there.
+pub proof fn saturated_values_are_ignored(earlier: [u16], value: u16, later: [u16], rules: Rules) {
+  require earlier.size + later.size < max_inputs, value >= rules.saturation
+  claim kept(earlier + [value] + later, rules) == kept(earlier + later, rules)
+  claim every other in kept(earlier + later, rules) { other < rules.saturation }
+}
+
+// Rule 3. The order of a burst's frames doesn't matter.
+pub proof fn order_is_ignored(
+  values: [u16],
+  reordered: [u16],
+  rules: Rules,
+  black: Int,
+  gain: Int,
+) {
+  require values.size <= max_inputs, is_permutation(values, reordered)
+  claim from_burst(values, rules, black, gain) == from_burst(reordered, rules, black, gain)
+
+  permutation_filter(values, reordered, value => value < rules.saturation)
+  prove values.filter(value => value < rules.saturation).sorted()
+    == reordered.filter(value => value < rules.saturation).sorted()
+}
+
+// Rule 6. If a burst gives a pixel, it's within the range of that burst's own usable clean values,
+// whether the specks are dark, bright or saturated.
+pub proof fn specks_stay_in_range(
+  clean: [u16],
+  specks: [u16],
+  low: u16,
+  high: u16,
+  rules: Rules,
+  black: Int,
+  gain: Int,
+) {
+  require clean.size + specks.size <= max_inputs, specks.size <= rules.trim, gain > 0
+  require every value in clean { value >= rules.saturation or low <= value <= high }
+
+  spec pixel = from_burst(clean + specks, rules, black, gain)
+  claim if pixel.count > 0 {
+    scaled(256 * low, black, gain) <= pixel.value <= scaled(256 * high, black, gain)
+  }
+
+  left = kept(clean + specks, rules)
+  if left.size > 0 {
+    specks_are_trimmed(clean, specks, low, high, rules)
+    mean_is_in_range(left, low, high)
+    scaling_is_monotonic(256 * low, mean(left.sum(), left.size), black, gain)
+    scaling_is_monotonic(mean(left.sum(), left.size), 256 * high, black, gain)
+  }
+}
+
+// Rule 6. Light shows if the values that are kept average a 512th of a count above black.
+pub proof fn faint_light_is_kept(values: [u16], rules: Rules, black: u16, gain: Int) {
+  require values.size <= max_inputs, gain >= 65_536
+
+  spec left = kept(values, rules)
+  claim if left.size > 0 and 512 * (left.sum() - black * left.size) >= left.size {
+    from_burst(values, rules, black, gain).value > 0
+  }
+
+  if left.size > 0 {
+    quotient_bound(512 * left.sum() + left.size, 2 * left.size, 256 * black + 1)
+  }
 }

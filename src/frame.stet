@@ -1,5 +1,8 @@
 // An open frame, whose samples are read a stretch at a time.
 import io
+import system
+import ./average
+import ./model
 import ./pgm { Header }
 import ./shift { Offset }
 
@@ -41,8 +44,28 @@ fn read_header(file: io.File) -> Header {
   }
 }
 
+// Whether every read of the frame so far has agreed with these contents of its file.
+pub spec fn Frame.holds(self, contents: [u8]) -> Bool {
+  every Frame.read_fully(frame, at, into) returned _ {
+    frame.file.name != @file.name or appears_at(contents, into, at)
+  }
+}
+
+// What the frame has for a pixel of the picture, if its file has these contents.
+pub spec fn Frame.value_at(self, contents: [u8], pixel: Int) -> u16 {
+  source = model.source(@header.shape, @offset, pixel) else return average.outside
+  model.sample(contents, @header, source)
+}
+
 // Fills `samples` as `shift.align` does.
 pub fn Frame.read_aligned(self, first: Size, edit samples: [u8]) {
+  claim never uses files except [files.read]
+  claim every contents: List<u8> {
+    if succeeds and @holds(contents) {
+      every i in 0..samples.size / 2 { samples.load_be16(2 * i) == @value_at(contents, first + i) }
+    }
+  }
+
   shift.align(@header.shape, @offset, first, edit samples, (start, edit into) => {
     at = @header.size + start * @header.sample_bytes()
     if @header.sample_bytes() == 2 {
@@ -57,12 +80,19 @@ pub fn Frame.read_aligned(self, first: Size, edit samples: [u8]) {
 
 // The handle's read blocks, which is quicker than letting other tasks run when there are none.
 fn Frame.read_fully(self, at: Int, edit into: [u8]) {
+  claim if succeeds {
+    any system.OpenFile.read(_, from, bytes) returned size {
+      from == at and bytes == into and size >= into.size
+    }
+  }
+
   size = @file.handle.read(at, edit into) catch reason { fail @file.error(reason) }
   if size < into.size { fail @file.error(:changed) }
 }
 
 simd fn widen(narrow: [u8], edit wide: [u8]) {
   require wide.size == 2 * narrow.size
+  claim every at in 0..narrow.size { wide.load_be16(2 * at) == narrow[at] }
 
   for at, sample in narrow { wide.store_be16(2 * at, sample) }
 }

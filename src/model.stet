@@ -4,7 +4,29 @@ part proofs/model
 
 import ./average { Rules }
 import ./network { max_inputs }
+import ./pgm { Header, Shape }
 import ./proofs/batcher { is_ascending }
+import ./shift { Offset }
+
+// Which of a shifted frame's pixels belongs at a pixel of the picture, if any does.
+pub spec fn source(shape: Shape, offset: Offset, pixel: Int) -> Int? {
+  opaque
+
+  x = pixel % shape.width + offset.dx
+  y = pixel / shape.width + offset.dy
+  if pixel / shape.width < shape.height and 0 <= x < shape.width and 0 <= y < shape.height {
+    y * shape.width + x
+  } else {
+    none
+  }
+}
+
+// One pixel of a PGM file. A byte that's missing counts as 0, but no read of one succeeds.
+pub spec fn sample(file: [u8], header: Header, pixel: Int) -> u16 {
+  if header.max_value < 256 { return file.get(header.size + pixel) else 0 }
+  at = header.size + 2 * pixel
+  u16(256 * Int(file.get(at) else 0) + Int(file.get(at + 1) else 0))
+}
 
 // The values that are averaged, out of all that one burst has for a pixel. It's empty if there are
 // too few.

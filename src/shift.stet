@@ -1,5 +1,8 @@
 // Brings a frame into line with the picture. Pixels are numbered row by row, from the top left.
+part proofs/shift
+
 import ./average
+import ./model
 import ./pgm { Shape }
 
 // The picture's pixel (x, y) is the frame's pixel (x + dx, y + dy).
@@ -26,10 +29,29 @@ pub fn align<E>(
   }
 
   // That also brought in the ends of neighboring rows, which are overwritten here.
+  proof sources_move_together(shape, offset, first, count)
+  blank_outside(shape, offset, first, edit samples)
+}
+
+inline fn blank_outside(shape: Shape, offset: Offset, first: Size, edit samples: [u8]) {
+  claim every i in 0..samples.size / 2 {
+    samples.load_be16(2 * i) == blanked(shape, offset, first + i, (old samples).load_be16(2 * i))
+  }
+
+  count = samples.size / 2
   rows = overlap(shape.height, offset.dy, shape.height)
   var at = 0, x = first % shape.width, y = first / shape.width
   while at < count {
+    invariant 0 <= at <= count and 0 <= x < shape.width and y >= 0
+    invariant at == count or first + at == y * shape.width + x
+    invariant every i in 0..at {
+      samples.load_be16(2 * i) == blanked(shape, offset, first + i, (old samples).load_be16(2 * i))
+    }
+
+    invariant every i in 2 * at..samples.size { samples[i] == (old samples)[i] }
+
     size = min(shape.width - x, count - at)
+    proof row_is_covered(shape, offset, first, at, size, x, y)
     edit row = samples[2 * at..2 * (at + size)]
     if rows.start <= y < rows.end {
       columns = overlap(size, x + offset.dx, shape.width)
@@ -41,6 +63,10 @@ pub fn align<E>(
 
     (at, x, y) = (at + size, 0, y + 1)
   }
+}
+
+spec fn blanked(shape: Shape, offset: Offset, pixel: Int, sample: u16) -> u16 {
+  if model.source(shape, offset, pixel) is none { average.outside } else { sample }
 }
 
 data Span { start: Int, end: Int }

@@ -1,10 +1,17 @@
 // A stretch of the combined picture, which is filled in from the longest exposure to the shortest.
 import ./average { Averages, Rules }
 import ./exposure { Gain }
-import ./network { Network, Row, lanes }
+import ./model { Pixel }
+import ./network { Network, Row, lane, lanes }
 
 // How one burst's samples become pixels.
 pub data Recipe { sorter: Network, rules: Rules, black: u16, gain: Gain }
+
+pub spec fn Recipe.pixel_from(self, values: [u16]) -> Pixel {
+  opaque
+
+  model.from_burst(values, @rules, @black, @gain)
+}
 
 // A block is as many neighboring pixels as are sorted at once. These are the bytes of one frame's
 // samples for it, as big-endian u16s.
@@ -13,12 +20,29 @@ pub const block_bytes = 2 * lanes
 // Holds whole blocks, already as the output's big-endian integers: an i64 for each pixel's value,
 // and a u16 for its count. A pixel is marked just when its count is 0.
 pub type Band { pub readonly picture: List<u8>, pub readonly map: List<u8> }
+  claim @map.size % (2 * lanes) == 0 and @picture.size >= 4 * @map.size
+
+pub spec fn Band.size(self) -> Int { @map.size / 2 }
+
+pub spec fn Band.pixel(self, at: Int) -> Pixel { pixel_in(@picture, @map, at) }
+
+// Reads a pixel from the output's bytes.
+pub spec fn pixel_in(picture: [u8], map: [u8], at: Int) -> Pixel {
+  if at < 0 or 8 * at + 8 > picture.size or 2 * at + 2 > map.size {
+    return Pixel { value: 0, count: -1 }
+  }
+
+  Pixel { value: Int.wrap(picture.load_be64(8 * at)), count: map.load_be16(2 * at) }
+}
 
 pub fn Band.new() -> Band { Band { picture: [], map: [] } }
 
 // Starts again with this many blocks of marked pixels. Their values aren't cleared, since the first
 // burst that fills a block writes them all.
 pub fn Band.reset(edit self, blocks: Size) {
+  claim @size() == blocks * lanes
+  claim every at in 0..@size() { @pixel(at).count == 0 }
+
   @picture.grow_to(8 * lanes * blocks, 0)
   @map.clear()
   @map.grow_to(2 * lanes * blocks, 0)
@@ -26,11 +50,23 @@ pub fn Band.reset(edit self, blocks: Size) {
 
 fn Band.blocks(self) -> Size { @map.size / (2 * lanes) }
 
+spec fn Band.needs(self, block: Int) -> Bool {
+  any at in block * lanes..(block + 1) * lanes { @pixel(at).count == 0 }
+}
+
 inline fn Band.has_marked(self, block: Size) -> Bool {
+  claim result == @needs(block)
+
   counts = @map.chunk(block, 2 * lanes)
   var marks: u32 = 0
   for k in 0..lanes {
     marks |= if counts.load_be16(2 * k) == 0 { u32(1) << k } else { 0 }
+  }
+
+  prove (marks != 0) == any k in 0..lanes { counts.load_be16(2 * k) == 0 }
+  prove every k in 0..lanes { @pixel(block * lanes + k).count == counts.load_be16(2 * k) }
+  prove every at in block * lanes..(block + 1) * lanes {
+    @pixel(at).count == counts.load_be16(2 * (at - block * lanes))
   }
 
   marks != 0
@@ -40,13 +76,28 @@ pub data Run { start: Size, end: Size }
 
 pub fn Run.size(self) -> Size { @end - @start }
 
+pub spec fn Run.has(self, block: Int) -> Bool { @start <= block < @end }
+
+pub spec fn covers(runs: [Run], block: Int) -> Bool {
+  any run in runs { run.has(block) }
+}
+
 // Reading this many blocks costs about as much as starting another read.
 const max_gap = 64
 
 // Returns runs of blocks that hold all the marked pixels between them. None is over `max_blocks`.
 simd fn Band.marked_runs(self, max_blocks: Int) -> List<Run> {
+  claim every block in 0..@blocks() {
+    if @needs(block) { covers(result, block) }
+  }
+
   var runs = List<Run>(), last = Run { start: 0, end: 0 }
   for at in 0..@blocks() {
+    invariant last.start <= last.end <= at
+    invariant every block in 0..at {
+      if @needs(block) { covers(runs, block) or last.has(block) }
+    }
+
     if not @has_marked(at) { continue }
     if last.size() == 0 or at - last.end > max_gap or at - last.start >= max_blocks {
       if last.size() > 0 { runs.push(last) }
@@ -65,8 +116,21 @@ pub data Batch { runs: List<Run>, blocks: Size }
 
 // Returns batches that hold all the marked pixels between them. None is over `max_blocks`.
 pub fn Band.marked_batches(self, max_blocks: Int) -> List<Batch> {
+  claim every at in 0..@size() {
+    if @pixel(at).count == 0 {
+      any batch in result { covers(batch.runs, at / lanes) }
+    }
+  }
+
   var batches = List<Batch>()
-  for run in @marked_runs(max_blocks) {
+  runs = @marked_runs(max_blocks)
+  prove every at in 0..@size() {
+    if @pixel(at).count == 0 { @needs(at / lanes) and covers(runs, at / lanes) }
+  }
+
+  for _done, run in runs {
+    invariant batches.flat_map(batch => batch.runs) == runs[.._done]
+
     if edit batches.last() is some(last) and last.blocks + run.size() <= max_blocks {
       last.runs.push(run)
       last.blocks += run.size()

@@ -1,4 +1,6 @@
 // A stretch of the combined picture, which is filled in from the longest exposure to the shortest.
+part proofs/band
+
 import ./average { Averages, Rules }
 import ./exposure { Gain }
 import ./model { Pixel }
@@ -142,29 +144,94 @@ pub fn Band.marked_batches(self, max_blocks: Int) -> List<Batch> {
   batches
 }
 
+pub spec fn sample_at(samples: [u8], byte: Int) -> u16 {
+  if 0 <= byte and byte + 2 <= samples.size { samples.load_be16(byte) } else { 0 }
+}
+
+// The samples that each frame has for the pixel that's `at` pixels into a run.
+pub spec fn values_at(samples: [u8], stride: Int, frames: Int, at: Int) -> [u16] {
+  opaque
+
+  claim result.size == max(frames, 0)
+  claim every frame in 0..frames { result[frame] == sample_at(samples, frame * stride + 2 * at) }
+
+  range_list(0, frames).map(frame => sample_at(samples, frame * stride + 2 * at))
+}
+
 // Gives each marked pixel of the run the burst's average, if it has one, and returns how many got
 // one. Each frame's samples for the run start `stride` bytes after those of the frame before.
 pub simd fn Band.fill(edit self, run: Run, samples: [u8], stride: Size, recipe: Recipe) -> Int {
+  claim @size() == old @size()
+  claim every pixel in 0..@size() {
+    @pixel(pixel)
+      == if run.has(pixel / lanes) and (old self).pixel(pixel).count == 0 {
+        pixel_for(run, samples, stride, recipe, pixel)
+      } else {
+        (old self).pixel(pixel)
+      }
+  }
+
   var rows = List.filled(recipe.sorter.inputs, [u16(0); lanes]), filled = 0
   for at in run.start..run.end {
+    invariant @size() == old @size() and rows.size == recipe.sorter.inputs
+    invariant every pixel in 0..@size() {
+      @pixel(pixel)
+        == if run.start <= pixel / lanes < at and (old self).pixel(pixel).count == 0 {
+          pixel_for(run, samples, stride, recipe, pixel)
+        } else {
+          (old self).pixel(pixel)
+        }
+    }
+
     if not @has_marked(at) { continue }
     load(edit rows, samples[(at - run.start) * block_bytes..], stride)
+    spec loaded = rows
+    proof block_is_loaded(loaded, samples, stride, at - run.start)
     averages = average.of_rows(edit rows, recipe.sorter, recipe.rules)
-    edit values = @picture.chunk(at, 8 * lanes)
-    edit counts = @map.chunk(at, 2 * lanes)
-    filled += merge(edit values, edit counts, averages, recipe.black, recipe.gain)
+    prove every k in 0..lanes {
+      pixel_of(averages, k, recipe) == pixel_for(run, samples, stride, recipe, at * lanes + k)
+    } by {
+      average_becomes_pixel(averages, k, lane(loaded, k), recipe)
+    }
+
+    filled += @merge_block(at, averages, recipe)
   }
 
   filled
 }
 
+// The pixel that a burst gives from its own samples.
+pub spec fn pixel_for(run: Run, samples: [u8], stride: Int, recipe: Recipe, pixel: Int) -> Pixel {
+  recipe.pixel_from(values_at(samples, stride, recipe.sorter.inputs, pixel - run.start * lanes))
+}
+
 inline fn load(edit rows: [Row], samples: [u8], stride: Size) {
+  claim is_loaded(rows, rows.size, samples, stride)
+
   var start = 0
-  for edit row in rows {
+  for _done, edit row in rows {
+    invariant start == _done * stride and is_loaded(rows, _done, samples, stride)
+
     bytes = samples[start..start + block_bytes]
     for k in 0..lanes { row[k] = bytes.load_be16(2 * k) }
     start += stride
   }
+}
+
+inline fn Band.merge_block(edit self, block: Size, averages: Averages, recipe: Recipe) -> Int {
+  claim @size() == old @size()
+  claim every at in 0..@size() {
+    @pixel(at)
+      == if at / lanes == block and (old self).pixel(at).count == 0 {
+        pixel_of(averages, at - block * lanes, recipe)
+      } else {
+        (old self).pixel(at)
+      }
+  }
+
+  edit values = @picture.chunk(block, 8 * lanes)
+  edit counts = @map.chunk(block, 2 * lanes)
+  merge(edit values, edit counts, averages, recipe.black, recipe.gain)
 }
 
 // Merges a burst's averages into a block, and returns how many pixels got one.

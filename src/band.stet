@@ -114,7 +114,14 @@ simd fn Band.marked_runs(self, max_blocks: Int) -> List<Run> {
 }
 
 // Runs whose samples are read together, and how many blocks they have in all.
-pub data Batch { runs: List<Run>, blocks: Size }
+pub type Batch { pub readonly runs: List<Run>, pub readonly blocks: Size }
+  claim @blocks == blocks_in(@runs)
+
+pub spec fn blocks_in(runs: [Run]) -> Int {
+  claim result >= 0
+
+  runs.sum(run => max(run.end - run.start, 0))
+}
 
 // Returns batches that hold all the marked pixels between them. None is over `max_blocks`.
 pub fn Band.marked_batches(self, max_blocks: Int) -> List<Batch> {

@@ -58,6 +58,11 @@ pub spec fn from_burst(values: [u16], rules: Rules, black: Int, gain: Int) -> Pi
   Pixel { value: scaled(mean(left.sum(), left.size), black, gain), count: left.size }
 }
 
+// Takes what each burst would give, with the longest exposure first.
+pub spec fn combined(pixels: [Pixel]) -> Pixel {
+  pixels.first_where(pixel => pixel.count > 0) else marked()
+}
+
 // Rule 1. No saturated value is averaged, and a frame that has one might as well not be there.
 pub proof fn saturated_values_are_ignored(earlier: [u16], value: u16, later: [u16], rules: Rules) {
   require earlier.size + later.size < max_inputs, value >= rules.saturation

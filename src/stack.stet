@@ -40,6 +40,18 @@ spec fn Burst.pixel(self, files: Files, pixel: Int) -> Pixel {
 
 // The longest exposure comes first, and every frame has this shape.
 pub type Stack { pub readonly shape: Shape, pub readonly bursts: List<Burst> }
+  claim @bursts.size > 0
+
+spec fn Stack.is_in(self, files: Files) -> Bool {
+  every burst in @bursts { burst.is_in(files) }
+}
+
+// What the picture should hold.
+spec fn pixel_from(bursts: [Burst], files: Files, pixel: Int) -> Pixel {
+  opaque
+
+  model.combined(bursts.map(burst => burst.pixel(files, pixel)))
+}
 
 pub fn open(folder: Path, listed: [plan.Burst], rules: Rules, black: u16) -> Stack {
   require listed.size > 0
@@ -176,23 +188,103 @@ fn Stack.write_bands(self, out: Draft, layout: fits.Layout, division: Division) 
     first = Progress.next_band() * band_pixels
     if first >= area { break }
     pixels = min(band_pixels, area - first)
-    combined.reset(pixels.ceil_div(lanes))
-
-    // The longest exposure usually gives most of the picture, so the others are read only where
-    // they're needed.
-    for at, burst in @bursts {
-      batches = combined.marked_batches(division.batch_blocks)
-      if batches.is_empty() { break }
-      for batch in batches {
-        given[at] += burst.fill(edit combined, first, batch, edit buffer)
-      }
-    }
-
+    @combine(edit combined, first, pixels, division.batch_blocks, edit buffer, edit given)
     out.write_at(layout.picture_at(first), combined.picture[..8 * pixels])
     out.write_at(layout.map_at(first), combined.map[..2 * pixels])
   }
 
   Progress.add(given)
+}
+
+// Makes `combined` the band that starts at pixel `first`, and adds to what each burst has given.
+inline fn Stack.combine(
+  self,
+  edit combined: Band,
+  first: Size,
+  pixels: Size,
+  batch_blocks: Size,
+  edit buffer: [u8],
+  edit given: [Int],
+) {
+  claim never uses files except [files.read]
+  claim if succeeds { Frame.read_fully never failed }
+
+  // Every pixel is the model's, whatever the band and the buffer held before.
+  claim every files: Files {
+    if succeeds and @is_in(files) {
+      every at in 0..pixels { combined.pixel(at) == pixel_from(@bursts, files, first + at) }
+    }
+  }
+
+  combined.reset(pixels.ceil_div(lanes))
+
+  // The longest exposure usually gives most of the picture, so the others are read only where
+  // they're needed.
+  for at, burst in @bursts {
+    invariant combined.size() >= pixels
+    invariant every files: Files {
+      if @is_in(files) { is_from(combined, @bursts[..at], files, first) }
+    }
+
+    batches = combined.marked_batches(batch_blocks)
+    if batches.is_empty() {
+      prove every files: Files {
+        if @is_in(files) { is_from(combined, @bursts, files, first) }
+      } by {
+        shorter_ones_are_not_needed(combined, @bursts, at, files, first)
+      }
+
+      return
+    }
+
+    spec before = combined
+    given[at] += burst.fill_all(edit combined, first, batches, edit buffer)
+    prove every files: Files {
+      if @is_in(files) { is_from(combined, @bursts[..at + 1], files, first) }
+    } by {
+      one_more_burst(before, combined, @bursts, at, batches, files, first)
+    }
+  }
+}
+
+inline fn Burst.fill_all(
+  self,
+  edit combined: Band,
+  first: Size,
+  batches: [Batch],
+  edit buffer: [u8],
+) -> Int {
+  claim if succeeds { Frame.read_fully never failed }
+  claim combined.size() == old combined.size()
+  claim every files: Files {
+    if succeeds and @is_in(files) {
+      @has_filled(files, first, runs_in(batches), old combined, combined)
+    }
+  }
+
+  var filled = 0
+  for _done, batch in batches {
+    spec earlier = runs_in(batches[.._done])
+
+    invariant combined.size() == old combined.size()
+    invariant every files: Files {
+      if @is_in(files) { @has_filled(files, first, earlier, old combined, combined) }
+    }
+
+    spec before = combined
+    filled += @fill(edit combined, first, batch, edit buffer)
+    prove every files: Files {
+      if @is_in(files) {
+        @has_filled(files, first, earlier + batch.runs, old combined, combined)
+      }
+    } by {
+      fills_add_up(self, files, first, earlier, batch.runs, old combined, before, combined)
+    }
+
+    prove runs_in(batches[.._done + 1]) == earlier + batch.runs
+  }
+
+  filled
 }
 
 // An odd number of blocks apart, the frames' samples don't compete for the same places in the

@@ -35,9 +35,17 @@ pub const unit_gain = 65_536
 // How many times longer the longest exposure is than another, in 65,536ths.
 pub type Gain = Int where unit_gain <= it <= max_ratio * unit_gain
 
+// Whether this is the nearest gain to the exact ratio.
+pub spec fn Exposure.has_gain(self, longest: Exposure, gain: Int) -> Bool {
+  above = longest.numerator * @denominator
+  below = longest.denominator * @numerator
+  (-below < 2 * (gain * below - unit_gain * above) <= below)
+}
+
 // Rounds halves up. Returns none if the exposures are too far apart.
 pub fn Exposure.gain_to(self, longest: Exposure) -> Gain? {
   require not @is_longer_than(longest)
+  claim if result is some(gain) { @has_gain(longest, gain) }
 
   above = i128(longest.numerator) * @denominator
   below = i128(longest.denominator) * @numerator

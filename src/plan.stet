@@ -22,6 +22,16 @@ Line is csv.Csv
 
 // Returns at least one burst, with the longest exposure first.
 pub fn parse(text: Str) -> List<Burst> {
+  claim if succeeds {
+    every j in 0..result.size {
+      every i in 0..j { not result[j].exposure.is_longer_than(result[i].exposure) }
+    }
+  }
+
+  claim if succeeds {
+    every burst in result { burst.exposure.has_gain(result[0].exposure, burst.gain) }
+  }
+
   groups = group_by_exposure(text) catch e {
     match e {
       Invalid(invalid) => fail invalid

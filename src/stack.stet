@@ -55,6 +55,15 @@ spec fn pixel_from(bursts: [Burst], files: Files, pixel: Int) -> Pixel {
 
 pub fn open(folder: Path, listed: [plan.Burst], rules: Rules, black: u16) -> Stack {
   require listed.size > 0
+  claim if succeeds {
+    result.bursts.size == listed.size and every at, burst in result.bursts {
+      burst.exposure == listed[at].exposure
+        and burst.recipe.gain == listed[at].gain
+        and burst.recipe.rules == rules
+        and burst.recipe.black == black
+        and burst.frames.size == listed[at].entries.size
+    }
+  }
 
   bursts = listed.map(burst => Burst {
     exposure: burst.exposure,

@@ -42,6 +42,7 @@ const no_averages = Averages { counts: [0; lanes], means: [0; lanes] }
 // Takes a row for each frame, and may reorder each lane's values.
 pub inline fn of_rows(edit rows: [Row], sorter: Network, rules: Rules) -> Averages {
   require rows.size == sorter.inputs
+  claim never panics
   claim every k in 0..lanes { result.is_of(k, model.kept(lane(old rows, k), rules)) }
 
   if not may_have_average(rows, rules) { return no_averages }

@@ -39,6 +39,7 @@ const group_size = 32
 // A series of compare-and-swap steps that depends only on the number of inputs. The steps that sort
 // each group of inputs are compiled in, so `comparators` has just those that merge the groups.
 pub type Network { pub readonly inputs: InputCount, comparators: List<Comparator> }
+  claim every comparator in @comparators { comparator.high < @inputs }
   // The comparators finish sorting any input whose groups are sorted.
   claim every xs: List<u16> {
     if has_sorted_groups(xs, @inputs) { is_ascending(applied(@comparators, xs)) }
@@ -61,6 +62,8 @@ spec fn applied(comparators: [Comparator], xs: [u16]) -> [u16] {
 // out the steps that reach past the last input, as if the missing inputs were larger than any
 // other.
 pub fn Network.new(inputs: InputCount) -> Network {
+  claim never panics
+
   var comparators = List<Comparator>(), run = group_size
   while run < inputs {
     invariant batcher.is_power_of_two(run) and lead_to(comparators, inputs, run, run)

@@ -5,7 +5,7 @@ import file_changes
 import io
 import system
 import ./average { MinFrames, Rules, Saturation }
-import ./draft
+import ./draft { Draft }
 import ./frame
 import ./network { InputCount }
 import ./plan
@@ -29,9 +29,10 @@ Options is cli.Cli {
   black as "--black LEVEL"
 }
 
-// The output is only replaced once all of it has been written, and no other file is changed.
+// The output is only replaced once all of it has been written, and files are changed only by way of
+// its draft.
 claim before file_changes.PendingFile.commit { Stack.write returned _ }
-claim never uses files except [files.read, draft.save, Stack.write]
+claim never uses files except [files.read, draft.save, Draft.reserve, Draft.write_at, Draft.sync]
 
 fn run(options: Options) {
   folder = options.folder.path()

@@ -1,7 +1,9 @@
 #!/usr/bin/env python3
 """Stacks the demo's eclipse, and compares it with a plain sort and with the true scene."""
 import math
+import os
 import random
+import subprocess
 import sys
 from pathlib import Path
 
@@ -61,3 +63,16 @@ Path("link.fits").symlink_to(kept)
 stack("eclipse", "link.fits", **levels)
 assert Path("link.fits").is_symlink() and kept.stat().st_mode & 0o777 == 0o640
 assert kept.read_bytes() == Path("corona.fits").read_bytes()
+
+# A frame can't be replaced under another name either.
+name = lines[0].split(",")[0]
+frame = Path("eclipse", name)
+original = frame.read_bytes()
+Path("frame-link.fits").symlink_to(frame)
+Path("folder-link").symlink_to("eclipse")
+for alias in ["frame-link.fits", f"folder-link/{name}", f"eclipse/../eclipse/{name}"]:
+    command = [os.environ["PROGRAM"], "eclipse", alias, f"--saturation={demo.SATURATION}"]
+    refused = subprocess.run(command, capture_output=True, text=True)
+    assert refused.returncode == 1
+    assert refused.stderr == f"stacker: {alias}: it's an input, so it can't be the output\n"
+    assert frame.read_bytes() == original

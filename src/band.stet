@@ -26,15 +26,13 @@ pub type Band { pub readonly picture: List<u8>, pub readonly map: List<u8> }
 
 pub spec fn Band.size(self) -> Int { @map.size / 2 }
 
-pub spec fn Band.pixel(self, at: Int) -> Pixel { pixel_in(@picture, @map, at) }
-
-// Reads a pixel from the output's bytes.
-pub spec fn pixel_in(picture: [u8], map: [u8], at: Int) -> Pixel {
-  if at < 0 or 8 * at + 8 > picture.size or 2 * at + 2 > map.size {
+// Outside the band, the count is one that no pixel has.
+pub spec fn Band.pixel(self, at: Int) -> Pixel {
+  if at < 0 or 8 * at + 8 > @picture.size or 2 * at + 2 > @map.size {
     return Pixel { value: 0, count: -1 }
   }
 
-  Pixel { value: Int.wrap(picture.load_be64(8 * at)), count: map.load_be16(2 * at) }
+  Pixel { value: Int.wrap(@picture.load_be64(8 * at)), count: @map.load_be16(2 * at) }
 }
 
 pub fn Band.new() -> Band { Band { picture: [], map: [] } }
@@ -122,6 +120,8 @@ pub spec fn blocks_in(runs: [Run]) -> Int {
 
   runs.sum(run => max(run.end - run.start, 0))
 }
+
+pub spec fn runs_in(batches: [Batch]) -> [Run] { batches.flat_map(batch => batch.runs) }
 
 // Returns batches that hold all the marked pixels between them. None is over `max_blocks`.
 pub fn Band.marked_batches(self, max_blocks: Int) -> List<Batch> {

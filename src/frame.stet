@@ -3,6 +3,7 @@ import io
 import system
 import ./average
 import ./model
+import ./network
 import ./pgm { Header }
 import ./shift { Offset }
 
@@ -55,6 +56,23 @@ pub spec fn Frame.holds(self, contents: [u8]) -> Bool {
 pub spec fn Frame.value_at(self, contents: [u8], pixel: Int) -> u16 {
   source = model.source(@header.shape, @offset, pixel) else return average.outside
   model.sample(contents, @header, source)
+}
+
+// Rule 2. A frame that doesn't cover a pixel might as well not be there.
+pub proof fn outside_positions_are_ignored(
+  earlier: [u16],
+  frame: Frame,
+  contents: [u8],
+  pixel: Size,
+  later: [u16],
+  rules: average.Rules,
+) {
+  require earlier.size + later.size < network.max_inputs
+  require model.source(frame.header.shape, frame.offset, pixel) is none
+  claim model.kept(earlier + [frame.value_at(contents, pixel)] + later, rules)
+    == model.kept(earlier + later, rules)
+
+  model.saturated_values_are_ignored(earlier, average.outside, later, rules)
 }
 
 // Fills `samples` as `shift.align` does.

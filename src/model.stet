@@ -63,11 +63,16 @@ pub spec fn combined(pixels: [Pixel]) -> Pixel {
   pixels.first_where(pixel => pixel.count > 0) else marked()
 }
 
-// Rule 1. No saturated value is averaged, and a frame that has one might as well not be there.
+// Rule 1. No saturated value is averaged.
+pub proof fn kept_values_are_usable(values: [u16], rules: Rules) {
+  require values.size <= max_inputs
+  claim every value in kept(values, rules) { value < rules.saturation }
+}
+
+// Nor does one count as an extreme, so its frame might as well not be there.
 pub proof fn saturated_values_are_ignored(earlier: [u16], value: u16, later: [u16], rules: Rules) {
   require earlier.size + later.size < max_inputs, value >= rules.saturation
   claim kept(earlier + [value] + later, rules) == kept(earlier + later, rules)
-  claim every other in kept(earlier + later, rules) { other < rules.saturation }
 }
 
 // Rule 3. The order of a burst's frames doesn't matter.

@@ -4,39 +4,15 @@ part proofs/stack
 import cores
 import tasks
 import ./average { Rules }
-import ./band { Band, Batch, Recipe, Run, block_bytes, blocks_in, covers, sample_at }
+import ./band { Band, Batch, block_bytes, covers, runs_in }
+import ./burst { Burst, Files, frame_stride }
 import ./draft { Draft }
-import ./exposure { Exposure }
 import ./fits
 import ./frame { Frame }
 import ./model { Pixel }
-import ./network { Network, lanes }
+import ./network { lanes }
 import ./pgm { Header, Shape }
 import ./plan
-
-pub type Burst {
-  pub readonly exposure: Exposure,
-  pub readonly recipe: Recipe,
-  pub readonly frames: List<Frame>,
-}
-  claim @recipe.sorter.inputs == @frames.size
-
-// What each file holds, by its name. A proof can't know that no other program changes a frame, so
-// the claims are about any `Files` that all the reads have agreed with.
-type Files = Map<Text, List<u8>>
-
-spec fn contents_of(source: Frame, files: Files) -> [u8] { files.get(source.name()) else [] }
-
-spec fn Burst.is_in(self, files: Files) -> Bool {
-  every source in @frames { source.holds(contents_of(source, files)) }
-}
-
-// What this burst alone would give for a pixel of the picture.
-spec fn Burst.pixel(self, files: Files, pixel: Int) -> Pixel {
-  opaque
-
-  @recipe.pixel_from(@frames.map(source => source.value_at(contents_of(source, files), pixel)))
-}
 
 // The longest exposure comes first, and every frame has this shape.
 pub type Stack { pub readonly shape: Shape, pub readonly bursts: List<Burst> }
@@ -65,12 +41,7 @@ pub fn open(folder: Path, listed: [plan.Burst], rules: Rules, black: u16) -> Sta
     }
   }
 
-  bursts = listed.map(burst => Burst {
-    exposure: burst.exposure,
-    recipe: Recipe { sorter: Network(burst.entries.size), rules, black, gain: burst.gain },
-    frames: burst.entries.map(entry => frame.open(entry.path_in(folder), entry.offset)),
-  })
-
+  bursts = listed.map(burst => Burst.open(folder, burst, rules, black))
   first = bursts[0].frames[0]
   for burst in bursts {
     for other in burst.frames { check_frame(other, first, rules) }
@@ -253,156 +224,5 @@ inline fn Stack.combine(
     } by {
       one_more_burst(before, combined, @bursts, at, batches, files, first)
     }
-  }
-}
-
-inline fn Burst.fill_all(
-  self,
-  edit combined: Band,
-  first: Size,
-  batches: [Batch],
-  edit buffer: [u8],
-) -> Int {
-  claim if succeeds { Frame.read_fully never failed }
-  claim combined.size() == old combined.size()
-  claim every files: Files {
-    if succeeds and @is_in(files) {
-      @has_filled(files, first, runs_in(batches), old combined, combined)
-    }
-  }
-
-  var filled = 0
-  for _done, batch in batches {
-    spec earlier = runs_in(batches[.._done])
-
-    invariant combined.size() == old combined.size()
-    invariant every files: Files {
-      if @is_in(files) { @has_filled(files, first, earlier, old combined, combined) }
-    }
-
-    spec before = combined
-    filled += @fill(edit combined, first, batch, edit buffer)
-    prove every files: Files {
-      if @is_in(files) {
-        @has_filled(files, first, earlier + batch.runs, old combined, combined)
-      }
-    } by {
-      fills_add_up(self, files, first, earlier, batch.runs, old combined, before, combined)
-    }
-
-    prove runs_in(batches[.._done + 1]) == earlier + batch.runs
-  }
-
-  filled
-}
-
-// An odd number of blocks apart, the frames' samples don't compete for the same places in the
-// cache.
-fn frame_stride(blocks: Size) -> Size { (blocks | 1) * block_bytes }
-
-// Fills a batch of the band that starts at pixel `first`, and returns how many pixels it gave.
-fn Burst.fill(self, edit combined: Band, first: Size, batch: Batch, edit buffer: [u8]) -> Int {
-  claim if succeeds { Frame.read_fully never failed }
-  claim combined.size() == old combined.size()
-  claim every files: Files {
-    if succeeds and @is_in(files) {
-      @has_filled(files, first, batch.runs, old combined, combined)
-    }
-  }
-
-  stride = frame_stride(batch.blocks)
-  @read(first, batch.runs, stride, edit buffer)
-  var at = 0, filled = 0
-  for _done, run in batch.runs {
-    invariant at == start_of(batch.runs, _done) and combined.size() == old combined.size()
-    invariant every files: Files {
-      if @is_read(files, first, batch.runs, stride, buffer, @frames.size) {
-        @has_filled(files, first, batch.runs[.._done], old combined, combined)
-      }
-    }
-
-    spec before = combined
-    filled += combined.fill(run, buffer[at..], stride, @recipe)
-    prove every files: Files {
-      if @is_read(files, first, batch.runs, stride, buffer, @frames.size) {
-        @has_filled(files, first, batch.runs[.._done + 1], old combined, combined)
-      }
-    } by {
-      run_has_its_samples(self, files, first, batch.runs, stride, buffer, _done)
-      prove @has_filled(files, first, [run], before, combined)
-      fills_add_up(self, files, first, batch.runs[.._done], [run], old combined, before, combined)
-      prove batch.runs[.._done + 1] == batch.runs[.._done] + [run]
-    }
-
-    at += run.size() * block_bytes
-  }
-
-  filled
-}
-
-// Whether just the marked pixels of these runs have changed, each to what this burst gives.
-spec fn Burst.has_filled(
-  self,
-  files: Files,
-  first: Int,
-  runs: [Run],
-  before: Band,
-  after: Band,
-) -> Bool {
-  every at in 0..before.size() {
-    after.pixel(at)
-      == if covers(runs, at / lanes) and before.pixel(at).count == 0 {
-        @pixel(files, first + at)
-      } else {
-        before.pixel(at)
-      }
-  }
-}
-
-// The system is quicker at several reads of one file than at one read of several.
-inline fn Burst.read(self, first: Size, runs: [Run], stride: Size, edit buffer: [u8]) {
-  proved require blocks_in(runs) * block_bytes <= stride
-  claim if succeeds { Frame.read_fully never failed }
-  claim every files: Files {
-    if succeeds and @is_in(files) { @is_read(files, first, runs, stride, buffer, @frames.size) }
-  }
-
-  for number, source in @frames {
-    invariant every files: Files {
-      if @is_in(files) { @is_read(files, first, runs, stride, buffer, number) }
-    }
-
-    spec before = buffer
-    read_runs(source, first, runs, edit buffer.chunk(number, stride))
-    proof other_frames_are_kept(before, buffer, stride, number)
-  }
-}
-
-// Puts one frame's samples for the runs end to end.
-inline fn read_runs(source: Frame, first: Size, runs: [Run], edit samples: [u8]) {
-  claim if succeeds { Frame.read_fully never failed }
-  claim every contents: List<u8> {
-    if succeeds and source.holds(contents) {
-      has_runs(samples, source, contents, first, runs, runs.size)
-    }
-  }
-
-  var at = 0
-  for _done, run in runs {
-    invariant at == start_of(runs, _done)
-    invariant every contents: List<u8> {
-      if source.holds(contents) { has_runs(samples, source, contents, first, runs, _done) }
-    }
-
-    spec before = samples
-    end = at + run.size() * block_bytes
-    source.read_aligned(first + run.start * lanes, edit samples[at..end])
-    prove every contents: List<u8> {
-      if source.holds(contents) { has_runs(samples, source, contents, first, runs, _done + 1) }
-    } by {
-      one_more_run(before, samples, source, contents, first, runs, _done)
-    }
-
-    at = end
   }
 }

@@ -1,181 +1,5 @@
-// Follows each sample from its file, through a core's buffer, to its pixel.
+// Why filling the marked pixels from each burst in turn chooses the longest usable exposure.
 part of stack
-
-// Where a run's samples start, among one frame's.
-spec fn start_of(runs: [Run], number: Int) -> Int {
-  require 0 <= number <= runs.size
-
-  blocks_in(runs[..number]) * block_bytes
-}
-
-spec fn has_run(
-  samples: [u8],
-  start: Int,
-  source: Frame,
-  contents: [u8],
-  first: Int,
-  run: Run,
-) -> Bool {
-  start + (run.end - run.start) * block_bytes <= samples.size
-    and every i in 0..(run.end - run.start) * lanes {
-      sample_at(samples, start + 2 * i) == source.value_at(contents, first + run.start * lanes + i)
-    }
-}
-
-spec fn has_runs(
-  samples: [u8],
-  source: Frame,
-  contents: [u8],
-  first: Int,
-  runs: [Run],
-  done: Int,
-) -> Bool {
-  opaque
-
-  every number in 0..min(done, runs.size) {
-    has_run(samples, start_of(runs, number), source, contents, first, runs[number])
-  }
-}
-
-proof fn runs_are_apart(runs: [Run], earlier: Int, later: Int) {
-  require 0 <= earlier < later <= runs.size
-  claim start_of(runs, earlier) + (runs[earlier].end - runs[earlier].start) * block_bytes
-    <= start_of(runs, later)
-
-  prove runs[..later] == runs[..earlier] + [runs[earlier]] + runs[earlier + 1..later]
-}
-
-proof fn one_more_run(
-  before: [u8],
-  after: [u8],
-  source: Frame,
-  contents: [u8],
-  first: Int,
-  runs: [Run],
-  done: Int,
-) {
-  require 0 <= done < runs.size, has_runs(before, source, contents, first, runs, done)
-
-  spec start = start_of(runs, done)
-  spec end = start + (runs[done].end - runs[done].start) * block_bytes
-
-  require start <= end <= after.size, after.size == before.size, after[..start] == before[..start]
-  require every i in 0..(end - start) / 2 {
-    after[start..end].load_be16(2 * i)
-      == source.value_at(contents, first + runs[done].start * lanes + i)
-  }
-
-  claim has_runs(after, source, contents, first, runs, done + 1)
-
-  unfold has_runs(before, source, contents, first, runs, done)
-  prove every number in 0..done {
-    has_run(after, start_of(runs, number), source, contents, first, runs[number])
-  } by {
-    runs_are_apart(runs, number, done)
-  }
-
-  prove has_run(after, start, source, contents, first, runs[done])
-  unfold has_runs(after, source, contents, first, runs, done + 1)
-}
-
-// The part of the buffer that's for one frame.
-spec fn share_of(buffer: [u8], stride: Int, number: Int) -> [u8] {
-  start = number * stride
-  if 0 <= start <= start + stride <= buffer.size { buffer[start..start + stride] } else { [] }
-}
-
-// Whether the buffer has the samples of the first `done` frames.
-spec fn Burst.is_read(
-  self,
-  files: Files,
-  first: Int,
-  runs: [Run],
-  stride: Int,
-  buffer: [u8],
-  done: Int,
-) -> Bool {
-  every number in 0..min(done, @frames.size) {
-    source = @frames[number]
-    has_runs(
-      share_of(buffer, stride, number),
-      source,
-      contents_of(source, files),
-      first,
-      runs,
-      runs.size,
-    )
-  }
-}
-
-proof fn other_frames_are_kept(before: [u8], after: [u8], stride: Size, number: Size) {
-  require after.size == before.size, number * stride <= after.size
-  require after[..number * stride] == before[..number * stride]
-  claim every earlier in 0..number {
-    share_of(after, stride, earlier) == share_of(before, stride, earlier)
-  } by {
-    prove earlier * stride + stride <= number * stride
-  }
-}
-
-proof fn run_has_its_samples(
-  burst: Burst,
-  files: Files,
-  first: Size,
-  runs: [Run],
-  stride: Size,
-  buffer: [u8],
-  number: Int,
-) {
-  require 0 <= number < runs.size,
-    burst.is_read(files, first, runs, stride, buffer, burst.frames.size)
-
-  spec run = runs[number]
-  spec start = start_of(runs, number)
-
-  require start <= buffer.size
-
-  claim every at in run.start * lanes..run.end * lanes {
-    band.pixel_for(run, buffer[start..], stride, burst.recipe, at) == burst.pixel(files, first + at)
-  } by {
-    i = at - run.start * lanes
-    values = band.values_at(buffer[start..], stride, burst.frames.size, i)
-    prove every n, source in burst.frames {
-      values[n] == source.value_at(contents_of(source, files), first + at)
-    } by {
-      share = share_of(buffer, stride, n)
-      unfold has_runs(share, source, contents_of(source, files), first, runs, runs.size)
-      prove has_run(share, start, source, contents_of(source, files), first, run)
-      prove values[n] == sample_at(share, start + 2 * i)
-    }
-
-    prove values
-      == burst.frames.map(source => source.value_at(contents_of(source, files), first + at))
-    unfold burst.pixel(files, first + at)
-  }
-}
-
-proof fn fills_add_up(
-  burst: Burst,
-  files: Files,
-  first: Int,
-  earlier: [Run],
-  later: [Run],
-  before: Band,
-  between: Band,
-  after: Band,
-) {
-  require between.size() == before.size()
-  require burst.has_filled(files, first, earlier, before, between)
-  require burst.has_filled(files, first, later, between, after)
-  claim burst.has_filled(files, first, earlier + later, before, after)
-
-  prove every at in 0..before.size() {
-    covers(earlier + later, at / lanes)
-      == (covers(earlier, at / lanes) or covers(later, at / lanes))
-  }
-}
-
-spec fn runs_in(batches: [Batch]) -> [Run] { batches.flat_map(batch => batch.runs) }
 
 // Whether the band has what these bursts give. Before the first, its values are another band's.
 spec fn is_from(combined: Band, bursts: [Burst], files: Files, first: Int) -> Bool {

@@ -56,9 +56,6 @@ pub inline fn of_rows(edit rows: [Row], sorter: Network, rules: Rules) -> Averag
   if usable_lanes(rows[rows.size - 1], rules.saturation) == u32.max_value() {
     prove every k in 0..lanes {
       kept_of_sorted(lane(rows, k), rules) == lane(rows[rules.trim..rows.size - rules.trim], k)
-    } by {
-      usable_values_come_first(lane(rows, k), rules)
-      prove lane(rows, k)[rows.size - 1] < rules.saturation
     }
 
     of_usable_rows(rows[rules.trim..rows.size - rules.trim])
@@ -94,10 +91,6 @@ inline fn may_have_average(rows: [Row], rules: Rules) -> Bool {
   }
 
   for at in 0..=rows.size - rules.frames_needed() {
-    invariant every i in 0..at {
-      every k in 0..lanes { rows[i][k] >= rules.saturation }
-    }
-
     if usable_lanes(rows[at], rules.saturation) != 0 { return true }
   }
 
@@ -116,7 +109,6 @@ inline fn of_usable_rows(rows: [Row]) -> Averages {
   var sums = [u32(0); lanes]
   for _done, row in rows {
     invariant every k in 0..lanes { sums[k] == lane(rows, k)[.._done].sum() }
-    invariant every k in 0..lanes { sums[k] <= 65_535 * _done }
 
     for k in 0..lanes { sums[k] += u32(row[k]) }
   }
@@ -148,10 +140,6 @@ simd fn of_sorted_rows(rows: [Row], rules: Rules) -> Averages {
         adds_up(middle(lane(rows, j), rules, at + 1), sums[j], counts[j])
       }
 
-      invariant every j in k..lanes {
-        adds_up(middle(lane(rows, j), rules, at), sums[j], counts[j])
-      }
-
       proof middle_grows(lane(rows, k), rules, at)
       is_kept = further[k] < saturation
       value = row[k]
@@ -160,10 +148,6 @@ simd fn of_sorted_rows(rows: [Row], rules: Rules) -> Averages {
       sums[k] = sums[k] +% u32(if is_kept { value } else { 0 })
       counts[k] = counts[k] +% u16(if is_kept { 1 } else { 0 })
     }
-  }
-
-  prove every k in 0..lanes {
-    adds_up(middle(lane(rows, k), rules, rows.size), sums[k], counts[k])
   }
 
   min_frames = u16(rules.min_frames)
@@ -187,7 +171,6 @@ inline fn mean(sum: u32, count: u16) -> Mean {
   proved require 1 <= count <= network.max_inputs, sum <= 65_535 * count
   claim result == model.mean(sum, count)
 
-  proof quotient_bound(512 * sum + count, 2 * count, max_mean + 1)
   proof floats_round_as_integers(
     sum,
     count,

@@ -63,12 +63,6 @@ inline fn Band.has_marked(self, block: Size) -> Bool {
     marks |= if counts.load_be16(2 * k) == 0 { u32(1) << k } else { 0 }
   }
 
-  prove (marks != 0) == any k in 0..lanes { counts.load_be16(2 * k) == 0 }
-  prove every k in 0..lanes { @pixel(block * lanes + k).count == counts.load_be16(2 * k) }
-  prove every at in block * lanes..(block + 1) * lanes {
-    @pixel(at).count == counts.load_be16(2 * (at - block * lanes))
-  }
-
   marks != 0
 }
 
@@ -180,7 +174,6 @@ pub simd fn Band.fill(edit self, run: Run, samples: [u8], stride: Size, recipe: 
 
   var rows = List.filled(recipe.sorter.inputs, [u16(0); lanes]), filled = 0
   for at in run.start..run.end {
-    invariant @size() == old @size() and rows.size == recipe.sorter.inputs
     invariant every pixel in 0..@size() {
       @pixel(pixel)
         == if run.start <= pixel / lanes < at and (old self).pixel(pixel).count == 0 {

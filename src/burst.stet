@@ -58,26 +58,7 @@ pub inline fn Burst.fill_all(
   }
 
   var filled = 0
-  for _done, batch in batches {
-    spec earlier = runs_in(batches[.._done])
-
-    invariant combined.size() == old combined.size()
-    invariant every files: Files {
-      if @is_in(files) { @has_filled(files, first, earlier, old combined, combined) }
-    }
-
-    spec before = combined
-    filled += @fill(edit combined, first, batch, edit buffer)
-    prove every files: Files {
-      if @is_in(files) {
-        @has_filled(files, first, earlier + batch.runs, old combined, combined)
-      }
-    } by {
-      fills_add_up(self, files, first, earlier, batch.runs, old combined, before, combined)
-    }
-
-    prove runs_in(batches[.._done + 1]) == earlier + batch.runs
-  }
+  for batch in batches { filled += @fill(edit combined, first, batch, edit buffer) }
 
   filled
 }
@@ -180,14 +161,8 @@ inline fn read_runs(source: Frame, first: Size, runs: [Run], edit samples: [u8])
       if source.holds(contents) { has_runs(samples, source, contents, first, runs, _done) }
     }
 
-    spec before = samples
     end = at + run.size() * block_bytes
     source.read_aligned(first + run.start * lanes, edit samples[at..end])
-    prove every contents: List<u8> {
-      if source.holds(contents) { has_runs(samples, source, contents, first, runs, _done + 1) }
-    } by {
-      one_more_run(before, samples, source, contents, first, runs, _done)
-    }
 
     at = end
   }

@@ -72,6 +72,7 @@ pub proof fn outside_positions_are_ignored(
   claim model.kept(earlier + [frame.value_at(contents, pixel)] + later, rules)
     == model.kept(earlier + later, rules)
 
+  // No saturation level is above the value that stands for it.
   model.saturated_values_are_ignored(earlier, average.outside, later, rules)
 }
 

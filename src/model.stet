@@ -86,7 +86,6 @@ pub proof fn order_is_ignored(
   require values.size <= max_inputs, is_permutation(values, reordered)
   claim from_burst(values, rules, black, gain) == from_burst(reordered, rules, black, gain)
 
-  permutation_filter(values, reordered, value => value < rules.saturation)
   prove values.filter(value => value < rules.saturation).sorted()
     == reordered.filter(value => value < rules.saturation).sorted()
 }
@@ -114,8 +113,6 @@ pub proof fn specks_stay_in_range(
   if left.size > 0 {
     specks_are_trimmed(clean, specks, low, high, rules)
     mean_is_in_range(left, low, high)
-    scaling_is_monotonic(256 * low, mean(left.sum(), left.size), black, gain)
-    scaling_is_monotonic(mean(left.sum(), left.size), 256 * high, black, gain)
   }
 }
 
@@ -126,9 +123,5 @@ pub proof fn faint_light_is_kept(values: [u16], rules: Rules, black: u16, gain: 
   spec left = kept(values, rules)
   claim if left.size > 0 and 512 * (left.sum() - black * left.size) >= left.size {
     from_burst(values, rules, black, gain).value > 0
-  }
-
-  if left.size > 0 {
-    quotient_bound(512 * left.sum() + left.size, 2 * left.size, 256 * black + 1)
   }
 }

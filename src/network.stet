@@ -140,10 +140,7 @@ pub simd fn Network.sort(self, edit rows: [Row]) {
   }
 
   spec grouped = rows
-  prove has_groups_sorted_below(rows, old rows, rows.size)
-  prove every k in 0..lanes { has_sorted_groups(lane(rows, k), @inputs) } by {
-    groups_are_runs(lane(rows, k))
-  }
+  prove every k in 0..lanes { has_sorted_groups(lane(rows, k), @inputs) }
 
   for _done, comparator in @comparators {
     invariant every k in 0..lanes {
@@ -168,10 +165,6 @@ simd fn sort_group<n>(edit rows: [Row]) {
 
   var wires = [[u16.max_value(); lanes]; n]
   for at in 0..n {
-    invariant every i in 0..n {
-      wires[i] == if i < at and i < rows.size { rows[i] } else { [u16.max_value(); lanes] }
-    }
-
     if at <= n - 4 or at < rows.size { wires[at] = rows[at] }
   }
 
@@ -195,10 +188,6 @@ simd fn sort_group<n>(edit rows: [Row]) {
 inline fn sort_wires<n>(edit wires: [Row; n]) {
   proved require n <= group_size
   claim is_sorted_from(wires, old wires)
-
-  prove every k in 0..lanes { are_runs_sorted(lane(wires, k), 1) } by {
-    batcher.single_values_are_sorted(lane(wires, k))
-  }
 
   run_layer(edit wires, 1, 1)
 

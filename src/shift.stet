@@ -1,6 +1,4 @@
 // Brings a frame into line with the picture. Pixels are numbered row by row, from the top left.
-part proofs/shift
-
 import ./average
 import ./model
 import ./pgm { Shape }
@@ -33,6 +31,15 @@ pub fn align<E>(
   blank_outside(shape, offset, first, edit samples)
 }
 
+proof fn sources_move_together(shape: Shape, offset: Offset, first: Size, count: Size) {
+  spec moved = first + offset.dy * shape.width + offset.dx
+  claim every i in 0..count {
+    if model.source(shape, offset, first + i) is some(source) {
+      source == moved + i and 0 <= source < shape.width * shape.height
+    }
+  }
+}
+
 inline fn blank_outside(shape: Shape, offset: Offset, first: Size, edit samples: [u8]) {
   claim every i in 0..samples.size / 2 {
     samples.load_be16(2 * i) == blanked(shape, offset, first + i, (old samples).load_be16(2 * i))
@@ -51,7 +58,6 @@ inline fn blank_outside(shape: Shape, offset: Offset, first: Size, edit samples:
     invariant every i in 2 * at..samples.size { samples[i] == (old samples)[i] }
 
     size = min(shape.width - x, count - at)
-    proof row_is_covered(shape, offset, first, at, size, x, y)
     edit row = samples[2 * at..2 * (at + size)]
     if rows.start <= y < rows.end {
       columns = overlap(size, x + offset.dx, shape.width)

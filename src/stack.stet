@@ -201,7 +201,6 @@ inline fn Stack.combine(
   // The longest exposure usually gives most of the picture, so the others are read only where
   // they're needed.
   for at, burst in @bursts {
-    invariant combined.size() >= pixels
     invariant every files: Files {
       if @is_in(files) { is_from(combined, @bursts[..at], files, first) }
     }

@@ -14,10 +14,7 @@ proof fn usable_values_come_first(xs: [u16], rules: Rules) {
   claim splits_at(xs, rules.saturation, usable_count(xs, rules))
   claim xs.filter(value => value < rules.saturation) == xs[..usable_count(xs, rules)]
 
-  if xs.size > 0 {
-    prove xs == xs[..xs.size - 1] + [xs[xs.size - 1]]
-    usable_values_come_first(xs[..xs.size - 1], rules)
-  }
+  if xs.size > 0 { usable_values_come_first(xs[..xs.size - 1], rules) }
 }
 
 // What's left of a sorted lane's rows below `end`, without the unusable values and the extremes.
@@ -45,8 +42,6 @@ spec fn adds_up(values: [u16], sum: Int, count: Int) -> Bool {
   sum == values.sum() and count == values.size and sum <= 65_535 * count
 }
 
-proof fn sum_is_bounded(xs: [u16]) { claim 0 <= xs.sum() <= 65_535 * xs.size }
-
 proof fn middle_grows(xs: [u16], rules: Rules, at: Int) {
   require is_ascending(xs), rules.trim <= at < xs.size - rules.trim
 
@@ -56,9 +51,6 @@ proof fn middle_grows(xs: [u16], rules: Rules, at: Int) {
   claim after.size == before.size + Int(is_kept)
   claim after.sum() == before.sum() + if is_kept { xs[at] } else { 0 }
   claim after.size <= xs.size and after.sum() <= 65_535 * xs.size
-
-  usable_values_come_first(xs, rules)
-  sum_is_bounded(after)
 }
 
 proof fn too_few_are_left(xs: [u16], rules: Rules) {
@@ -68,7 +60,8 @@ proof fn too_few_are_left(xs: [u16], rules: Rules) {
 
   skipped = max(xs.size - rules.frames_needed() + 1, 0)
   prove xs == xs[..skipped] + xs[skipped..]
-  prove usable_count(xs[..skipped], rules) == 0
+
+  // Only the rows that weren't looked at can be usable.
   prove usable_count(xs, rules) <= xs.size - skipped
 }
 

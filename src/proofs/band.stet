@@ -29,6 +29,4 @@ proof fn average_becomes_pixel(averages: Averages, k: Int, values: [u16], recipe
   require 0 <= k < lanes, values.size <= network.max_inputs
   require averages.is_of(k, model.kept(values, recipe.rules))
   claim pixel_of(averages, k, recipe) == recipe.pixel_from(values)
-
-  unfold recipe.pixel_from(values)
 }

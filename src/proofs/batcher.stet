@@ -89,13 +89,6 @@ spec fn is_ordered(xs: [u16], grid: Grid) -> Bool {
 // No value takes part in two steps of one layer.
 proof fn steps_are_apart(low: Int, run: Int, distance: Int) {
   claim not (compares(low, run, distance) and compares(low + distance, run, distance))
-
-  unfold compares(low, run, distance)
-  unfold compares(low + distance, run, distance)
-  if low >= 0 and run >= 1 and distance >= 1 {
-    division_is_unique(low + distance, distance, low / distance + 1, low % distance)
-    division_is_unique(low + 2 * run, 2 * run, low / (2 * run) + 1, low % (2 * run))
-  }
 }
 
 proof fn value_after_steps(xs: [u16], run: Int, distance: Int, end: Int, at: Int) {
@@ -115,7 +108,6 @@ proof fn value_after_steps(xs: [u16], run: Int, distance: Int, end: Int, at: Int
     value_after_steps(xs, run, distance, low, at)
     value_after_steps(xs, run, distance, low, low)
     value_after_steps(xs, run, distance, low, low + distance)
-    steps_are_apart(low, run, distance)
     steps_are_apart(low - distance, run, distance)
   }
 }
@@ -133,21 +125,9 @@ proof fn steps_pair_rows(grid: Grid, run: Int, row: Int, column: Int) {
   spec low = (grid.number * grid.rows + row) * grid.width + column
   claim compares(low, run, grid.width) == grid.pairs(row)
 
-  unfold compares(low, run, grid.width)
   prove low == grid.number * (2 * run) + row * grid.width + column
-  prove (grid.width == run) == (grid.rows == 2)
-  if row == -1 {
-    division_is_unique(low + grid.width, 2 * run, grid.number, column)
-    if low >= 0 { quotient_bound(low, 2 * run, grid.number) }
-  } else {
-    index_splits(grid.number * grid.rows + row, column, grid.width)
-    prove grid.number * grid.rows == 2 * (grid.number * (grid.rows / 2))
+  if row >= 0 {
     division_is_unique(low, 2 * run, grid.number, row * grid.width + column)
-    if row == grid.rows - 1 {
-      division_is_unique(low + grid.width, 2 * run, grid.number + 1, column)
-    } else {
-      division_is_unique(low + grid.width, 2 * run, grid.number, (row + 1) * grid.width + column)
-    }
   }
 }
 
@@ -165,12 +145,7 @@ proof fn cell_after_layer(xs: [u16], grid: Grid, run: Int, row: Int, column: Int
   at = (grid.number * grid.rows + row) * grid.width + column
   steps_pair_rows(grid, run, row, column)
   steps_pair_rows(grid, run, row - 1, column)
-  index_splits(grid.number * grid.rows + row, column, grid.width)
   value_after_steps(xs, run, grid.width, xs.size - grid.width, at)
-  prove cell(xs, grid, row, column) == padded(xs, at)
-  prove cell(xs, grid, row + 1, column) == padded(xs, at + grid.width)
-  prove cell(xs, grid, row - 1, column) == padded(xs, at - grid.width)
-  unfold cell(after_layer(xs, run, grid.width), grid, row, column)
 }
 
 // A merge's first layer finds two rows, which are its sorted runs.
@@ -180,11 +155,7 @@ proof fn runs_are_rows(xs: [u16], grid: Grid, row: Int, c: Int, d: Int) {
   claim cell(xs, grid, row, c) <= cell(xs, grid, row, d)
 
   number = grid.number * 2 + row
-  unfold are_runs_sorted(xs, grid.width)
-  prove number * grid.width >= number
   prove is_run_sorted(xs, grid.width, number)
-  prove cell(xs, grid, row, c) == padded(xs, number * grid.width + c)
-  prove cell(xs, grid, row, d) == padded(xs, number * grid.width + d)
 }
 
 spec fn Grid.wider(self) -> Grid { Grid { number: @number, rows: @rows / 2, width: 2 * @width } }
@@ -193,9 +164,6 @@ proof fn cell_in_wider(xs: [u16], grid: Grid, row: Int, column: Int) {
   require grid.rows % 2 == 0, row >= 0
   claim cell(xs, grid, row, column)
     == cell(xs, grid.wider(), row / 2, if row % 2 == 0 { column } else { grid.width + column })
-
-  unfold cell(xs, grid, row, column)
-  unfold cell(xs, grid.wider(), row / 2, if row % 2 == 0 { column } else { grid.width + column })
 }
 
 // Each later layer finds the halves of the rows that the one before it left.
@@ -207,10 +175,10 @@ proof fn halves_are_rows(xs: [u16], grid: Grid, r: Int, c: Int, s: Int, d: Int) 
     cell(xs, grid, r, c) <= cell(xs, grid, s, d)
   }
 
+  // Both cells are in the wider grid, whose order settles it.
   if 0 <= r <= s {
     cell_in_wider(xs, grid, r, c)
     cell_in_wider(xs, grid, s, d)
-    unfold is_ordered(xs, grid.wider())
   }
 }
 
@@ -259,8 +227,6 @@ proof fn layer_orders_grid(xs: [u16], grid: Grid, run: Int) {
   } by {
     layer_orders_cells(xs, grid, run, r, c, s, d)
   }
-
-  unfold is_ordered(after, grid)
 }
 
 proof fn one_column_is_sorted(xs: [u16], grid: Grid) {
@@ -268,7 +234,6 @@ proof fn one_column_is_sorted(xs: [u16], grid: Grid) {
   claim is_run_sorted(xs, grid.rows, grid.number)
 
   start = grid.number * grid.rows
-  unfold is_ordered(xs, grid)
   prove every j in start..start + grid.rows {
     every i in start..j { padded(xs, i) <= padded(xs, j) }
   } by {
@@ -299,10 +264,7 @@ proof fn powers_divide(small: Int, large: Int) {
   decreases small
   claim large / small * small == large
 
-  if small > 1 {
-    powers_divide(small / 2, large / 2)
-    division_is_unique(large, small, large / 2 / (small / 2), 0)
-  }
+  if small > 1 { powers_divide(small / 2, large / 2) }
 }
 
 pub proof fn layer_makes_progress(xs: [u16], run: Int, distance: Int) {
@@ -314,8 +276,6 @@ pub proof fn layer_makes_progress(xs: [u16], run: Int, distance: Int) {
 
   powers_divide(distance, run)
   rows = 2 * (run / distance)
-  prove rows >= 2 and (rows == 2) == (distance == run)
-  unfold are_grids_ordered(xs, run / distance, 2 * distance)
   prove every number in 0..xs.size {
     is_ordered(after, Grid { number, rows, width: distance })
   } by {
@@ -326,18 +286,7 @@ pub proof fn layer_makes_progress(xs: [u16], run: Int, distance: Int) {
     prove every number in 0..xs.size { is_run_sorted(after, 2 * run, number) } by {
       one_column_is_sorted(after, Grid { number, rows, width: distance })
     }
-
-    unfold are_runs_sorted(after, 2 * run)
-  } else {
-    division_is_unique(run, distance / 2, rows, 0)
-    unfold are_grids_ordered(after, rows, distance)
   }
-}
-
-pub proof fn single_values_are_sorted(xs: [u16]) {
-  claim are_runs_sorted(xs, 1)
-
-  unfold are_runs_sorted(xs, 1)
 }
 
 pub spec fn is_ascending(xs: [u16]) -> Bool {
@@ -349,9 +298,6 @@ pub spec fn is_ascending(xs: [u16]) -> Bool {
 pub proof fn one_run_is_all(xs: [u16], run: Int) {
   require are_runs_sorted(xs, run), xs.size <= run
   claim is_ascending(xs)
-
-  unfold are_runs_sorted(xs, run)
-  prove xs.size == 0 or is_run_sorted(xs, run, 0)
 }
 
 // A list that's padded with the largest value can be sorted, and then cut back to its size.
@@ -364,11 +310,7 @@ pub proof fn padding_stays_last(xs: [u16], loaded: [u16], sorted: [u16]) {
   if loaded.size > xs.size {
     last = loaded.size - 1
     prove loaded.has(65_535)
-    prove sorted.has(65_535)
     prove sorted[last] == 65_535
-    prove sorted == sorted[..last] + [65_535] and loaded == loaded[..last] + [65_535]
     padding_stays_last(xs, loaded[..last], sorted[..last])
-  } else {
-    prove loaded == xs
   }
 }

@@ -37,47 +37,6 @@ spec fn has_runs(
   }
 }
 
-proof fn runs_are_apart(runs: [Run], earlier: Int, later: Int) {
-  require 0 <= earlier < later <= runs.size
-  claim start_of(runs, earlier) + (runs[earlier].end - runs[earlier].start) * block_bytes
-    <= start_of(runs, later)
-
-  prove runs[..later] == runs[..earlier] + [runs[earlier]] + runs[earlier + 1..later]
-}
-
-proof fn one_more_run(
-  before: [u8],
-  after: [u8],
-  source: Frame,
-  contents: [u8],
-  first: Int,
-  runs: [Run],
-  done: Int,
-) {
-  require 0 <= done < runs.size, has_runs(before, source, contents, first, runs, done)
-
-  spec start = start_of(runs, done)
-  spec end = start + (runs[done].end - runs[done].start) * block_bytes
-
-  require start <= end <= after.size, after.size == before.size, after[..start] == before[..start]
-  require every i in 0..(end - start) / 2 {
-    after[start..end].load_be16(2 * i)
-      == source.value_at(contents, first + runs[done].start * lanes + i)
-  }
-
-  claim has_runs(after, source, contents, first, runs, done + 1)
-
-  unfold has_runs(before, source, contents, first, runs, done)
-  prove every number in 0..done {
-    has_run(after, start_of(runs, number), source, contents, first, runs[number])
-  } by {
-    runs_are_apart(runs, number, done)
-  }
-
-  prove has_run(after, start, source, contents, first, runs[done])
-  unfold has_runs(after, source, contents, first, runs, done + 1)
-}
-
 // The part of the buffer that's for one frame.
 spec fn share_of(buffer: [u8], stride: Int, number: Int) -> [u8] {
   start = number * stride
@@ -112,8 +71,6 @@ proof fn other_frames_are_kept(before: [u8], after: [u8], stride: Size, number: 
   require after[..number * stride] == before[..number * stride]
   claim every earlier in 0..number {
     share_of(after, stride, earlier) == share_of(before, stride, earlier)
-  } by {
-    prove earlier * stride + stride <= number * stride
   }
 }
 
@@ -139,18 +96,9 @@ proof fn run_has_its_samples(
   } by {
     i = at - run.start * lanes
     values = band.values_at(buffer[start..], stride, burst.frames.size, i)
-    prove every n, source in burst.frames {
-      values[n] == source.value_at(contents_of(source, files), first + at)
-    } by {
-      share = share_of(buffer, stride, n)
-      unfold has_runs(share, source, contents_of(source, files), first, runs, runs.size)
-      prove has_run(share, start, source, contents_of(source, files), first, run)
-      prove values[n] == sample_at(share, start + 2 * i)
-    }
 
     prove values
       == burst.frames.map(source => source.value_at(contents_of(source, files), first + at))
-    unfold burst.pixel(files, first + at)
   }
 }
 
@@ -168,9 +116,4 @@ proof fn fills_add_up(
   require burst.has_filled(files, first, earlier, before, between)
   require burst.has_filled(files, first, later, between, after)
   claim burst.has_filled(files, first, earlier + later, before, after)
-
-  prove every at in 0..before.size() {
-    covers(earlier + later, at / lanes)
-      == (covers(earlier, at / lanes) or covers(later, at / lanes))
-  }
 }

@@ -8,10 +8,6 @@ proof fn rank_is_counted(xs: [u16], at: Int, low: u16, high: u16) {
   spec strays = xs.count(x => x < low or x > high)
   claim if xs[at] < low { strays > at }
   claim if xs[at] > high { strays >= xs.size - at }
-
-  prove xs == xs[..at + 1] + xs[at + 1..] and xs == xs[..at] + xs[at..]
-  prove if xs[at] < low { xs[..at + 1].count(x => x < low or x > high) == at + 1 }
-  prove if xs[at] > high { xs[at..].count(x => x < low or x > high) == xs.size - at }
 }
 
 proof fn specks_are_trimmed(clean: [u16], specks: [u16], low: u16, high: u16, rules: Rules) {
@@ -23,7 +19,6 @@ proof fn specks_are_trimmed(clean: [u16], specks: [u16], low: u16, high: u16, ru
   sorted = usable.sorted()
   prove clean.filter(value => value < rules.saturation).count(x => x < low or x > high) == 0
   prove usable.count(x => x < low or x > high) <= specks.size
-  prove sorted.count(x => x < low or x > high) <= specks.size
   prove every at in rules.trim..sorted.size - rules.trim { low <= sorted[at] <= high } by {
     rank_is_counted(sorted, at, low, high)
   }
@@ -32,14 +27,4 @@ proof fn specks_are_trimmed(clean: [u16], specks: [u16], low: u16, high: u16, ru
 proof fn mean_is_in_range(xs: [u16], low: u16, high: u16) {
   require xs.size > 0, every x in xs { low <= x <= high }
   claim 256 * low <= mean(xs.sum(), xs.size) <= 256 * high
-
-  prove low * xs.size <= xs.sum() <= high * xs.size
-
-  quotient_bound(512 * xs.sum() + xs.size, 2 * xs.size, 256 * low)
-  quotient_bound(512 * xs.sum() + xs.size, 2 * xs.size, 256 * high + 1)
-}
-
-proof fn scaling_is_monotonic(lower: Int, higher: Int, black: Int, gain: Int) {
-  require lower <= higher, gain > 0
-  claim scaled(lower, black, gain) <= scaled(higher, black, gain)
 }

@@ -52,10 +52,3 @@ proof fn one_more_group(original: [Row], before: [Row], after: [Row], start: Int
     prove lane(after, k) == was[..start] + lane(after[start..end], k) + was[end..]
   }
 }
-
-proof fn groups_are_runs(xs: [u16]) {
-  require are_groups_sorted(xs, xs.size)
-  claim are_runs_sorted(xs, group_size)
-
-  unfold are_runs_sorted(xs, group_size)
-}

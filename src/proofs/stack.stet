@@ -21,10 +21,7 @@ proof fn longer_ones_come_first(bursts: [Burst], done: Int, files: Files, pixel:
   claim pixel_from(bursts[..done + 1], files, pixel)
     == if so_far.count == 0 { bursts[done].pixel(files, pixel) } else { so_far }
 
-  next = bursts[done].pixel(files, pixel)
-  prove next.count > 0 or next == model.marked()
   unfold pixel_from(bursts, files, pixel)
-  unfold pixel_from(bursts[..done], files, pixel)
   unfold pixel_from(bursts[..done + 1], files, pixel)
 }
 
@@ -69,7 +66,6 @@ proof fn one_more_burst(
   prove every at in 0..after.size() {
     after.pixel(at) == pixel_from(bursts[..done + 1], files, first + at)
   } by {
-    longer_ones_come_first(bursts, done, files, first + at)
     prove if before.pixel(at).count == 0 { covers(runs_in(batches), at / lanes) }
   }
 }

@@ -58,18 +58,23 @@ The exit code is 1 if a file is wrong or can't be read or written, and 2 for a w
 On four cores with AVX-512, 210 frames of 24 megapixels (10 GB, in seven bursts of 30) took 0.17 s from the system's cache and 3 to 4 s from disk, in about 10 MB of memory. An eighth of the longest exposure was saturated. Shorter exposures are read only where they're needed, and about two thirds of the time is the system's work of reading frames and saving the result.
 
 ## What's proved, and what's tested
+src/model.stet states the four steps above, with a plain sort. The picture is worked out in bands, and the main proof runs from the bytes that are read from the frames to a band's finished bytes. It takes it that no other program changes a frame meanwhile.
+
 Proved for every input:
-- Merging a burst's averages into a block of pixels never replaces one that already has a value. Each of the others takes that burst's average and count, or is marked if there's none. Finding the blocks that need a burst, and writing them to their places in the file, are only tested.
-- Scaling an average by a given ratio rounds to the nearest integer, never overflows, never gives the mark, and keeps any light above black.
-- The range of positions that's worked out to lie inside a shifted frame is exact. Blanking the samples outside it is only tested.
+- Each pixel of a band, and its count, is the one that the model gives from the shifted frames. It comes from the longest exposure that has enough usable values, or is marked, and nothing of an earlier band is left.
+- The networks sort, for every length of burst up to 32,767. The averages are the model's, despite the short cuts, the wrapping sums and the division by floats. Sorting and averaging never crash.
+- A frame that's saturated at a pixel, or doesn't cover it, has no effect on that pixel. Nor has the order of a burst's values.
+- With no more specks than `--trim`, a pixel is within the range of the usable clean values of the exposure that gave it. A speck can change which exposure that is, or leave the pixel marked (NOTES.md, rule 6).
+- If the values that are kept average at least a 512th of a count above black, the pixel is above 0.
+- The ratio of two exposures, and an average that's scaled by it, are rounded to the nearest. Scaling never overflows, and never gives the mark.
+- No core ignores a failed read, write or sync, and the output is replaced only after the code that writes it has succeeded. That one core's failure stops the whole save is only tested.
 - No PGM header can crash the code that parses it.
 
 Only tested:
-- The networks sort. Those of up to 20 inputs are tried on every input of zeros and ones, which settles them, and longer ones on random values.
-- Saturated values and outside positions stay out of averages, the longest usable exposure is chosen, the order of frames changes nothing, and the result equals a plain sort's. Whole outputs are compared with plain versions in Stet and in Python, and full-size ones at a sample of pixels.
-- The result is the same however the cores divide the work.
+- The command line, frames.csv and the PGM headers are read as described, and each frame gets its own file, exposure and offset.
+- Every band is worked out and written to its place, however the cores divide the work, and the summary's numbers are right. Whole outputs are compared with plain versions in Stet and in Python, also with the frames reordered, and full-size ones at a sample of pixels.
 - Specks vanish from the made-up eclipse, and its faintest light comes out right on average.
 - The output never replaces an input, and a kill, a power cut or a failing disk never leaves half of it.
 - The FITS layout is checked by the tests' own reader. It hasn't been opened in an astronomy program.
 
-Other indexes and sums are checked at run time where the compiler can't prove them safe.
+Other indexes and sums are checked at run time where the compiler can't prove them safe. So it's only tested that a run on good frames gets to its end.

@@ -67,7 +67,7 @@ Proved for every input:
 - With no more specks than `--trim`, a pixel is within the range of the usable clean values of the exposure that gave it. A speck can change which exposure that is, or leave the pixel marked (NOTES.md, rule 6).
 - If the values that are kept average at least a 512th of a count above black, the pixel is above 0.
 - The ratio of two exposures, and an average that's scaled by it, are rounded to the nearest. Scaling never overflows, and never gives the mark.
-- No core ignores a failed read, write or sync, and the output is replaced only after the code that writes it has succeeded. That one core's failure stops the whole save is only tested.
+- While the bands are worked out, no core ignores a failed read, write or sync. The output is replaced only after the code that writes it has succeeded. That one core's failure stops the whole save is only tested.
 - No PGM header can crash the code that parses it.
 
 Only tested:

@@ -24,6 +24,9 @@ pub fn Exposure.text(self) -> Text {
 pub fn Exposure.seconds(self) -> F64 { F64(@numerator) / F64(@denominator) }
 
 pub fn Exposure.is_longer_than(self, other: Exposure) -> Bool {
+  // The claim on the order of bursts relies on this.
+  claim result == (@numerator * other.denominator > other.numerator * @denominator)
+
   i128(@numerator) * other.denominator > i128(other.numerator) * @denominator
 }
 

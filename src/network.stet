@@ -1,7 +1,7 @@
 // Sorting networks that sort many pixels' values at once, one pixel in each vector lane.
 part proofs/network
 
-import ./proofs/batcher { after_layer, after_steps, are_runs_sorted, is_ascending, is_ready }
+import ./proofs/batcher { after_steps, are_runs_sorted, is_ascending, is_ready }
 
 // How many pixels are sorted side by side, which is one vector with AVX-512.
 pub const lanes = 32

@@ -1,3 +1,4 @@
+import file_details
 import io
 import random
 import system { FakeDisk, FsError }
@@ -11,6 +12,23 @@ fn opened(shots: [Shot], shape: Shape, rules: Rules) -> Stack {
   io.make_folders("in")
   for at, shot in shots { io.save("in/{at}.pgm", samples.pgm_bytes(shot, shape, 4095)) }
   open("in", plan.parse(samples.frame_list(shots)), rules, 100)
+}
+
+test "a frame that's listed again under another name is refused" {
+  Disk.ignores_case = true
+  io.make_folders("in")
+  for name in ["a", "b"] { io.save("in/{name}.pgm", "P5 1 1 255\nA") }
+  file_details.make_symlink("a.pgm", "in/soft.pgm")
+  file_details.make_hard_link("in/a.pgm", "in/hard.pgm")
+  file_details.make_symlink(".", "in/here")
+
+  alias = each("soft.pgm", "hard.pgm", "here/a.pgm", "A.PGM")
+  list = "file,exposure,dx,dy\na.pgm,2,0,0\nb.pgm,2,0,0\n{alias},{each(2, 1)},0,0"
+  rules = Rules { saturation: 255, trim: 1, min_frames: 1 }
+  expect open("in", plan.parse(list), rules, 0) fails frame.Invalid {
+    file: "in/{alias}",
+    message: "it's the same file as in/a.pgm",
+  }
 }
 
 test "however cores divide the work, the result is the plain version's" (seed: u64) {

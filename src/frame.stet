@@ -7,21 +7,26 @@ import ./network
 import ./pgm { Header }
 import ./shift { Offset }
 
-pub type Frame { file: io.File, pub readonly header: Header, offset: Offset }
+pub type Frame {
+  file: io.File,
+  pub readonly stat: io.Stat,  // This is from when the file was opened.
+  pub readonly header: Header,
+  offset: Offset,
+}
 
 pub data Invalid { file: Text, message: Text }
 
 // Checks the file's size too, since a stretch that's never needed is never read.
 pub fn open(path: Path, offset: Offset) -> Frame {
   file = io.open(path)
+  stat = file.stat()
   header = read_header(file)
-  size = file.size()
-  if size != header.file_size() {
-    message = "it has {size} bytes, but its header calls for {header.file_size()}"
+  if stat.size != header.file_size() {
+    message = "it has {stat.size} bytes, but its header calls for {header.file_size()}"
     fail Invalid { file: file.name, message }
   }
 
-  Frame { file, header, offset }
+  Frame { file, stat, header, offset }
 }
 
 pub fn Frame.name(self) -> Str { @file.name }

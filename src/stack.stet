@@ -2,6 +2,7 @@
 part proofs/stack
 
 import cores
+import io
 import tasks
 import ./average { Rules }
 import ./band { Band, Batch, block_bytes, covers, runs_in }
@@ -17,6 +18,14 @@ import ./plan
 // The longest exposure comes first, and every frame has this shape.
 pub type Stack { pub readonly shape: Shape, pub readonly bursts: List<Burst> }
   claim @bursts.size > 0
+  // A speck in a frame that counted twice would survive the trimming.
+  claim are_different_files(@bursts.flat_map(burst => burst.frames.map(source => source.stat)))
+
+spec fn are_different_files(stats: [io.Stat]) -> Bool {
+  every j in 0..stats.size {
+    every i in 0..j { not stats[i].is_same_file(stats[j]) }
+  }
+}
 
 spec fn Stack.is_in(self, files: Files) -> Bool {
   every burst in @bursts { burst.is_in(files) }

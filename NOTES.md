@@ -20,7 +20,7 @@ SPEC.md is a brief, so these were decided without the owner.
 ## Other rules
 - `--saturation` has no default, since converters often write 14-bit data under a 16-bit header. A level above the frames' largest value is refused, and so is a `--black` that isn't below it.
 - A burst that's too short to give any pixel isn't an error. The summary says so, and its exposure still sets the picture's scale if it's the longest.
-- A file name that's listed twice is refused, as is a name or a link that leads out of the folder.
+- A file that's listed twice is refused, even under another name, such as a link's. So is a name or a link that leads out of the folder.
 - A frame with missing or extra bytes is refused, even if no pixel needs it.
 - If OUT is a link, the file that it leads to is replaced. A file that's replaced keeps its permissions.
 - In frames.csv, other columns, blank lines and spaces around cells are ignored.

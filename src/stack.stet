@@ -56,7 +56,31 @@ pub fn open(folder: Path, listed: [plan.Burst], rules: Rules, black: u16) -> Sta
     for other in burst.frames { check_frame(other, first, rules) }
   }
 
+  stats = bursts.flat_map(burst => burst.frames.map(source => source.stat))
+  if find_same_file(stats) is some((earlier, later)) {
+    names = bursts.flat_map(burst => burst.frames.map(source => Text(source.name())))
+    fail frame.Invalid { file: names[later], message: "it's the same file as {names[earlier]}" }
+  }
+
   Stack { shape: first.header.shape, bursts }
+}
+
+// Returns two positions that have the same file, whatever names it was opened by.
+fn find_same_file(stats: [io.Stat]) -> (Size, Size)? {
+  claim (result is none) == are_different_files(stats)
+
+  var seen = Map<(Int, Int), Size>()
+  for at, stat in stats {
+    invariant are_different_files(stats[..at])
+    invariant every i in 0..at { seen.has((stats[i].device, stats[i].inode)) }
+    invariant every key, i in seen { i < at and key == (stats[i].device, stats[i].inode) }
+
+    identity = (stat.device, stat.inode)
+    if seen.get(identity) is some(earlier) { return (earlier, at) }
+    seen[identity] = at
+  }
+
+  none
 }
 
 fn check_frame(other: Frame, first: Frame, rules: Rules) {

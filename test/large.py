@@ -1,6 +1,5 @@
 #!/usr/bin/env python3
 """Stacks full-size frames, a long burst and odd shapes, and checks them against a plain sort."""
-import os
 import random
 import resource
 import time
@@ -13,7 +12,7 @@ rng = random.Random(1)
 
 
 def make(folder, width, height, exposures, frames, drift):
-    """A burst's frames are links to one file, which spares the disk. Their offsets differ."""
+    """A burst's frames have the same samples, but their offsets differ."""
     folder.mkdir()
     lines = ["file,exposure,dx,dy"]
     for burst, exposure in enumerate(exposures):
@@ -24,10 +23,9 @@ def make(folder, width, height, exposures, frames, drift):
         for y in range(height):
             start = 2 * (y * width + width // 2)
             samples[start : start + 2 * stripe] = b"\xff\xff" * stripe
-        original = folder / f"{burst}.pgm"
-        original.write_bytes(f"P5 {width} {height} 65535\n".encode() + samples)
+        contents = f"P5 {width} {height} 65535\n".encode() + samples
         for frame in range(frames):
-            os.link(original, folder / f"{burst}-{frame}.pgm")
+            (folder / f"{burst}-{frame}.pgm").write_bytes(contents)
             dx, dy = (rng.randint(-most, most) for most in drift)
             lines.append(f"{burst}-{frame}.pgm,{exposure},{dx},{dy}")
     (folder / "frames.csv").write_text("\n".join(lines))

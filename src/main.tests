@@ -178,6 +178,18 @@ test "the output can't replace an input" with scenarios {
   })
 }
 
+test "the output can't replace a frame that isn't listed" with scenarios {
+  with_tool(() => {
+    write_shots(example(), row)
+    write_file("in/spare.pgm", "P5 1 1 255\nA")
+    expect_refusal(
+      "in in/spare.pgm --saturation 4000",
+      "in/spare.pgm: it's a PGM frame, so it can't be the output",
+    )
+    expect scenarios.read_file("in/spare.pgm") == "P5 1 1 255\nA"
+  })
+}
+
 test "whatever fails, the output is the old one or the whole new one" with scenarios {
   with_tool(() => {
     write_shots(example(), row)

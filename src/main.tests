@@ -190,6 +190,35 @@ test "the output can't replace a frame that isn't listed" with scenarios {
   })
 }
 
+test "a run leaves every frame as it was, whichever file it's told to replace" (seed: u64)
+    with scenarios {
+  var rng = random.new(seed)
+  others = ["in/spare.pgm", "in/rejected/a.PGM", "2024/a.pgm", "misnamed.fits"]
+  frames = List.filled_by(example().size, at => "in/{at}.pgm") + others.map(name => Text(name))
+  with_tool(() => {
+    write_shots(example(), row)
+
+    // These have any shape, and most are damaged, but they may be all that's left of a frame.
+    for name in others {
+      gap = [" ", "\n", "\r\n", "\t", "#{"x".repeat(rng.below(600))}\n"][rng.below(5)]
+      header = "P5{gap}{rng.below(4)} {rng.below(4)} {rng.below(70_000)}\n"
+      write_file(name, (header + "x".repeat(rng.below(20))).first_bytes(2 + rng.below(700)))
+    }
+
+    before = frames.map(name => read_file_bytes(name))
+    for out in frames {
+      expect run_command("in {out} --saturation 4000").exit_code == 1
+    }
+
+    // A result can still go among the frames, and be replaced there.
+    for _ in 0..2 {
+      expect run_command("in in/out.fits --saturation 4000").exit_code == 0
+    }
+
+    expect frames.map(name => read_file_bytes(name)) == before
+  })
+}
+
 test "whatever fails, the output is the old one or the whole new one" with scenarios {
   with_tool(() => {
     write_shots(example(), row)

@@ -47,7 +47,7 @@ Starting with the longest exposure:
 4. Multiply by the longest exposure over this one, a ratio that's taken to the nearest 65,536th, and round to a 256th again. Halves always round up.
 
 ## Output
-OUT is one FITS file, which is replaced whole or not at all. It has two images of the frames' size, top row first:
+OUT is one FITS file, which is replaced whole or not at all. It can't be the folder's frames.csv or any binary PGM, listed or not. It has two images of the frames' size, top row first:
 
 - **The picture,** as 64-bit integers. Each is in 256ths of a count at the longest exposure, which the header gives as `BSCALE` and `EXPTIME`. Noise can make one negative. A marked pixel holds `BLANK`, which is -2^63.
 - **The map,** an extension named `FRAMES`, as 16-bit integers. Each is the number of values that were averaged, and is 0 for a marked pixel.
@@ -75,7 +75,7 @@ Only tested:
 - The command line, frames.csv and the PGM headers are read as described, and each frame gets its own file, exposure and offset.
 - Every band is worked out and written to its place, however the cores divide the work, and the summary's numbers are right. Whole outputs are compared with plain versions in Stet and in Python, also with the frames reordered, and full-size ones at a sample of pixels.
 - Specks vanish from the made-up eclipse, and its faintest light comes out right on average.
-- The output never replaces an input, and a kill, a power cut or a failing disk never leaves half of it.
+- The output never replaces an input or another frame, and a kill, a power cut or a failing disk never leaves half of it.
 - The FITS layout is checked by the tests' own reader. It hasn't been opened in an astronomy program.
 
 Other indexes and sums are checked at run time where the compiler can't prove them safe. So it's only tested that a run on good frames gets to its end.

@@ -44,6 +44,13 @@ fn run(options: Options) {
     for entry in burst.entries { check_not_input(out, entry.path_in(folder)) }
   }
 
+  if frame.exists(out) {
+    fail frame.Invalid {
+      file: out.display(),
+      message: "it's a PGM frame, so it can't be the output",
+    }
+  }
+
   rules = Rules {
     saturation: options.saturation,
     trim: options.trim,

@@ -1,6 +1,9 @@
 // The header of a binary PGM file. The samples follow it row by row, from the top left.
 must not panic
 
+// Every such file begins with this.
+pub const magic = "P5"
+
 // A pixel's position has to fit an i32, as a frame's offset does.
 const max_side = (1 << 31) - 1
 pub type Side = Int where 1 <= it <= max_side
@@ -33,10 +36,10 @@ const word_end = ascii_set(" \t\n\r\u{b}\u{c}#")
 
 // Takes the start of a file, and fails with `cut_short` if it needs more of it.
 pub fn parse_header(bytes: [u8]) -> Header {
-  if not (bytes.starts_with("P5") or "P5".bytes.starts_with(bytes)) { fail Problem.not_pgm }
+  if not (bytes.starts_with(magic) or magic.bytes.starts_with(bytes)) { fail Problem.not_pgm }
 
   var reader = Reader { rest: bytes }
-  if reader.word() != "P5".bytes { fail Problem.not_pgm }
+  if reader.word() != magic.bytes { fail Problem.not_pgm }
   width = number_in(reader.word(), max_side) else fail Problem.bad_width
   height = number_in(reader.word(), max_side) else fail Problem.bad_height
   max_value = number_in(reader.word(), 65_535) else fail Problem.bad_max_value

@@ -129,3 +129,16 @@ test "a frame that shrinks under one core stops the save, and is named" {
 
   expect not io.exists("out.fits")
 }
+
+test "a frame that's overwritten after it's opened stops the save, and is named" {
+  frames = one_frame()
+  _ = tasks.sleep(1s)
+  io.open_to_write("in/0.pgm").write_at(300, [0, 0])
+  expect frames.save_on_three_cores("out.fits") fails io.Error {
+    path: "in/0.pgm",
+    reason: :changed,
+    ..,
+  }
+
+  expect not io.exists("out.fits")
+}

@@ -142,3 +142,34 @@ test "a frame that's overwritten after it's opened stops the save, and is named"
 
   expect not io.exists("out.fits")
 }
+
+test "whatever changes a frame, and whenever, no picture is made from the change" (seed: u64) {
+  var rng = random.new(seed)
+  frames = one_frame()
+  frames.save_on_three_cores("unchanged.fits")
+  _ = tasks.sleep(1s)
+
+  // Another program cuts the file or extends it, or does neither, and then writes some samples.
+  size = io.read("in/0.pgm").size
+  new_size = [size, size, rng.below(2 * size)][rng.below(3)]
+  bytes = List.filled(1 + rng.below(400), u8(1))
+  turns = rng.below(30)
+  simulate(only: [], () => {
+    _ = tasks.all(
+      () => {
+        frames.save_on_three_cores("out.fits") catch e {
+          expect e.path == "in/0.pgm" and e.reason is :changed and not io.exists("out.fits")
+          return
+        }
+
+        expect io.read("out.fits") == io.read("unchanged.fits")
+      },
+      () => {
+        for _ in 0..turns { _ = tasks.yield_now() }
+        file = io.open_to_write("in/0.pgm", durable: false)
+        file.resize(new_size)
+        file.write_at(size - bytes.size, bytes)
+      },
+    )
+  })
+}

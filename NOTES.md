@@ -22,6 +22,7 @@ SPEC.md is a brief, so these were decided without the owner.
 - A burst that's too short to give any pixel isn't an error. The summary says so, and its exposure still sets the picture's scale if it's the longest.
 - A file that's listed twice is refused, even under another name, such as a link's. So is a name or a link that leads out of the folder.
 - A frame with missing or extra bytes is refused, even if no pixel needs it.
+- A frame that's written to or touched during a run fails the run, and OUT stays as it was. A change that keeps the frame's size and modification time isn't noticed.
 - If OUT is a link, the file that it leads to is replaced. A file that's replaced keeps its permissions.
 - In frames.csv, other columns, blank lines and spaces around cells are ignored.
 - Each number in an exposure has at most nine decimal places, and is at most 1,000,000.

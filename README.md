@@ -76,6 +76,7 @@ Only tested:
 - Every band is worked out and written to its place, however the cores divide the work, and the summary's numbers are right. Whole outputs are compared with plain versions in Stet and in Python, also with the frames reordered, and full-size ones at a sample of pixels.
 - Specks vanish from the made-up eclipse, and its faintest light comes out right on average.
 - The output never replaces an input or another frame, and a kill, a power cut or a failing disk never leaves half of it.
+- A run fails if a frame's size or modification time changes while it's being read.
 - The FITS layout is checked by the tests' own reader. It hasn't been opened in an astronomy program.
 
 Other indexes and sums are checked at run time where the compiler can't prove them safe. So it's only tested that a run on good frames gets to its end.

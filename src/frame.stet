@@ -41,6 +41,12 @@ pub fn Frame.name(self) -> Str { @file.name }
 
 pub fn Frame.invalid(self, message: Str) -> Invalid { Invalid { file: @file.name, message } }
 
+// Fails if the file has been written to since it was opened, as far as its size and time show.
+pub fn Frame.check_unchanged(self) {
+  now = @file.stat()
+  if now.size != @stat.size or now.modified != @stat.modified { fail @file.error(:changed) }
+}
+
 // Comments can make a header any length.
 fn read_header(file: io.File) -> Header {
   var wanted = 256

@@ -167,6 +167,11 @@ pub fn Stack.write(self, out: Draft, division: Division) -> List<Int> {
       }
     })
 
+    // A frame that changed between two reads would leave bands from both of its versions.
+    for burst in @bursts {
+      for source in burst.frames { source.check_unchanged() }
+    }
+
     Progress.totals()
   }
 }

@@ -18,6 +18,10 @@ test "columns are found by name, and spaces and other columns are ignored" {
     == parse(heading + "a b,1,1,2")
 }
 
+test "a line of spaces is blank, and spaces around a quoted cell are ignored" {
+  expect parse(heading + each("a,1,0,0\n \n", `"a" , "1",0,0`)) == parse(heading + "a,1,0,0")
+}
+
 test "mistakes are reported with their lines" {
   expect problem(each("", heading)) == "it lists no frames"
   expect problem(heading + "a,1,0,0\na,2,0,0") == "a is listed twice, on line 3"

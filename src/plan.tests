@@ -1,3 +1,5 @@
+import random
+
 const heading = "file,exposure,dx,dy\n"
 
 fn problem(text: Str) -> Text {
@@ -20,6 +22,32 @@ test "columns are found by name, and spaces and other columns are ignored" {
 
 test "a line of spaces is blank, and spaces around a quoted cell are ignored" {
   expect parse(heading + each("a,1,0,0\n \n", `"a" , "1",0,0`)) == parse(heading + "a,1,0,0")
+}
+
+// Writes rows with any spaces, quotes, blank lines and line endings, and maybe a byte-order mark.
+fn laid_out(rows: [Str], edit rng: random.Rng) -> Text {
+  gaps = ["", "", " ", "\t", " \t "]
+  var text = Text(["", "\u{feff}"][rng.below(2)])
+  for row in rows {
+    ending = ["\n", "\r\n"][rng.below(2)]
+    for _ in 0..rng.below(3) { text.add(gaps[rng.below(5)] + ending) }
+    cells = row.split(',').map(cell => {
+      quote = ["", `"`][rng.below(2)]
+      "{gaps[rng.below(5)]}{quote}{cell}{quote}{gaps[rng.below(5)]}"
+    })
+
+    text.add(cells.join(",") + ending)
+  }
+
+  text
+}
+
+test "a list's layout changes neither its frames nor a mistake's line" (seed: u64) {
+  var rng = random.new(seed)
+  rows = ["file,exposure,note,dx,dy", "a b,1/250,,3,-4", "c,2,thin cloud,0,1"]
+  text = laid_out(rows, edit rng)
+  expect parse(text) == parse(heading + "a b,1/250,3,-4\nc,2,0,1")
+  expect problem(text + "c,2,,0,0") == "c is listed twice, on line {text.count("\n") + 1}"
 }
 
 test "mistakes are reported with their lines" {

@@ -24,7 +24,7 @@ SPEC.md is a brief, so these were decided without the owner.
 - A frame with missing or extra bytes is refused, even if no pixel needs it.
 - A frame that's written to or touched during a run fails the run, and OUT stays as it was. A change that keeps the frame's size and modification time isn't noticed.
 - If OUT is a link, the file that it leads to is replaced. A file that's replaced keeps its permissions.
-- In frames.csv, other columns, blank lines and spaces around cells are ignored.
+- In frames.csv, other columns, blank lines and spaces around cells are ignored. No two columns can have the same name, unless it's empty.
 - Each number in an exposure has at most nine decimal places, and is at most 1,000,000.
 - The output's integers set two limits: 32,767 frames in a burst, and a longest exposure of 4,000,000 times the shortest.
 - All the frames are open at once, so there can't be more than the system's hard limit on open files.

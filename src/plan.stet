@@ -53,7 +53,8 @@ pub fn parse(text: Str) -> List<Burst> {
 }
 
 fn group_by_exposure(text: Str) -> Map<Exposure, List<Entry>> {
-  var reader = csv.named_reader(text, ',')
+  strict = to_strict_csv(text)
+  var reader = csv.named_reader(strict, ',')
   var groups = Map<Exposure, List<Entry>>()
   var files = Set<Text>()
   reader.rename_columns(name => name.trim())
@@ -74,6 +75,12 @@ fn group_by_exposure(text: Str) -> Map<Exposure, List<Entry>> {
   }
 
   groups
+}
+
+// Drops the spaces on blank lines and around quoted cells. Each line keeps its number.
+fn to_strict_csv(text: Str) -> Text {
+  lines = text.trim_prefix("\u{feff}").lines().map(line => if line.is_blank() { "" } else { line })
+  csv.repair(lines.join("\n"), ',', csv.Leniency { trim_around_quotes: true })
 }
 
 fn at_line(line: Int, message: Str) -> Invalid { Invalid { message: "{message}, on line {line}" } }

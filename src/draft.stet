@@ -11,6 +11,15 @@ pub type Draft { file: FileId, path: Path }
 // Replaces the file whole or not at all, as `io.save` does. If `path` is a link, it replaces the
 // file that it leads to, so it has to be a path that the user gave.
 pub fn save(path: Path, fill: fn(Draft) fails io.Error) {
+  // Only `commit` can replace the file, so main's claim about when it's called covers every way.
+  claim never uses files except [
+    files.read,
+    fill,
+    file_details.with_parent,
+    file_changes.with_uncommitted_file_in,
+    file_changes.PendingFile.commit,
+  ]
+
   file_details.with_parent(file_details.resolve_link(path), (folder, name) => {
     if name.is_empty() { fail io.error(path, :invalid) }
     file_changes.with_uncommitted_file_in(folder, name, SaveOptions { mode: 0o666 }, pending => {

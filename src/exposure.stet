@@ -49,6 +49,8 @@ pub spec fn Exposure.has_gain(self, longest: Exposure, gain: Int) -> Bool {
 pub fn Exposure.gain_to(self, longest: Exposure) -> Gain? {
   require not @is_longer_than(longest)
   claim if result is some(gain) { @has_gain(longest, gain) }
+  claim (result is none)
+    == (longest.numerator * @denominator > max_ratio * longest.denominator * @numerator)
 
   above = i128(longest.numerator) * @denominator
   below = i128(longest.denominator) * @numerator

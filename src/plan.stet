@@ -22,6 +22,7 @@ Line is csv.Csv
 
 // Returns at least one burst, with the longest exposure first.
 pub fn parse(text: Str) -> List<Burst> {
+  claim if succeeds { result.size > 0 }
   claim if succeeds {
     every j in 0..result.size {
       every i in 0..j { not result[j].exposure.is_longer_than(result[i].exposure) }

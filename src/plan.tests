@@ -15,6 +15,21 @@ test "frames are grouped by exposure, with the longest first" {
   expect bursts[2].entries.map(entry => entry.file) == ["a", "c"]
 }
 
+test "every listed frame is in its exposure's burst, however many bursts there are" (
+  first: (u8, Offset),
+  others: List<(u8, Offset)>,
+) {
+  var text = Text(heading), expected = Map<Int, List<Entry>>()
+  for at, (time, offset) in [first] + others {
+    seconds = Int(time) + 1
+    text.add("{at}.pgm,{seconds},{offset.dx},{offset.dy}\n")
+    expected.get_or_insert(seconds, []).push(Entry { file: "{at}.pgm", offset })
+  }
+
+  expect parse(text).map(burst => (burst.exposure.text(), burst.entries))
+    == expected.keys().sorted().reversed().map(seconds => ("{seconds}", expected[seconds]))
+}
+
 test "columns are found by name, and spaces and other columns are ignored" {
   expect parse("dy, note, dx, file, exposure\r\n\r\n2, cloud, +1, a b, 1\r\n")
     == parse(heading + "a b,1,1,2")

@@ -5,8 +5,11 @@ SPEC.md is a brief, so these were decided without the owner.
 
 - **What is a raw frame?** A binary PGM with one channel and whole-pixel offsets. Camera formats have to be converted first. Nothing knows about a colour mosaic, so an odd offset would mix its colours.
 - **Which values are "extremes"?** A fixed number at each end of a pixel's usable values, 1 unless `--trim` says otherwise. A speck that stays on a pixel for more frames than that is only diluted.
-- **How few is "too few"?** Fewer than `--min-frames` left after trimming, 1 by default. Just below saturation, the values that survive are the ones that noise made darker, so their average is slightly low. Raising `--min-frames` hands those pixels to a shorter exposure. Should the default be higher?
+- **How few is "too few"?** Fewer than `--min-frames` left after trimming, 1 by default. Just below saturation, the values that survive are the ones that noise made darker, so their average is slightly low, by up to 1% with nine 12-bit frames and photon noise. Raising `--min-frames` hands those pixels to a shorter exposure. Should the default be higher?
 - **What is a burst?** All the frames with the same exposure time, whenever they were taken.
+- **Is a copy of a frame another frame?** Yes, so listing both lets its specks survive the trim. Should frames with the same contents be refused? Two that are wholly saturated can be equal too.
+- **What about a value above its header's largest?** It's discarded as saturated. So a frame whose bytes are swapped isn't refused, and its other values are averaged. Should such a value stop the run?
+- **What may OUT replace?** Any file but the folder's frames.csv or a binary PGM, so a camera's own raw file isn't protected. Should it replace only FITS files?
 
 ## Rules that must always hold
 1. A saturated value never enters an average.
@@ -24,6 +27,7 @@ SPEC.md is a brief, so these were decided without the owner.
 - A frame with missing or extra bytes is refused, even if no pixel needs it.
 - A frame that's written to or touched during a run fails the run, and OUT stays as it was. A change that keeps the frame's size and modification time isn't noticed.
 - If OUT is a link, the file that it leads to is replaced. A file that's replaced keeps its permissions.
+- A run that's killed, even by Ctrl-C, leaves a hidden `.saving~` file beside OUT. The next run with that OUT removes it.
 - In frames.csv, other columns, blank lines and spaces around cells are ignored. No two columns can have the same name, unless it's empty.
 - Each number in an exposure has at most nine decimal places, and is at most 1,000,000.
 - The output's integers set two limits: 32,767 frames in a burst, and a longest exposure of 4,000,000 times the shortest.

@@ -52,7 +52,7 @@ OUT is one FITS file, which is replaced whole or not at all. It can't be the fol
 - **The picture,** as 64-bit integers. Each is in 256ths of a count at the longest exposure, which the header gives as `BSCALE` and `EXPTIME`. Noise can make one negative. A marked pixel holds `BLANK`, which is -2^63.
 - **The map,** an extension named `FRAMES`, as 16-bit integers. Each is the number of values that were averaged, and is 0 for a marked pixel.
 
-The exit code is 1 if a file is wrong or can't be read or written, and 2 for a wrong command line.
+The exit code is 1 if a file is wrong or can't be read or written, and 2 for a wrong command line. If OUT was saved but the summary can't be printed, it's 101, or 141 for a closed pipe.
 
 ## Speed
 On four cores with AVX-512, 210 frames of 24 megapixels (10 GB, in seven bursts of 30) took 0.17 s from the system's cache and 3 to 4 s from disk, in about 10 MB of memory. An eighth of the longest exposure was saturated. Shorter exposures are read only where they're needed, and about two thirds of the time is the system's work of reading frames and saving the result.
@@ -72,7 +72,7 @@ Proved for every input:
 - No PGM header can crash the code that parses it.
 
 Only tested:
-- The command line, frames.csv and the PGM headers are read as described, and each frame gets its own file, exposure and offset.
+- The command line, frames.csv and the PGM headers are read as described, the options reach the code that stacks, and each frame gets its own file, exposure and offset.
 - Every band is worked out and written to its place, however the cores divide the work, and the summary's numbers are right. Whole outputs are compared with plain versions in Stet and in Python, also with the frames reordered, and full-size ones at a sample of pixels.
 - Specks vanish from the made-up eclipse, and its faintest light comes out right on average.
 - The output never replaces an input or another frame, and a kill, a power cut or a failing disk never leaves half of it.

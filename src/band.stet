@@ -88,6 +88,8 @@ simd fn Band.marked_runs(self, max_blocks: Int) -> List<Run> {
   var runs = List<Run>(), last = Run { start: 0, end: 0 }
   for at in 0..@blocks() {
     invariant last.start <= last.end <= at
+
+    // Each marked block so far is in a finished run, or in the one that is still growing.
     invariant every block in 0..at {
       if @needs(block) { covers(runs, block) or last.has(block) }
     }

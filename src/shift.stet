@@ -51,6 +51,8 @@ inline fn blank_outside(shape: Shape, offset: Offset, first: Size, edit samples:
   while at < count {
     invariant 0 <= at <= count and 0 <= x < shape.width and y >= 0
     invariant at == count or first + at == y * shape.width + x
+
+    // The samples before `at` are finished, and the rest are untouched.
     invariant every i in 0..at {
       samples.load_be16(2 * i) == blanked(shape, offset, first + i, (old samples).load_be16(2 * i))
     }

@@ -59,7 +59,6 @@ proof fn too_few_are_left(xs: [u16], rules: Rules) {
   claim model.kept(xs, rules).size == 0
 
   skipped = max(xs.size - rules.frames_needed() + 1, 0)
-  prove xs == xs[..skipped] + xs[skipped..]
 
   // Only the rows that weren't looked at can be usable.
   prove usable_count(xs, rules) <= xs.size - skipped

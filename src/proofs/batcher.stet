@@ -309,7 +309,6 @@ pub proof fn padding_stays_last(xs: [u16], loaded: [u16], sorted: [u16]) {
 
   if loaded.size > xs.size {
     last = loaded.size - 1
-    prove loaded.has(65_535)
     prove sorted[last] == 65_535
     padding_stays_last(xs, loaded[..last], sorted[..last])
   }

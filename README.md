@@ -65,7 +65,7 @@ Proved for every input:
 - The networks sort, for every length of burst up to 32,767. The averages are the model's, despite the short cuts, the wrapping sums and the division by floats. Sorting and averaging never crash.
 - A frame that's saturated at a pixel, or doesn't cover it, has no effect on that pixel. Nor has the order of a burst's values.
 - With no more specks than `--trim`, a pixel is within the range of the usable clean values of the exposure that gave it. A speck can change which exposure that is, or leave the pixel marked (NOTES.md, rule 6).
-- No file counts as two frames, whatever names it's listed by. A copy is another file.
+- No two frames have the same identity on the disk, so a link can't make one count twice, though a copy can. That each frame records its own file's identity is only tested.
 - If the values that are kept average at least a 512th of a count above black, the pixel is above 0.
 - The ratio of two exposures, and an average that's scaled by it, are rounded to the nearest. Scaling never overflows, and never gives the mark.
 - While the bands are worked out, no core ignores a failed read, write or sync. The output is replaced only after the code that writes it has succeeded. That one core's failure stops the whole save is only tested.

@@ -1,15 +1,7 @@
 # Notes
 
 ## Open questions
-SPEC.md is a brief, so these were decided without the owner.
-
-- **What is a raw frame?** A binary PGM with one channel and whole-pixel offsets. Camera formats have to be converted first. Nothing knows about a colour mosaic, so an odd offset would mix its colours.
-- **Which values are "extremes"?** A fixed number at each end of a pixel's usable values, 1 unless `--trim` says otherwise. A speck that stays on a pixel for more frames than that is only diluted.
-- **How few is "too few"?** Fewer than `--min-frames` left after trimming, 1 by default. Just below saturation, the values that survive are the ones that noise made darker, so their average is slightly low, by up to 1% with nine 12-bit frames and photon noise. Raising `--min-frames` hands those pixels to a shorter exposure. Should the default be higher?
-- **What is a burst?** All the frames with the same exposure time, whenever they were taken.
-- **Is a copy of a frame another frame?** Yes, so listing both lets its specks survive the trim. Should frames with the same contents be refused? Two that are wholly saturated can be equal too.
-- **What about a value above its header's largest?** It's discarded as saturated. So a frame whose bytes are swapped isn't refused, and its other values are averaged. Should such a value stop the run?
-- **What may OUT replace?** Any file but the folder's frames.csv or a binary PGM, so a camera's own raw file isn't protected. Should it replace only FITS files?
+None.
 
 ## Rules that must always hold
 1. A saturated value never enters an average.
@@ -21,6 +13,9 @@ SPEC.md is a brief, so these were decided without the owner.
 7. A run never damages my frames, and never leaves half a result.
 
 ## Other rules
+- A frame has one channel. Nothing knows about a colour mosaic, so an odd offset would mix its colours.
+- A value above its header's largest is saturated, so a frame whose bytes are swapped isn't refused.
+- A copy of a frame is another frame, so listing both lets its specks survive the trim.
 - `--saturation` has no default, since converters often write 14-bit data under a 16-bit header. A level above the frames' largest value is refused, and so is a `--black` that isn't below it.
 - A burst that's too short to give any pixel isn't an error. The summary says so, and its exposure still sets the picture's scale if it's the longest.
 - A file that's listed twice is refused, even under another name, such as a link's. So is a name or a link that leads out of the folder.

@@ -46,6 +46,8 @@ Starting with the longest exposure:
 3. Average the rest, to the nearest 256th of a count, and subtract `--black`.
 4. Multiply by the longest exposure over this one, a ratio that's taken to the nearest 65,536th, and round to a 256th again. Halves always round up.
 
+Averages run low just below saturation, since the values that survive there are the ones that noise made darker. With nine 12-bit frames and photon noise, that's by up to 1%. Raising `--min-frames` hands those pixels to a shorter exposure, or marks them if there's none. For bursts of nine and the default trim, `--min-frames 7` uses an exposure only where all nine values are usable.
+
 ## Output
 OUT is one FITS file, which is replaced whole or not at all. It can't be the folder's frames.csv or any binary PGM, listed or not. It has two images of the frames' size, top row first:
 

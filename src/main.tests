@@ -219,6 +219,70 @@ test "a run leaves every frame as it was, whichever file it's told to replace" (
   })
 }
 
+fn write_three_frames() {
+  write_file("in/frames.csv", "file,exposure,dx,dy\na.pgm,1,0,0\nb.pgm,1,0,0\nc.pgm,1,0,0\n")
+  for (name, values) in [("a", "AB"), ("b", "CD"), ("c", "Ez")] {
+    write_file("in/{name}.pgm", "P5 2 1 255\n{values}")
+  }
+}
+
+fn not_replaced(out: Str) -> CommandResult {
+  CommandResult {
+    exit_code: 1,
+    stderr: "stacker: {out}: it isn't an earlier result, so it can't be replaced\n",
+  }
+}
+
+test "the output can't replace a camera's file, notes or another folder's list" with scenarios {
+  camera_fits = samples.fits_header([
+    "SIMPLE  =                    T",
+    "BITPIX  =                    8",
+    "NAXIS   =                    2",
+    "NAXIS1  =                   60",
+    "NAXIS2  =                   48",
+    "SATLEVEL=                  255",
+    "COMMENT stack this with MINFRAME= 3",
+    "END",
+  ])
+
+  (out, contents) = each(
+    ("in/IMG_0412.CR2", "II*" + "raw ".repeat(800)),
+    ("light_001.fits", camera_fits + "A".repeat(2880)),
+    ("notes.txt", Text("SIMPLE  = T\nSATLEVEL= 255\nMINFRAME= 1\n")),
+    ("2024/frames.csv", Text("file,exposure,dx,dy\na.pgm,1,0,0\n")),
+  )
+
+  with_tool(() => {
+    write_three_frames()
+    write_file(out, contents)
+    expect run_command("in {out} --saturation 255") == not_replaced(out)
+    expect scenarios.read_file(out) == contents
+  })
+}
+
+test "the output replaces an empty file, and then another folder's result" with scenarios {
+  with_tool(() => {
+    var list = "file,exposure,dx,dy\n"
+    for (name, values) in [("a", "ABC"), ("b", "DEF"), ("c", "GHz"), ("d", "JKz")] {
+      write_file("2024/{name}.pgm", "P5 3 1 255\n{values}")
+      list.add("{name}.pgm,1,0,0\n")
+    }
+
+    write_file("2024/frames.csv", list)
+    write_file("empty", "")
+    expect run_command("2024 empty --saturation 122")
+      == CommandResult { stdout: "1 s, 4 frames: 2 pixels\nmarked: 1 pixel\n" }
+
+    write_three_frames()
+    for out in ["empty", "out.fits"] {
+      expect run_command("in {out} --saturation 122 --trim 0")
+        == CommandResult { stdout: "1 s, 3 frames: 2 pixels\nmarked: 0 pixels\n" }
+    }
+
+    expect read_file_bytes("empty") == output()
+  })
+}
+
 test "whatever fails, the output is the old one or the whole new one" with scenarios {
   with_tool(() => {
     write_shots(example(), row)

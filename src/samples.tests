@@ -21,6 +21,10 @@ pub fn frame_list(shots: [Shot]) -> Text {
   list
 }
 
+pub fn fits_header(cards: [Text]) -> Text {
+  cards.map(card => card.pad_end(80)).join("").pad_end(2880)
+}
+
 pub fn pixels_in(bytes: [u8], area: Int) -> List<Pixel> {
   map = 2880 + (8 * area).round_up(2880) + 2880
   expect bytes.starts_with("SIMPLE") and bytes[map - 2880..].starts_with("XTENSION")

@@ -283,6 +283,68 @@ test "the output replaces an empty file, and then another folder's result" with 
   })
 }
 
+// The cards of a result that another program has edited, moving some and adding its own.
+fn edited_cards(edit rng: random.Rng) -> List<Text> {
+  others = ["OBJECT  = 'Sun'", "HISTORY SATLEVEL= 9", "COMMENT MINFRAME= 3", "ENDTIME = 5", ""]
+  var cards = List.filled_by(rng.below(34), _ => Text(others[rng.below(others.size)]))
+  cards.append(["SATLEVEL= 255", "MINFRAME=                    1 / fewest values"])
+  rng.shuffle(edit cards)
+  cards.insert(0, "SIMPLE  =                    T")
+
+  // A longer header ends in a later record.
+  if cards.size < 36 { cards.push("END") }
+  cards
+}
+
+// Each of these lacks just one of the things that make a result.
+fn near_misses(cards: [Text], edit rng: random.Rng) -> List<List<u8>> {
+  header = samples.fits_header(cards)
+  var misses: List<Text> = [
+    header.first_bytes(1 + rng.below(2879)),
+    header.first_bytes(2879),
+    header[80..160] + header[..80] + header[160..],
+    header[..80] + " ".repeat(1 + rng.below(79)) + header[80..],
+  ]
+
+  for key in ["SIMPLE  ", "SATLEVEL", "MINFRAME"] {
+    at = cards.find_where(card => card.starts_with(key)) else panic("a result has that card")
+    for other in ["", "COMMENT {key}= 1", "{key}S= 1", "{key} was 1", "{key.lower_ascii()}= 1"] {
+      misses.push(samples.fits_header(cards[..at] + [other] + cards[at + 1..]))
+    }
+
+    misses.push(samples.fits_header(cards[..at] + ["END"] + cards[at..]))
+  }
+
+  var binary = copy header.bytes
+  binary[rng.below(2880)] = [u8(0), '\n', 31, 127, 255][rng.below(5)]
+  misses.map(text => copy text.bytes) + [binary]
+}
+
+test "a file is replaced just if it's an earlier result, whatever its name" (seed: u64)
+    with scenarios {
+  var rng = random.new(seed)
+  out = ["out.fits", "in/IMG_0412.CR2", "in/spare.pgm", "2024/frames.csv"][rng.below(4)]
+  cards = edited_cards(edit rng)
+  with_tool(() => {
+    write_three_frames()
+    for contents in near_misses(cards, edit rng) {
+      write_file(out, contents)
+      expect run_command("in {out} --saturation 255") == not_replaced(out)
+      expect read_file_bytes(out) == contents and files_on_disk() == 5
+    }
+
+    pixels = List.filled_by(rng.below(100), _ => u8(rng.below(256)))
+    write_file(out, concat([samples.fits_header(cards), pixels]))
+    for name in [out, "new.fits"] {
+      expect run_command("in {name} --saturation 255").exit_code == 0
+    }
+
+    expect read_file_bytes(out) == read_file_bytes("new.fits")
+  })
+}
+
+fn files_on_disk() -> Int { scenarios.main_host().edit_disk(disk => disk.files.size) }
+
 test "whatever fails, the output is the old one or the whole new one" with scenarios {
   with_tool(() => {
     write_shots(example(), row)

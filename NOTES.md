@@ -11,6 +11,7 @@ None.
 5. The result is exactly the one that a plain sort gives.
 6. A speck that crosses a pixel in no more of a burst's frames than are trimmed can't pull it outside the range of the clean frames, and light fainter than one count isn't rounded away. The clean frames are those of the exposure that the pixel comes from under rule 4, which have a usable value there and no speck. Their range is on the picture's scale. So if a saturated speck leaves a burst with too few values, it's the shorter exposure's clean frames that count: with 1 s frames of 100, 101 and a speck, and 1/100 s frames of 1, 2 and 3, the range is 100 to 300, and the pixel is 200.
 7. A run never damages my frames, and never leaves half a result.
+8. A run never replaces a file that holds anything but an earlier result.
 
 ## Other rules
 - A frame has one channel. Nothing knows about a colour mosaic, so an odd offset would mix its colours.
@@ -21,6 +22,8 @@ None.
 - A file that's listed twice is refused, even under another name, such as a link's. So is a name or a link that leads out of the folder.
 - A frame with missing or extra bytes is refused, even if no pixel needs it.
 - A frame that's written to or touched during a run fails the run, and OUT stays as it was. A change that keeps the frame's size and modification time isn't noticed.
+- An earlier result's cards are read as FITS defines them. All 2,880 bytes are printable ASCII, each of the three keywords fills the start of a card and is followed by `= `, and cards after `END` don't count. `END` itself may come later in the file.
+- An OUT that can't be read is refused.
 - If OUT is a link, the file that it leads to is replaced. A file that's replaced keeps its permissions.
 - A run that's killed, even by Ctrl-C, leaves a hidden `.saving~` file beside OUT. The next run with that OUT removes it.
 - In frames.csv, other columns, blank lines and spaces around cells are ignored. No two columns can have the same name, unless it's empty.

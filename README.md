@@ -49,10 +49,12 @@ Starting with the longest exposure:
 Averages run low just below saturation, since the values that survive there are the ones that noise made darker. With nine 12-bit frames and photon noise, that's by up to 1%. Raising `--min-frames` hands those pixels to a shorter exposure, or marks them if there's none. For bursts of nine and the default trim, `--min-frames 7` uses an exposure only where all nine values are usable.
 
 ## Output
-OUT is one FITS file, which is replaced whole or not at all. It can't be the folder's frames.csv or any binary PGM, listed or not. It has two images of the frames' size, top row first:
+OUT is one FITS file, which is replaced whole or not at all. It has two images of the frames' size, top row first:
 
 - **The picture,** as 64-bit integers. Each is in 256ths of a count at the longest exposure, which the header gives as `BSCALE` and `EXPTIME`. Noise can make one negative. A marked pixel holds `BLANK`, which is -2^63.
 - **The map,** an extension named `FRAMES`, as 16-bit integers. Each is the number of values that were averaged, and is 0 for a marked pixel.
+
+A file that's already at OUT is replaced only if it's empty or an earlier result, and any other is refused before any stacking. An earlier result is a file whose first 2,880 bytes are FITS header cards that begin with `SIMPLE` and include both a `SATLEVEL` card and a `MINFRAME` card. Its name doesn't matter, and for a link it's the file that it leads to that counts. **A result that another program has edited is still replaced if it kept those cards.**
 
 The exit code is 1 if a file is wrong or can't be read or written, and 2 for a wrong command line. If OUT was saved but the summary can't be printed, it's 101, or 141 for a closed pipe.
 
@@ -77,7 +79,7 @@ Only tested:
 - The command line, frames.csv and the PGM headers are read as described, the options reach the code that stacks, and each frame gets its own file, exposure and offset.
 - Every band is worked out and written to its place, however the cores divide the work, and the summary's numbers are right. Whole outputs are compared with plain versions in Stet and in Python, also with the frames reordered, and full-size ones at a sample of pixels.
 - Specks vanish from the made-up eclipse, and its faintest light comes out right on average.
-- The output never replaces an input or another frame, and a kill, a power cut or a failing disk never leaves half of it.
+- The output replaces only an empty file or an earlier result, and a kill, a power cut or a failing disk never leaves half of it.
 - A run fails if a frame's size or modification time changes while it's being read.
 - The FITS layout is checked by the tests' own reader. It hasn't been opened in an astronomy program.
 

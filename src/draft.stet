@@ -4,9 +4,22 @@ import file_details
 import io
 import system { Disk, FileId, OpenFile }
 import tasks
+import ./fits
 
 // A hidden file that will take the output's place.
 pub type Draft { file: FileId, path: Path }
+
+pub data NotAResult { file: Text }
+
+// Fails unless the file is missing, empty or an earlier result.
+pub fn check_replaceable(path: Path) {
+  stat = io.stat(path) else return
+  if stat.kind is not :file { fail NotAResult { file: path.display() } }
+
+  var start = List.filled(fits.record_bytes, u8(0))
+  size = io.open(path).read_at(0, edit start)
+  if size > 0 and not fits.is_result(start[..size]) { fail NotAResult { file: path.display() } }
+}
 
 // Replaces the file whole or not at all, as `io.save` does. If `path` is a link, it replaces the
 // file that it leads to, so it has to be a path that the user gave.

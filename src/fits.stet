@@ -4,7 +4,7 @@ import ./average { Rules }
 import ./exposure { Exposure }
 import ./pgm { Shape }
 
-const record_bytes = 2880
+pub const record_bytes = 2880
 const card_bytes = 80
 
 // Where everything goes in the file, so that bands can be written in any order.
@@ -42,6 +42,25 @@ fn picture_header(shape: Shape, longest: Exposure, rules: Rules, black: u16) -> 
       card("MINFRAME", "{rules.min_frames}", "fewest values in an average"),
     ]
   )
+}
+
+// Whether a file that starts with these bytes is a result, even one that's since been edited.
+pub fn is_result(start: [u8]) -> Bool {
+  record = start.slice(0, record_bytes) else return false
+  end = find_card(record, "END     ") else record_bytes / card_bytes
+  cards = record[..end * card_bytes]
+  record.all(byte => byte is ' '..='~')
+    and find_card(cards, "SIMPLE  = ") == 0
+    and find_card(cards, "SATLEVEL= ") is not none
+    and find_card(cards, "MINFRAME= ") is not none
+}
+
+fn find_card(cards: [u8], start: [u8]) -> Size? {
+  for at in 0..cards.size / card_bytes {
+    if cards[at * card_bytes..].starts_with(start) { return at }
+  }
+
+  none
 }
 
 fn map_header(shape: Shape) -> Text {

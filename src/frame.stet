@@ -29,14 +29,6 @@ pub fn open(path: Path, offset: Offset) -> Frame {
   Frame { file, stat, header, offset }
 }
 
-// Whether there's a frame at this path, even one that's too damaged to open.
-pub fn exists(path: Path) -> Bool {
-  stat = io.stat(path) else return false
-  stat.kind is :file
-    and io.open(path).read_exact(0, pgm.magic.size) is some(start)
-    and start == pgm.magic.bytes
-}
-
 pub fn Frame.name(self) -> Str { @file.name }
 
 pub fn Frame.invalid(self, message: Str) -> Invalid { Invalid { file: @file.name, message } }

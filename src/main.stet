@@ -44,12 +44,7 @@ fn run(options: Options) {
     for entry in burst.entries { check_not_input(out, entry.path_in(folder)) }
   }
 
-  if frame.exists(out) {
-    fail frame.Invalid {
-      file: out.display(),
-      message: "it's a PGM frame, so it can't be the output",
-    }
-  }
+  draft.check_replaceable(out)
 
   rules = Rules {
     saturation: options.saturation,
@@ -89,6 +84,7 @@ fn main() -> u8 {
       io.Error(error) => error.unquoted()
       plan.Invalid(invalid) => "frames.csv: {invalid.message}"
       frame.Invalid(invalid) => "{invalid.file}: {invalid.message}"
+      draft.NotAResult(kept) => "{kept.file}: it isn't an earlier result, so it can't be replaced"
     }
 
     return io.report(1, "stacker: {system.unquoted_line(message)}")

@@ -182,10 +182,7 @@ test "the output can't replace a frame that isn't listed" with scenarios {
   with_tool(() => {
     write_shots(example(), row)
     write_file("in/spare.pgm", "P5 1 1 255\nA")
-    expect_refusal(
-      "in in/spare.pgm --saturation 4000",
-      "in/spare.pgm: it's a PGM frame, so it can't be the output",
-    )
+    expect run_command("in in/spare.pgm --saturation 4000") == not_replaced("in/spare.pgm")
     expect scenarios.read_file("in/spare.pgm") == "P5 1 1 255\nA"
   })
 }
@@ -348,7 +345,7 @@ fn files_on_disk() -> Int { scenarios.main_host().edit_disk(disk => disk.files.s
 test "whatever fails, the output is the old one or the whole new one" with scenarios {
   with_tool(() => {
     write_shots(example(), row)
-    write_file("out.fits", "an earlier result")
+    write_file("out.fits", samples.earlier_result())
     check_all_or_nothing(usual)
   })
 }

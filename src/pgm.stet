@@ -2,7 +2,7 @@
 must not panic
 
 // Every such file begins with this.
-pub const magic = "P5"
+const magic = "P5"
 
 // A pixel's position has to fit an i32, as a frame's offset does.
 const max_side = (1 << 31) - 1

@@ -25,6 +25,10 @@ pub fn fits_header(cards: [Text]) -> Text {
   cards.map(card => card.pad_end(80)).join("").pad_end(2880)
 }
 
+pub fn earlier_result() -> Text {
+  fits_header(["SIMPLE  = T", "SATLEVEL= 255", "MINFRAME= 1", "END"])
+}
+
 pub fn pixels_in(bytes: [u8], area: Int) -> List<Pixel> {
   map = 2880 + (8 * area).round_up(2880) + 2880
   expect bytes.starts_with("SIMPLE") and bytes[map - 2880..].starts_with("XTENSION")

@@ -3,13 +3,12 @@
 import math
 import os
 import random
-import subprocess
 import sys
 from pathlib import Path
 
 sys.path.append(str(Path(__file__).resolve().parent.parent / "demo"))
 import make_eclipse as demo
-from reference import Model, read_output, stack
+from reference import Model, read_output, refusal, stack
 
 demo.make(Path("eclipse"))
 levels = {"saturation": demo.SATURATION, "black": demo.BLACK}
@@ -56,7 +55,7 @@ assert len(faint) > 1000 and abs(sum(faint) / len(faint)) < 0.03
 
 # An output that's a link stays one, and the file that it leads to keeps its permissions.
 kept = Path("kept.fits")
-kept.write_text("an earlier result")
+kept.write_bytes(Path("strict.fits").read_bytes())
 assert Path("corona.fits").stat().st_mode == kept.stat().st_mode
 kept.chmod(0o640)
 Path("link.fits").symlink_to(kept)
@@ -71,8 +70,15 @@ original = frame.read_bytes()
 Path("frame-link.fits").symlink_to(frame)
 Path("folder-link").symlink_to("eclipse")
 for alias in ["frame-link.fits", f"folder-link/{name}", f"eclipse/../eclipse/{name}"]:
-    command = [os.environ["PROGRAM"], "eclipse", alias, f"--saturation={demo.SATURATION}"]
-    refused = subprocess.run(command, capture_output=True, text=True)
-    assert refused.returncode == 1
-    assert refused.stderr == f"stacker: {alias}: it's an input, so it can't be the output\n"
+    assert refusal("eclipse", alias) == f"{alias}: it's an input, so it can't be the output"
     assert frame.read_bytes() == original
+
+# Nor can any other file, and it's the one that a link leads to that counts.
+raw = Path("IMG_0412.CR2")
+raw.write_bytes(b"II*raw")
+Path("raw-link.fits").symlink_to(raw)
+os.mkfifo("pipe")
+names = sorted(os.listdir())
+for out in [raw, "raw-link.fits", "pipe", "eclipse"]:
+    assert refusal("eclipse", out) == f"{out}: it isn't an earlier result, so it can't be replaced"
+    assert raw.read_bytes() == b"II*raw" and sorted(os.listdir()) == names

@@ -15,6 +15,15 @@ def stack(folder, out, **options):
     return subprocess.run(command, check=True, stdout=subprocess.PIPE, text=True).stdout
 
 
+def refusal(folder, out):
+    """The message of a run that has to be refused, in one line."""
+    command = [os.environ["PROGRAM"], folder, out, "--saturation=255"]
+    run = subprocess.run(command, capture_output=True, text=True)
+    assert (run.returncode, run.stdout, run.stderr.count("\n")) == (1, "", 1), run
+    assert run.stderr.startswith("stacker: "), run
+    return run.stderr[len("stacker: ") : -1]
+
+
 def mapped(path):
     with open(path, "rb") as file:
         return mmap.mmap(file.fileno(), 0, access=mmap.ACCESS_READ)

@@ -3,6 +3,7 @@ import random
 import server/scenarios {
   CommandResult, check_all_or_nothing, read_file_bytes, run_command, write_file,
 }
+import sim
 import ./pgm { Shape }
 import ./plain { Pixel, Shot }
 import ./samples
@@ -341,6 +342,45 @@ test "a file is replaced just if it's an earlier result, whatever its name" (see
 }
 
 fn files_on_disk() -> Int { scenarios.main_host().edit_disk(disk => disk.files.size) }
+
+test "a file that's put at OUT before the last look is kept" with scenarios {
+  has_result = each(false, true)
+  with_tool(() => {
+    write_three_frames()
+
+    // Another program writes the file before each of the run's file operations in turn.
+    var operation = 1, lost_at = List<Int>()
+    loop {
+      scenarios.remove_file("out.fits")
+      if has_result { write_file("out.fits", samples.earlier_result()) }
+      before = read_file_bytes("out.fits")
+      (result, was_saved) = sim.pause_at_file_operation(
+        operation,
+        1m,
+        () => run_command("in out.fits --saturation 255"),
+        _ => {
+          is_saved = read_file_bytes("out.fits") != before
+          write_file("out.fits", "a camera's file")
+          is_saved
+        },
+      )
+
+      if was_saved != false { break }
+      if output() == "a camera's file".bytes {
+        expect result == not_replaced("out.fits") and files_on_disk() == 5
+      } else {
+        lost_at.push(operation)
+      }
+
+      operation += 1
+    }
+
+    // The system can't check a file and replace it in one step. After the last look, the file is
+    // closed if there was one, and the library's commit takes four operations to rename the draft.
+    unguarded = Int(has_result) + 4
+    expect lost_at == List.filled_by(unguarded, at => operation - unguarded + at)
+  })
+}
 
 test "whatever fails, the output is the old one or the whole new one" with scenarios {
   with_tool(() => {

@@ -23,7 +23,7 @@ None.
 - A frame with missing or extra bytes is refused, even if no pixel needs it.
 - A frame that's written to or touched during a run fails the run, and OUT stays as it was. A change that keeps the frame's size and modification time isn't noticed.
 - An earlier result's cards are read as FITS defines them. All 2,880 bytes are printable ASCII, each of the three keywords fills the start of a card and is followed by `= `, and cards after `END` don't count. `END` itself may come later in the file.
-- An OUT that can't be read is refused.
+- An OUT that can't be read is refused. OUT is checked again just before it's replaced, so a file that's put there during a run fails the run, unless it arrives in the instant after that check.
 - If OUT is a link, the file that it leads to is replaced. A file that's replaced keeps its permissions.
 - A run that's killed, even by Ctrl-C, leaves a hidden `.saving~` file beside OUT. The next run with that OUT removes it.
 - In frames.csv, other columns, blank lines and spaces around cells are ignored. No two columns can have the same name, unless it's empty.

@@ -33,10 +33,14 @@ pub fn save(path: Path, fill: fn(Draft) fails io.Error) {
     file_changes.PendingFile.commit,
   ]
 
-  file_details.with_parent(file_details.resolve_link(path), (folder, name) => {
+  target = file_details.resolve_link(path)
+  file_details.with_parent(target, (folder, name) => {
     if name.is_empty() { fail io.error(path, :invalid) }
     file_changes.with_uncommitted_file_in(folder, name, SaveOptions { mode: 0o666 }, pending => {
       fill(Draft { file: pending.file, path })
+
+      // Another program may have put a file there meanwhile.
+      check_replaceable(target)
       pending.commit()
     })
   })

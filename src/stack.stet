@@ -166,6 +166,9 @@ pub fn Stack.write(self, out: Draft, division: Division) -> List<Int> {
       }
     })
 
+    // The wait for the disk has to come before the last checks of the frames and the output.
+    out.sync()
+
     // A frame that changed between two reads would leave bands from both of its versions.
     for burst in @bursts {
       for source in burst.frames { source.check_unchanged() }
@@ -175,7 +178,7 @@ pub fn Stack.write(self, out: Draft, division: Division) -> List<Int> {
   }
 }
 
-// Has the disk store the output while the rest is worked out, so the save's own sync is short.
+// Has the disk store the output while the rest is worked out, so the last sync is short.
 fn sync_early(out: Draft, bands: Int, sync_bands: Int) {
   claim if succeeds { Draft.sync never failed }
 

@@ -78,32 +78,32 @@ fn Stack.save_on_three_cores(self, path: Path) {
 test "a disk that fails under several cores leaves the old output or the whole new one" {
   frames = one_frame()
   frames.save_on_three_cores("whole.fits")
-  io.save("out.fits", "an earlier result")
+  io.save("out.fits", samples.earlier_result())
   var has_failed = false
   simulate(() => {
     frames.save_on_three_cores("out.fits") catch _ { has_failed = true }
   })
 
   saved = io.read("out.fits")
-  expect saved == io.read("whole.fits") or (has_failed and saved == "an earlier result".bytes)
+  expect saved == io.read("whole.fits") or (has_failed and saved == samples.earlier_result().bytes)
 }
 
 // As on Linux, the sync that fails loses what was written, and the next one succeeds.
 test "a sync that fails just once stops the save, whichever core makes it" {
   frames = one_frame()
-  io.save("out.fits", "an earlier result")
+  io.save("out.fits", samples.earlier_result())
   Disk.failing_syncs = 1
   simulate(only: [], () => {
     expect frames.save_on_three_cores("out.fits") fails io.Error { reason: :other, .. }
   })
 
   Disk.drop_cache()
-  expect io.read_text("out.fits") == "an earlier result"
+  expect io.read_text("out.fits") == samples.earlier_result()
 }
 
 test "an early sync's failure is reported, whatever its reason" {
   reason = each(FsError.other, :full, :busy, :read_only, :invalid, :unsupported)
-  io.save("out.fits", "an earlier result")
+  io.save("out.fits", samples.earlier_result())
   with Progress = Tally { started: 1, given: [] } {
     expect draft.save("out.fits", out => {
       out.write_at(0, "a band that's lost")
@@ -112,7 +112,7 @@ test "an early sync's failure is reported, whatever its reason" {
     }) fails io.Error { path: "out.fits", reason: reason, .. }
   }
 
-  expect io.read_text("out.fits") == "an earlier result"
+  expect io.read_text("out.fits") == samples.earlier_result()
   expect io.list_names(".") == ["out.fits"]
 }
 
@@ -157,7 +157,7 @@ test "whatever changes a frame, and whenever, no picture is made from the change
   simulate(only: [], () => {
     _ = tasks.all(
       () => {
-        frames.save_on_three_cores("out.fits") catch e {
+        frames.save_on_three_cores("out.fits") catch io.Error(e) {
           expect e.path == "in/0.pgm" and e.reason is :changed and not io.exists("out.fits")
           return
         }

@@ -54,7 +54,7 @@ OUT is one FITS file, which is replaced whole or not at all. It has two images o
 - **The picture,** as 64-bit integers. Each is in 256ths of a count at the longest exposure, which the header gives as `BSCALE` and `EXPTIME`. Noise can make one negative. A marked pixel holds `BLANK`, which is -2^63.
 - **The map,** an extension named `FRAMES`, as 16-bit integers. Each is the number of values that were averaged, and is 0 for a marked pixel.
 
-A file that's already at OUT is replaced only if it's empty or an earlier result, and any other is refused before any stacking. An earlier result is a file whose first 2,880 bytes are FITS header cards that begin with `SIMPLE` and include both a `SATLEVEL` card and a `MINFRAME` card. Its name doesn't matter, and for a link it's the file that it leads to that counts. **A result that another program has edited is still replaced if it kept those cards.**
+A file that's already at OUT is replaced only if it's empty or an earlier result, and any other is refused before any stacking. An earlier result is a file whose first 2,880 bytes are FITS header cards that begin with `SIMPLE` and include both a `SATLEVEL` card and a `MINFRAME` card. Its name doesn't matter, and for a link it's the file that it leads to that counts. **A result that another program has edited is still replaced if it kept those cards.** OUT is checked again at the end, so only a file that arrives in the instant between that check and the rename can be lost.
 
 The exit code is 1 if a file is wrong or can't be read or written, and 2 for a wrong command line. If OUT was saved but the summary can't be printed, it's 101, or 141 for a closed pipe.
 
@@ -73,13 +73,14 @@ Proved for every input:
 - If the values that are kept average at least a 512th of a count above black, the pixel is above 0.
 - The ratio of two exposures, and an average that's scaled by it, are rounded to the nearest. Scaling never overflows, and never gives the mark.
 - While the bands are worked out, no core ignores a failed read, write or sync. The output is replaced only after the code that writes it has succeeded. That one core's failure stops the whole save is only tested.
+- The check of OUT passes only a file that's missing, empty or an earlier result. It has to pass before any stacking, and again between the stacking and the replacement. That it's given the file that will be replaced, and passes every result, is only tested.
 - No PGM header can crash the code that parses it.
 
 Only tested:
 - The command line, frames.csv and the PGM headers are read as described, the options reach the code that stacks, and each frame gets its own file, exposure and offset.
 - Every band is worked out and written to its place, however the cores divide the work, and the summary's numbers are right. Whole outputs are compared with plain versions in Stet and in Python, also with the frames reordered, and full-size ones at a sample of pixels.
 - Specks vanish from the made-up eclipse, and its faintest light comes out right on average.
-- The output replaces only an empty file or an earlier result, and a kill, a power cut or a failing disk never leaves half of it.
+- The output never replaces an input, and a kill, a power cut or a failing disk never leaves half of it.
 - A run fails if a frame's size or modification time changes while it's being read.
 - The FITS layout is checked by the tests' own reader. It hasn't been opened in an astronomy program.
 

@@ -13,6 +13,13 @@ pub data NotAResult { file: Text }
 
 // Fails unless the file is missing, empty or an earlier result.
 pub fn check_replaceable(path: Path) {
+  claim never uses files except [files.read]
+  claim every contents: List<u8> {
+    if succeeds and io.holds(path.display(), contents) {
+      io.stat(path) returned none or contents.is_empty() or fits.is_result(contents)
+    }
+  }
+
   stat = io.stat(path) else return
   if stat.kind is not :file { fail NotAResult { file: path.display() } }
 

@@ -46,21 +46,39 @@ fn picture_header(shape: Shape, longest: Exposure, rules: Rules, black: u16) -> 
 
 // Whether a file that starts with these bytes is a result, even one that's since been edited.
 pub fn is_result(start: [u8]) -> Bool {
+  claim result
+    == (start.size >= 2880
+      and (every at in 0..2880 { 32 <= start[at] <= 126 })
+      and start.starts_with("SIMPLE  = ")
+      and has_card(start, "SATLEVEL= ")
+      and has_card(start, "MINFRAME= "))
+
   record = start.slice(0, record_bytes) else return false
-  end = find_card(record, "END     ") else record_bytes / card_bytes
-  cards = record[..end * card_bytes]
   record.all(byte => byte is ' '..='~')
-    and find_card(cards, "SIMPLE  = ") == 0
-    and find_card(cards, "SATLEVEL= ") is not none
-    and find_card(cards, "MINFRAME= ") is not none
+    and start.starts_with("SIMPLE  = ")
+    and includes_card(start, "SATLEVEL= ")
+    and includes_card(start, "MINFRAME= ")
 }
 
-fn find_card(cards: [u8], start: [u8]) -> Size? {
-  for at in 0..cards.size / card_bytes {
-    if cards[at * card_bytes..].starts_with(start) { return at }
+// Whether one of the first 36 cards begins this way, with no END before it.
+spec fn has_card(start: [u8], key: [u8]) -> Bool {
+  any at in 0..36 {
+    start[80 * at..].starts_with(key)
+      and every earlier in 0..at { not start[80 * earlier..].starts_with("END     ") }
+  }
+}
+
+fn includes_card(start: [u8], key: [u8]) -> Bool {
+  require start.size >= record_bytes
+  claim result == has_card(start, key)
+
+  for at in 0..record_bytes / card_bytes {
+    rest = start[card_bytes * at..]
+    if rest.starts_with(key) { return true }
+    if rest.starts_with("END     ") { break }
   }
 
-  none
+  false
 }
 
 fn map_header(shape: Shape) -> Text {

@@ -34,6 +34,13 @@ Options is cli.Cli {
 claim before file_changes.PendingFile.commit { Stack.write returned _ }
 claim never uses files except [files.read, draft.save, Draft.reserve, Draft.write_at, Draft.sync]
 
+// Rule 8. The output is checked before any stacking, and again after it.
+claim before Stack.write { draft.check_replaceable returned _ }
+
+claim before file_changes.PendingFile.commit {
+  after Stack.write returned _ { draft.check_replaceable returned _ }
+}
+
 fn run(options: Options) {
   folder = options.folder.path()
   out = options.out.path()

@@ -7,6 +7,7 @@ import system
 import ./average { MinFrames, Rules, Saturation }
 import ./draft { Draft }
 import ./frame
+import ./links
 import ./network { InputCount }
 import ./plan
 import ./stack { Stack }
@@ -47,8 +48,13 @@ fn run(options: Options) {
   list: Path = "{folder}/frames.csv"
   listed = plan.parse(io.read_text(list))
   check_not_input(out, list)
+  linked = links.Folder(folder)
   for burst in listed {
-    for entry in burst.entries { check_not_input(out, entry.path_in(folder)) }
+    for entry in burst.entries {
+      path = entry.path_in(folder)
+      if linked.leads_out(entry.file) { fail leads_out(path) }
+      check_not_input(out, path)
+    }
   }
 
   draft.check_replaceable(out)
@@ -63,6 +69,10 @@ fn run(options: Options) {
   var given = List<Int>()
   draft.save(out, file => { given = frames.write(file, frames.divide(cores.count())) })
   print_summary(frames, given)
+}
+
+fn leads_out(path: Path) -> frame.Invalid {
+  frame.Invalid { file: path.display(), message: "it leads out of the folder" }
 }
 
 fn check_not_input(out: Path, input: Path) {

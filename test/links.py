@@ -32,7 +32,8 @@ Path("in/down").symlink_to("sub/deep")
 Path("in/sub/top").symlink_to("..")
 Path("elsewhere/back").symlink_to("../in")
 
-for folder in ["in", "./in", "alias", here.name, "elsewhere/../in", f"{here}/in", f"{here}/alias"]:
+relative = ["in", "./in", "alias", here.name, "elsewhere/../in", "in/../in"]
+for folder in relative + [f"{here}/in", f"{here}/alias"]:
     inside = [".", "sub", "sub/..", "sub//./deep", "down/../..", "sub/top", f"{here}/in/sub/.."]
     inside += [here / folder, here / folder / "in"]
     outside = ["..", "../in2", "../in", "../missing", "away", "away/back", "sub/../..", "sub/top/.."]

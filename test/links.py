@@ -58,3 +58,16 @@ for name, target, message in [
     Path("in", name).symlink_to(target)
     list_frame(name)
     assert refusal("in", "out.fits") == f"in/{name}: {message}"
+
+# The list is judged only by where it ends up.
+list_frame("real.pgm")
+for folder in ["in", "elsewhere"]:
+    Path(folder, "list.csv").write_text(Path("in/frames.csv").read_text())
+inside = ["list.csv", "../in/list.csv", "away/back/list.csv", here / "alias/list.csv"]
+for target in inside + ["../elsewhere/list.csv", "away/list.csv", here / "elsewhere/list.csv"]:
+    Path("in/frames.csv").unlink()
+    Path("in/frames.csv").symlink_to(target)
+    if target in inside:
+        stack("in", "out.fits", saturation=255)
+    else:
+        assert refusal("in", "out.fits") == "in/frames.csv: it leads out of the folder"

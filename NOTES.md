@@ -21,6 +21,7 @@ None.
 - A burst that's too short to give any pixel isn't an error. The summary says so, and its exposure still sets the picture's scale if it's the longest.
 - A file that's listed twice is refused, even under another name, such as a link's.
 - A frame's name or link that leads out of the folder is refused, even if it then comes back. An absolute link has to begin with the folder's real path, or with FOLDER as it was typed, made absolute.
+- frames.csv can be any link that ends up inside the folder.
 - If FOLDER is relative and isn't one plain name or `.`, an absolute link that contains it can be refused in the wrong words. A broken one may be said to lead out. One to a like-named folder gets the runtime's advice and "access is denied", if this folder has another file of the target's name.
 - A frame with missing or extra bytes is refused, even if no pixel needs it.
 - A frame that's written to or touched during a run fails the run, and OUT stays as it was. A change that keeps the frame's size and modification time isn't noticed.

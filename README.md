@@ -81,6 +81,7 @@ Only tested:
 - Every band is worked out and written to its place, however the cores divide the work, and the summary's numbers are right. Whole outputs are compared with plain versions in Stet and in Python, also with the frames reordered, and full-size ones at a sample of pixels.
 - Specks vanish from the made-up eclipse, and its faintest light comes out right on average.
 - The output never replaces an input, and a kill, a power cut or a failing disk never leaves half of it.
+- A frame or a frames.csv that leads out of the folder by a link is refused in one line (NOTES.md has an exception), and other links are followed.
 - A run fails if a frame's size or modification time changes while it's being read.
 - The FITS layout is checked by the tests' own reader. It hasn't been opened in an astronomy program.
 

@@ -43,9 +43,12 @@ claim before file_changes.PendingFile.commit {
 }
 
 fn run(options: Options) {
+  claim before io.read_text(file, _) { io.is_within(file, options.folder.path()) returned true }
+
   folder = options.folder.path()
   out = options.out.path()
   list: Path = "{folder}/frames.csv"
+  check_within(list, folder)
   listed = plan.parse(io.read_text(list))
   check_not_input(out, list)
   linked = links.Folder(folder)
@@ -69,6 +72,12 @@ fn run(options: Options) {
   var given = List<Int>()
   draft.save(out, file => { given = frames.write(file, frames.divide(cores.count())) })
   print_summary(frames, given)
+}
+
+fn check_within(path: Path, folder: Path) {
+  // If the folder were missing, `is_within` would look above it, which the limits don't allow.
+  _ = io.real_path(path)
+  if not io.is_within(path, folder) { fail leads_out(path) }
 }
 
 fn leads_out(path: Path) -> frame.Invalid {

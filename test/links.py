@@ -71,3 +71,4 @@ for target in inside + ["../elsewhere/list.csv", "away/list.csv", here / "elsewh
         stack("in", "out.fits", saturation=255)
     else:
         assert refusal("in", "out.fits") == "in/frames.csv: it leads out of the folder"
+assert refusal("no/folder", "out.fits") == "no/folder/frames.csv: no such file or folder"

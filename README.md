@@ -73,6 +73,7 @@ Proved for every input:
 - If the values that are kept average at least a 512th of a count above black, the pixel is above 0.
 - The ratio of two exposures, and an average that's scaled by it, are rounded to the nearest. Scaling never overflows, and never gives the mark.
 - While the bands are worked out, no core ignores a failed read, write or sync. The output is replaced only after the code that writes it has succeeded. That one core's failure stops the whole save is only tested.
+- The output is replaced only if every frame of every burst still has its recorded size and modification time after the last of the samples has been read.
 - The check of OUT passes only a file that's missing, empty or an earlier result. It has to pass before any stacking, and again between the stacking and the replacement. That it's given the file that will be replaced, and passes every result, is only tested.
 - No PGM header can crash the code that parses it.
 
@@ -82,7 +83,7 @@ Only tested:
 - Specks vanish from the made-up eclipse, and its faintest light comes out right on average.
 - The output never replaces an input, and a kill, a power cut or a failing disk never leaves half of it.
 - A frame or a frames.csv that leads out of the folder by a link is refused in one line (NOTES.md has an exception), and other links are followed.
-- A run fails if a frame's size or modification time changes while it's being read.
+- A frame's size and modification time are recorded when it's opened, and a run that fails for a changed frame names it.
 - The FITS layout is checked by the tests' own reader. It hasn't been opened in an astronomy program.
 
 Other indexes and sums are checked at run time where the compiler can't prove them safe. So it's only tested that a run on good frames gets to its end.

@@ -35,8 +35,20 @@ pub fn Frame.invalid(self, message: Str) -> Invalid { Invalid { file: @file.name
 
 // Fails if the file has been written to since it was opened, as far as its size and time show.
 pub fn Frame.check_unchanged(self) {
+  claim if succeeds {
+    any io.File.stat(file) returned now {
+      file.name == @file.name and now.size == @stat.size and now.modified == @stat.modified
+    }
+  }
+
   now = @file.stat()
   if now.size != @stat.size or now.modified != @stat.modified { fail @file.error(:changed) }
+}
+
+pub spec fn Frame.was_found_unchanged(self) -> Bool {
+  any Frame.check_unchanged(frame) returned _ {
+    frame.file.name == @file.name and frame.stat == @stat
+  }
 }
 
 // Comments can make a header any length.

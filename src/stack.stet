@@ -144,6 +144,15 @@ fn Stack.most_frames(self) -> Int {
 
 // Writes the FITS file, and returns how many pixels each burst gave.
 pub fn Stack.write(self, out: Draft, division: Division) -> List<Int> {
+  // Every frame is found unchanged, and nothing is read after that.
+  claim if succeeds {
+    every burst in @bursts {
+      every source in burst.frames { source.was_found_unchanged() }
+    }
+  }
+
+  claim before Frame.read_fully { Frame.check_unchanged never called }
+
   longest = @bursts[0]
   layout = fits.Layout { shape: @shape }
   out.reserve(layout.map_at(@shape.area()))

@@ -143,6 +143,32 @@ test "a frame that's overwritten after it's opened stops the save, and is named"
   expect not io.exists("out.fits")
 }
 
+test "a change to any frame of any burst stops the save, even if no pixel needs it" {
+  // The 1/4 s frames are read only if the 1 s frames are saturated.
+  long_value = each(u16(4095), u16(2000))
+  shots = List.filled_by(6, at => Shot {
+    samples: [if at < 3 { long_value } else { 500 }],
+    millis: if at < 3 { 1000 } else { 250 },
+    offset: Offset { dx: 0, dy: 0 },
+  })
+
+  rules = Rules { saturation: 4000, trim: 1, min_frames: 1 }
+  frames = opened(shots, Shape { width: 1, height: 1 }, rules)
+  io.save("out.fits", samples.earlier_result())
+  _ = tasks.sleep(1s)
+
+  changed = io.open_to_write("in/{each(0..6)}.pgm")
+  changed.write_at(changed.size() - 2, [0, 0])
+  expect frames.save_on_three_cores("out.fits") fails io.Error {
+    path: changed.name,
+    reason: :changed,
+    ..,
+  }
+
+  expect io.read_text("out.fits") == samples.earlier_result()
+  expect io.list_names(".") == ["in", "out.fits"]
+}
+
 test "whatever changes a frame, and whenever, no picture is made from the change" (seed: u64) {
   var rng = random.new(seed)
   frames = one_frame()

@@ -8,7 +8,7 @@ import unix { FileInfo }
 // No system follows more links than this in one path.
 const max_links = 64
 
-pub type Folder { path: Path, real: List<Text> }
+pub type Folder { path: Path, real: List<Text>, known_subfolders: Set<Text> = Set() }
 
 pub fn Folder.new(path: Path) -> Folder { Folder { path, real: names_in(io.real_path(path)) } }
 
@@ -17,7 +17,7 @@ type Destination =
   | broken                                       // A name is missing, or the links form a loop.
   | outside(absolute_targets: List<List<Text>>)  // Those of the links on the way.
 
-pub fn Folder.leads_out(self, file: Str) -> Bool {
+pub fn Folder.leads_out(edit self, file: Str) -> Bool {
   :outside(targets) = @follow(file, @real) else return false
 
   // The runtime also follows an absolute link that spells the folder as the user did.
@@ -47,7 +47,7 @@ fn Folder.possible_typed_paths(self, target: [Text]) -> List<List<Text>> {
 }
 
 // Takes `alias` to be another absolute path of the folder.
-fn Folder.follow(self, file: Str, alias: [Text]) -> Destination {
+fn Folder.follow(edit self, file: Str, alias: [Text]) -> Destination {
   var reached = List<Text>(), ahead = names_in(file), links = 0
   var absolute_targets = List<List<Text>>()
   while not ahead.is_empty() {
@@ -58,8 +58,11 @@ fn Folder.follow(self, file: Str, alias: [Text]) -> Destination {
     }
 
     reached.push(name)
-    path = @path.inside(reached.join("/")) else return :broken
+    place = reached.join("/")
+    if @known_subfolders.has(place) { continue }
+    path = @path.inside(place) else return :broken
     found = file_details.metadata(path, follow: false) else return :broken
+    if found.kind is :folder { @known_subfolders.add(place) }
     if found.kind is not :link { continue }
 
     _ = reached.pop()

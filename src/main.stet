@@ -51,16 +51,12 @@ fn run(options: Options) {
   check_within(list, folder)
   listed = plan.parse(io.read_text(list))
   check_not_input(out, list)
-  linked = links.Folder(folder)
-  for burst in listed {
-    for entry in burst.entries {
-      path = entry.path_in(folder)
-      if linked.leads_out(entry.file) { fail leads_out(path) }
-      check_not_input(out, path)
-    }
+  entries = listed.flat_map(burst => burst.entries)
+  var linked = links.Folder(folder)
+  for entry in entries {
+    path = entry.path_in(folder)
+    if linked.leads_out(entry.file) { fail leads_out(path) }
   }
-
-  draft.check_replaceable(out)
 
   rules = Rules {
     saturation: options.saturation,
@@ -68,7 +64,15 @@ fn run(options: Options) {
     min_frames: options.min_frames,
   }
 
-  frames = stack.open(folder, listed, rules, options.black)
+  frames = {
+    draft.check_replaceable(out)
+    stack.open(folder, listed, rules, options.black)
+  } catch e {
+    // No file passes as both the output and a frame, so this only looks for a better message.
+    for entry in entries { check_not_input(out, entry.path_in(folder)) }
+    fail e
+  }
+
   var given = List<Int>()
   draft.save(out, file => { given = frames.write(file, frames.divide(cores.count())) })
   print_summary(frames, given)

@@ -389,3 +389,10 @@ test "whatever fails, the output is the old one or the whole new one" with scena
     check_all_or_nothing(usual)
   })
 }
+
+test "two runs at once can replace each other's result" with scenarios {
+  with_tool(() => {
+    write_three_frames()
+    scenarios.check_concurrent("in out.fits --saturation 255", "in out.fits --saturation 122")
+  })
+}

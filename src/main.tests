@@ -301,7 +301,10 @@ fn near_misses(cards: [Text], edit rng: random.Rng) -> List<List<u8>> {
     header.first_bytes(1 + rng.below(2879)),
     header.first_bytes(2879),
     header[80..160] + header[..80] + header[160..],
-    header[..80] + " ".repeat(1 + rng.below(79)) + header[80..],
+    // A shift of 72 would make a real card of a comment's text, so that one is changed.
+    header[..80]
+      + " ".repeat(1 + rng.below(79))
+      + header[80..].replace("SATLEVEL= 9", "was cropped"),
   ]
 
   for key in ["SIMPLE  ", "SATLEVEL", "MINFRAME"] {

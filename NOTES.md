@@ -4,16 +4,24 @@
 None.
 
 ## Rules that must always hold
-1. A saturated value never enters an average.
+1. A value that's saturated as shot never enters an average, and nor does a light's value at a bad position.
 2. A position outside a shifted frame never enters an average.
-3. Reordering the frames within a burst changes no output integer.
+3. Reordering any frames, darks and flats included, changes no output integer.
 4. Each pixel comes from the longest exposure that has enough usable values there, and the map says how many were averaged. If no exposure has enough, the pixel is marked.
 5. The result is exactly the one that a plain sort gives.
-6. A speck that crosses a pixel in no more of a burst's frames than are trimmed can't pull it outside the range of the clean frames, and light fainter than one count isn't rounded away. The clean frames are those of the exposure that the pixel comes from under rule 4, which have a usable value there and no speck. Their range is on the picture's scale. So if a saturated speck leaves a burst with too few values, it's the shorter exposure's clean frames that count: with 1 s frames of 100, 101 and a speck, and 1/100 s frames of 1, 2 and 3, the range is 100 to 300, and the pixel is 200.
+6. A speck that crosses a pixel in no more of a burst's frames than are trimmed can't pull it outside the range of the clean frames, and light fainter than one count isn't rounded away. The clean frames are those of the exposure that the pixel comes from under rule 4, which have a usable value there and no speck. Their range is that of their corrected values, on the picture's scale. So if a saturated speck leaves a burst with too few values, it's the shorter exposure's clean frames that count: with 1 s frames of 100, 101 and a speck, and 1/100 s frames of 1, 2 and 3, the range is 100 to 300, and the pixel is 200.
 7. A run never damages my frames, and never leaves half a result.
 8. A run never replaces a file that holds anything but an earlier result.
+9. Where an exposure has darks, adding one fixed pattern to all its frames, darks included, changes no output integer, unless it saturates a value. Flats of that exposure are among its frames.
+10. A run with only lights gives the same bytes and summary as it did before there were darks and flats, and is no slower.
 
 ## Other rules
+- A kind is written in small letters, so `Dark` is refused. A light's dx and dy can't be empty.
+- If the flats have a burst's exposure time, one set of darks serves both. Both of their lines in the summary count it, and `NDARKS` counts it once.
+- A response is compared with an eighth of M after M is rounded, and that eighth isn't rounded.
+- Flats with no response above 0 aren't an error. Every position is bad, so every pixel is marked.
+- A factor that rounds to 0 doesn't make its position bad.
+- `BLACKLEV` is always `--black`, even if every exposure has darks and it wasn't used.
 - A frame has one channel. Nothing knows about a colour mosaic, so an odd offset would mix its colours.
 - A value above its header's largest is saturated, so a frame whose bytes are swapped isn't refused.
 - A copy of a frame is another frame, so listing both lets its specks survive the trim.

@@ -40,7 +40,7 @@ pub spec fn Averages.is_of(self, k: Int, values: [u16]) -> Bool {
 const no_averages = Averages { counts: [0; lanes], means: [0; lanes] }
 
 // Takes a row for each frame, and may reorder each lane's values.
-pub inline fn of_rows(edit rows: [Row], sorter: Network, rules: Rules) -> Averages {
+pub inline fn of_rows(edit rows: [Row<u16>], sorter: Network<u16>, rules: Rules) -> Averages {
   require rows.size == sorter.inputs
   claim never panics
   claim every k in 0..lanes { result.is_of(k, model.kept(lane(old rows, k), rules)) }
@@ -65,7 +65,7 @@ pub inline fn of_rows(edit rows: [Row], sorter: Network, rules: Rules) -> Averag
 }
 
 // Returns a bit for each lane.
-inline fn usable_lanes(row: Row, saturation: u16) -> u32 {
+inline fn usable_lanes(row: Row<u16>, saturation: u16) -> u32 {
   claim if result == 0 {
     every k in 0..lanes { row[k] >= saturation }
   }
@@ -83,7 +83,7 @@ inline fn usable_lanes(row: Row, saturation: u16) -> u32 {
 }
 
 // False if so many of the first rows have nothing usable that the rest would be too few.
-inline fn may_have_average(rows: [Row], rules: Rules) -> Bool {
+inline fn may_have_average(rows: [Row<u16>], rules: Rules) -> Bool {
   proved require rows.size <= network.max_inputs
   claim if result { rows.size >= rules.frames_needed() }
   claim if not result {
@@ -102,7 +102,7 @@ inline fn may_have_average(rows: [Row], rules: Rules) -> Bool {
 }
 
 // The usual case, in which every lane averages the same rows.
-inline fn of_usable_rows(rows: [Row]) -> Averages {
+inline fn of_usable_rows(rows: [Row<u16>]) -> Averages {
   require 1 <= rows.size <= network.max_inputs
   claim every k in 0..lanes { result.is_of(k, lane(rows, k)) }
 
@@ -121,7 +121,7 @@ inline fn of_usable_rows(rows: [Row]) -> Averages {
 
 // The unusable values have sorted to the end. So a value is clear of them, and of the `trim` usable
 // ones before them, just when the value `trim` rows further on is usable.
-simd fn of_sorted_rows(rows: [Row], rules: Rules) -> Averages {
+simd fn of_sorted_rows(rows: [Row<u16>], rules: Rules) -> Averages {
   require rows.size <= network.max_inputs
   proved require every k in 0..lanes { is_ascending(lane(rows, k)) }
   claim every k in 0..lanes { result.is_of(k, kept_of_sorted(lane(rows, k), rules)) }

@@ -57,7 +57,7 @@ test "exact halves, and the quotients nearest to them, are rounded right" {
 expect mean(1, 512) == 1
 expect mean(1, 513) == 0
 
-fn expect_plain(averages: Averages, rows: [Row], rules: Rules) {
+fn expect_plain(averages: Averages, rows: [Row<u16>], rules: Rules) {
   for k in 0..lanes {
     expected = plain.average_of(rows.map(row => row[k]), rules)
     expect averages.counts[k] == (expected?.count else 0)

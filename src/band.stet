@@ -7,7 +7,7 @@ import ./model { Pixel }
 import ./network { Network, Row, lane, lanes }
 
 // How one burst's samples become pixels.
-pub data Recipe { sorter: Network, rules: Rules, black: u16, gain: Gain }
+pub data Recipe { sorter: Network<u16>, rules: Rules, black: u16, gain: Gain }
 
 pub spec fn Recipe.pixel_from(self, values: [u16]) -> Pixel {
   opaque
@@ -207,7 +207,7 @@ pub spec fn pixel_for(run: Run, samples: [u8], stride: Int, recipe: Recipe, pixe
   recipe.pixel_from(values_at(samples, stride, recipe.sorter.inputs, pixel - run.start * lanes))
 }
 
-inline fn load(edit rows: [Row], samples: [u8], stride: Size) {
+inline fn load(edit rows: [Row<u16>], samples: [u8], stride: Size) {
   claim is_loaded(rows, rows.size, samples, stride)
 
   var start = 0

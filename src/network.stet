@@ -6,11 +6,16 @@ import ./proofs/batcher { after_steps, are_runs_sorted, is_ascending, is_ready }
 // How many pixels are sorted side by side, which is one vector with AVX-512.
 pub const lanes = 32
 
+// Values are sorted as they were shot, or once they're corrected, which takes twice the bits.
+pub trait Sortable: Ordered + Plain { const largest: Self }
+
+pub u16 is Sortable { largest = u16.max_value() }
+
 // One frame's values for neighboring pixels.
-pub type Row = [u16; lanes]
+pub type Row<T> = [T; lanes]
 
 // One pixel's values.
-pub spec fn lane(rows: [Row], k: Int) -> [u16] {
+pub spec fn lane<T: Sortable>(rows: [Row<T>], k: Int) -> [T] {
   require 0 <= k < lanes
   claim result.size == rows.size
   claim every at in 0..rows.size { result[at] == rows[at][k] }
@@ -19,7 +24,7 @@ pub spec fn lane(rows: [Row], k: Int) -> [u16] {
 }
 
 // Whether each lane has the values that it had before, in order.
-pub spec fn is_sorted_from(rows: [Row], before: [Row]) -> Bool {
+pub spec fn is_sorted_from<T: Sortable>(rows: [Row<T>], before: [Row<T>]) -> Bool {
   every k in 0..lanes {
     is_ascending(lane(rows, k)) and is_permutation(lane(rows, k), lane(before, k))
   }
@@ -38,19 +43,19 @@ const group_size = 32
 
 // A series of compare-and-swap steps that depends only on the number of inputs. The steps that sort
 // each group of inputs are compiled in, so `comparators` has just those that merge the groups.
-pub type Network { pub readonly inputs: InputCount, comparators: List<Comparator> }
+pub type Network<T: Sortable> { pub readonly inputs: InputCount, comparators: List<Comparator> }
   claim every comparator in @comparators { comparator.high < @inputs }
   // The comparators finish sorting any input whose groups are sorted.
-  claim every xs: List<u16> {
+  claim every xs: List<T> {
     if has_sorted_groups(xs, @inputs) { is_ascending(applied(@comparators, xs)) }
   }
 
-spec fn has_sorted_groups(xs: [u16], inputs: Int) -> Bool {
+spec fn has_sorted_groups<T: Sortable>(xs: [T], inputs: Int) -> Bool {
   xs.size == inputs and are_runs_sorted(xs, group_size)
 }
 
 // What these steps make of one lane.
-spec fn applied(comparators: [Comparator], xs: [u16]) -> [u16] {
+spec fn applied<T: Sortable>(comparators: [Comparator], xs: [T]) -> [T] {
   claim result.size == xs.size
   claim is_permutation(result, xs)
 
@@ -61,21 +66,21 @@ spec fn applied(comparators: [Comparator], xs: [u16]) -> [u16] {
 // Builds Batcher's odd-even merge sort, which merges sorted runs of 1, 2, 4... inputs. It leaves
 // out the steps that reach past the last input, as if the missing inputs were larger than any
 // other.
-pub fn Network.new(inputs: InputCount) -> Network {
+pub fn Network.new<T: Sortable>(inputs: InputCount) -> Network<T> {
   claim never panics
 
   var comparators = List<Comparator>(), run = group_size
   while run < inputs {
-    invariant batcher.is_power_of_two(run) and lead_to(comparators, inputs, run, run)
+    invariant batcher.is_power_of_two(run) and lead_to<T>(comparators, inputs, run, run)
 
     var distance = run
     while distance >= 1 {
       invariant distance == 0 or (batcher.is_power_of_two(distance) and distance <= run)
-      invariant lead_to(comparators, inputs, run, distance)
+      invariant lead_to<T>(comparators, inputs, run, distance)
 
       spec earlier = comparators
       for low in 0..inputs - distance {
-        invariant every xs: List<u16> {
+        invariant every xs: List<T> {
           applied(comparators, xs) == after_steps(applied(earlier, xs), run, distance, low)
         }
 
@@ -84,7 +89,7 @@ pub fn Network.new(inputs: InputCount) -> Network {
         }
       }
 
-      prove every xs: List<u16> {
+      prove every xs: List<T> {
         if has_sorted_groups(xs, inputs) { is_ready(applied(comparators, xs), run, distance / 2) }
       } by {
         batcher.layer_makes_progress(applied(earlier, xs), run, distance)
@@ -96,7 +101,7 @@ pub fn Network.new(inputs: InputCount) -> Network {
     run *= 2
   }
 
-  prove every xs: List<u16> {
+  prove every xs: List<T> {
     if has_sorted_groups(xs, inputs) { is_ascending(applied(comparators, xs)) }
   } by {
     batcher.one_run_is_all(applied(comparators, xs), run)
@@ -116,7 +121,7 @@ inline fn is_compared(low: Int, run: Int, distance: Int) -> Bool {
 }
 
 // Sorts each lane, so that its smallest value ends up in the first row.
-pub simd fn Network.sort(self, edit rows: [Row]) {
+pub simd fn Network.sort(self, edit rows: [Row<T>]) {
   require rows.size == @inputs
   claim is_sorted_from(rows, old rows)
 
@@ -126,14 +131,14 @@ pub simd fn Network.sort(self, edit rows: [Row]) {
     spec before = rows
     edit group = rows[start..min(start + group_size, rows.size)]
     match group.size {
-      0..=4 => sort_group<4>(edit group)
-      5..=8 => sort_group<8>(edit group)
-      9..=12 => sort_group<12>(edit group)
-      13..=16 => sort_group<16>(edit group)
-      17..=20 => sort_group<20>(edit group)
-      21..=24 => sort_group<24>(edit group)
-      25..=28 => sort_group<28>(edit group)
-      else => sort_group<32>(edit group)
+      0..=4 => sort_group<T, 4>(edit group)
+      5..=8 => sort_group<T, 8>(edit group)
+      9..=12 => sort_group<T, 12>(edit group)
+      13..=16 => sort_group<T, 16>(edit group)
+      17..=20 => sort_group<T, 20>(edit group)
+      21..=24 => sort_group<T, 24>(edit group)
+      25..=28 => sort_group<T, 28>(edit group)
+      else => sort_group<T, 32>(edit group)
     }
 
     proof one_more_group(old rows, before, rows, start)
@@ -159,11 +164,11 @@ pub simd fn Network.sort(self, edit rows: [Row]) {
 }
 
 // Runs the network for `n` inputs in registers. Any missing rows count as larger than the others.
-simd fn sort_group<n>(edit rows: [Row]) {
+simd fn sort_group<T: Sortable, n>(edit rows: [Row<T>]) {
   require n - 4 < rows.size <= n
   claim is_sorted_from(rows, old rows)
 
-  var wires = [[u16.max_value(); lanes]; n]
+  var wires = [[T.largest; lanes]; n]
   for at in 0..n {
     if at <= n - 4 or at < rows.size { wires[at] = rows[at] }
   }
@@ -185,7 +190,7 @@ simd fn sort_group<n>(edit rows: [Row]) {
 }
 
 // The layers are written out so that each one's loop unrolls to nothing but its comparators.
-inline fn sort_wires<n>(edit wires: [Row; n]) {
+inline fn sort_wires<T: Sortable, n>(edit wires: [Row<T>; n]) {
   proved require n <= group_size
   claim is_sorted_from(wires, old wires)
 
@@ -213,7 +218,7 @@ inline fn sort_wires<n>(edit wires: [Row; n]) {
   }
 }
 
-inline fn run_layer<n>(edit wires: [Row; n], run: Int, distance: Int) {
+inline fn run_layer<T: Sortable, n>(edit wires: [Row<T>; n], run: Int, distance: Int) {
   proved require batcher.is_power_of_two(run), batcher.is_power_of_two(distance), distance <= run
   proved require every k in 0..lanes { is_ready(lane(wires, k), run, distance) }
   claim every k in 0..lanes { is_ready(lane(wires, k), run, distance / 2) }

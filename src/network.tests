@@ -1,7 +1,7 @@
 import random
 
 // Row `at` has bit `at` of the numbers from `first` on, one in each lane.
-fn bit_rows(first: Int, size: Int) -> List<Row> {
+fn bit_rows(first: Int, size: Int) -> List<Row<u16>> {
   var rows = List.filled(size, [u16(0); lanes])
   for at, edit row in rows {
     for k in 0..lanes { row[k] = u16(((first + k) >> at) & 1) }
@@ -14,7 +14,7 @@ fn bit_rows(first: Int, size: Int) -> List<Row> {
 test "networks of up to 20 inputs sort every input of zeros and ones" {
   set_time_limit(120s)
   inputs = each(0..=20)
-  network = Network(inputs)
+  network = Network<u16>(inputs)
   for first in 0..1 << inputs by lanes {
     var rows = bit_rows(first, inputs), misplaced = 0
     network.sort(edit rows)
@@ -34,7 +34,7 @@ fn expect_sorted_lanes(inputs: InputCount, seed: u64, levels: Int) {
   }
 
   before = copy rows
-  Network(inputs).sort(edit rows)
+  Network<u16>(inputs).sort(edit rows)
   for k in 0..lanes {
     expect rows.map(row => row[k]) == before.map(row => row[k]).sorted()
   }
@@ -50,6 +50,22 @@ test "long bursts are sorted too" { expect_sorted_lanes(each(127, 128, 129, 300)
 
 // His networks for 32, 64 and 128 inputs have 191, 543 and 1,471 comparators.
 test "the merges have Batcher's sizes" {
-  expect [0, 32, 64, 128].map(n => Network(n).comparators.size)
+  expect [0, 32, 64, 128].map(n => Network<u16>(n).comparators.size)
     == [0, 0, 543 - 2 * 191, 1471 - 4 * 191]
+}
+
+type Signed = i32 where -1_000_000 <= it <= 1_000_000
+Signed is Sortable { largest = 1_000_000 }
+
+test "wider values are sorted too, with their signs" {
+  var rng = random.new(1), rows = List<Row<Signed>>.filled(each(0..=65), [0; lanes])
+  for edit row in rows {
+    for edit value in row { value = i32(100_000 * (rng.below(21) - 10)) }
+  }
+
+  before = copy rows
+  Network<Signed>(rows.size).sort(edit rows)
+  for k in 0..lanes {
+    expect rows.map(row => row[k]) == before.map(row => row[k]).sorted()
+  }
 }

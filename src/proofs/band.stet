@@ -1,13 +1,13 @@
 // Ties a block's rows and averages to model.stet's pixels.
 part of band
 
-spec fn is_loaded(rows: [Row], frames: Int, samples: [u8], stride: Int) -> Bool {
+spec fn is_loaded(rows: [Row<u16>], frames: Int, samples: [u8], stride: Int) -> Bool {
   every frame in 0..min(frames, rows.size) {
     every k in 0..lanes { rows[frame][k] == sample_at(samples, frame * stride + 2 * k) }
   }
 }
 
-proof fn block_is_loaded(rows: [Row], samples: [u8], stride: Size, block: Size) {
+proof fn block_is_loaded(rows: [Row<u16>], samples: [u8], stride: Size, block: Size) {
   require block * block_bytes <= samples.size
   require is_loaded(rows, rows.size, samples[block * block_bytes..], stride)
   claim every k in 0..lanes {

@@ -3,9 +3,10 @@
 // Write the two runs of a merge as a grid, in rows as long as a layer's distance. After that layer,
 // the grid's rows and columns are in order, and no value is above any that's two rows further on.
 // Each layer halves the rows' length and keeps that true, until one sorted column is left.
+import ../network { Sortable }
 
 // Leaves the smaller of two values at `low`, and the larger at `high`.
-pub spec fn exchanged(xs: [u16], low: Int, high: Int) -> [u16] {
+pub spec fn exchanged<T: Sortable>(xs: [T], low: Int, high: Int) -> [T] {
   claim result.size == xs.size
   claim is_permutation(result, xs)
 
@@ -24,7 +25,7 @@ pub spec fn compares(low: Int, run: Int, distance: Int) -> Bool {
 }
 
 // The list after those of a layer's steps whose `low` is below `end`.
-pub spec fn after_steps(xs: [u16], run: Int, distance: Int, end: Int) -> [u16] {
+pub spec fn after_steps<T: Sortable>(xs: [T], run: Int, distance: Int, end: Int) -> [T] {
   decreases end
   claim result.size == xs.size
   claim is_permutation(result, xs)
@@ -35,7 +36,7 @@ pub spec fn after_steps(xs: [u16], run: Int, distance: Int, end: Int) -> [u16] {
   if compares(low, run, distance) { exchanged(before, low, low + distance) } else { before }
 }
 
-pub spec fn after_layer(xs: [u16], run: Int, distance: Int) -> [u16] {
+pub spec fn after_layer<T: Sortable>(xs: [T], run: Int, distance: Int) -> [T] {
   after_steps(xs, run, distance, xs.size - distance)
 }
 
@@ -47,24 +48,24 @@ pub spec fn is_power_of_two(n: Int) -> Bool {
 }
 
 // Values past the end count as the largest, so the steps that are left out would change nothing.
-pub spec fn padded(xs: [u16], at: Int) -> u16 {
-  if 0 <= at < xs.size { xs[at] } else { 65_535 }
+pub spec fn padded<T: Sortable>(xs: [T], at: Int) -> T {
+  if 0 <= at < xs.size { xs[at] } else { T.largest }
 }
 
-pub spec fn is_run_sorted(xs: [u16], run: Int, number: Int) -> Bool {
+pub spec fn is_run_sorted<T: Sortable>(xs: [T], run: Int, number: Int) -> Bool {
   every j in number * run..number * run + run {
     every i in number * run..j { padded(xs, i) <= padded(xs, j) }
   }
 }
 
-pub spec fn are_runs_sorted(xs: [u16], run: Int) -> Bool {
+pub spec fn are_runs_sorted<T: Sortable>(xs: [T], run: Int) -> Bool {
   opaque
 
   every number in 0..xs.size { is_run_sorted(xs, run, number) }
 }
 
 // A value in the grid of the merge with this number.
-spec fn cell(xs: [u16], grid: Grid, row: Int, column: Int) -> u16 {
+spec fn cell<T: Sortable>(xs: [T], grid: Grid, row: Int, column: Int) -> T {
   opaque
 
   padded(xs, (grid.number * grid.rows + row) * grid.width + column)
@@ -72,7 +73,7 @@ spec fn cell(xs: [u16], grid: Grid, row: Int, column: Int) -> u16 {
 
 spec data Grid { number: Int, rows: Int, width: Int }
 
-spec fn is_ordered(xs: [u16], grid: Grid) -> Bool {
+spec fn is_ordered<T: Sortable>(xs: [T], grid: Grid) -> Bool {
   opaque
 
   every r in 0..grid.rows {
@@ -91,7 +92,7 @@ proof fn steps_are_apart(low: Int, run: Int, distance: Int) {
   claim not (compares(low, run, distance) and compares(low + distance, run, distance))
 }
 
-proof fn value_after_steps(xs: [u16], run: Int, distance: Int, end: Int, at: Int) {
+proof fn value_after_steps<T: Sortable>(xs: [T], run: Int, distance: Int, end: Int, at: Int) {
   require distance >= 1, at >= 0
   decreases end
   claim padded(after_steps(xs, run, distance, end), at)
@@ -131,7 +132,7 @@ proof fn steps_pair_rows(grid: Grid, run: Int, row: Int, column: Int) {
   }
 }
 
-proof fn cell_after_layer(xs: [u16], grid: Grid, run: Int, row: Int, column: Int) {
+proof fn cell_after_layer<T: Sortable>(xs: [T], grid: Grid, run: Int, row: Int, column: Int) {
   require grid.fits(run), 0 <= row < grid.rows, 0 <= column < grid.width
   claim cell(after_layer(xs, run, grid.width), grid, row, column)
     == if grid.pairs(row) {
@@ -149,7 +150,7 @@ proof fn cell_after_layer(xs: [u16], grid: Grid, run: Int, row: Int, column: Int
 }
 
 // A merge's first layer finds two rows, which are its sorted runs.
-proof fn runs_are_rows(xs: [u16], grid: Grid, row: Int, c: Int, d: Int) {
+proof fn runs_are_rows<T: Sortable>(xs: [T], grid: Grid, row: Int, c: Int, d: Int) {
   require grid.number >= 0, grid.rows == 2, are_runs_sorted(xs, grid.width)
   require 0 <= row < 2, 0 <= c <= d < grid.width
   claim cell(xs, grid, row, c) <= cell(xs, grid, row, d)
@@ -160,14 +161,14 @@ proof fn runs_are_rows(xs: [u16], grid: Grid, row: Int, c: Int, d: Int) {
 
 spec fn Grid.wider(self) -> Grid { Grid { number: @number, rows: @rows / 2, width: 2 * @width } }
 
-proof fn cell_in_wider(xs: [u16], grid: Grid, row: Int, column: Int) {
+proof fn cell_in_wider<T: Sortable>(xs: [T], grid: Grid, row: Int, column: Int) {
   require grid.rows % 2 == 0, row >= 0
   claim cell(xs, grid, row, column)
     == cell(xs, grid.wider(), row / 2, if row % 2 == 0 { column } else { grid.width + column })
 }
 
 // Each later layer finds the halves of the rows that the one before it left.
-proof fn halves_are_rows(xs: [u16], grid: Grid, r: Int, c: Int, s: Int, d: Int) {
+proof fn halves_are_rows<T: Sortable>(xs: [T], grid: Grid, r: Int, c: Int, s: Int, d: Int) {
   require grid.rows % 2 == 0, is_ordered(xs, grid.wider())
   require 0 <= c < grid.width, 0 <= d < grid.width
   claim if 0 <= r <= s < grid.rows
@@ -182,7 +183,7 @@ proof fn halves_are_rows(xs: [u16], grid: Grid, r: Int, c: Int, s: Int, d: Int) 
   }
 }
 
-spec fn is_grid_ready(xs: [u16], grid: Grid) -> Bool {
+spec fn is_grid_ready<T: Sortable>(xs: [T], grid: Grid) -> Bool {
   if grid.rows == 2 { are_runs_sorted(xs, grid.width) } else { is_ordered(xs, grid.wider()) }
 }
 
@@ -190,7 +191,15 @@ spec fn Grid.partner(self, row: Int) -> Int {
   if @pairs(row) { row + 1 } else if @pairs(row - 1) { row - 1 } else { row }
 }
 
-proof fn layer_orders_cells(xs: [u16], grid: Grid, run: Int, r: Int, c: Int, s: Int, d: Int) {
+proof fn layer_orders_cells<T: Sortable>(
+  xs: [T],
+  grid: Grid,
+  run: Int,
+  r: Int,
+  c: Int,
+  s: Int,
+  d: Int,
+) {
   require grid.fits(run), is_grid_ready(xs, grid)
   require 0 <= r <= s < grid.rows, 0 <= c < grid.width, 0 <= d < grid.width, c <= d or r + 2 <= s
 
@@ -210,7 +219,7 @@ proof fn layer_orders_cells(xs: [u16], grid: Grid, run: Int, r: Int, c: Int, s: 
   }
 }
 
-proof fn layer_orders_grid(xs: [u16], grid: Grid, run: Int) {
+proof fn layer_orders_grid<T: Sortable>(xs: [T], grid: Grid, run: Int) {
   require grid.fits(run), is_grid_ready(xs, grid)
 
   spec after = after_layer(xs, run, grid.width)
@@ -229,7 +238,7 @@ proof fn layer_orders_grid(xs: [u16], grid: Grid, run: Int) {
   }
 }
 
-proof fn one_column_is_sorted(xs: [u16], grid: Grid) {
+proof fn one_column_is_sorted<T: Sortable>(xs: [T], grid: Grid) {
   require grid.width == 1, is_ordered(xs, grid)
   claim is_run_sorted(xs, grid.rows, grid.number)
 
@@ -243,7 +252,7 @@ proof fn one_column_is_sorted(xs: [u16], grid: Grid) {
 }
 
 // What a merge of runs has achieved when its next layer has this distance, which is 0 at the end.
-pub spec fn is_ready(xs: [u16], run: Int, distance: Int) -> Bool {
+pub spec fn is_ready<T: Sortable>(xs: [T], run: Int, distance: Int) -> Bool {
   if distance == run {
     are_runs_sorted(xs, run)
   } else if distance <= 0 {
@@ -253,7 +262,7 @@ pub spec fn is_ready(xs: [u16], run: Int, distance: Int) -> Bool {
   }
 }
 
-spec fn are_grids_ordered(xs: [u16], rows: Int, width: Int) -> Bool {
+spec fn are_grids_ordered<T: Sortable>(xs: [T], rows: Int, width: Int) -> Bool {
   opaque
 
   every number in 0..xs.size { is_ordered(xs, Grid { number, rows, width }) }
@@ -267,7 +276,7 @@ proof fn powers_divide(small: Int, large: Int) {
   if small > 1 { powers_divide(small / 2, large / 2) }
 }
 
-pub proof fn layer_makes_progress(xs: [u16], run: Int, distance: Int) {
+pub proof fn layer_makes_progress<T: Sortable>(xs: [T], run: Int, distance: Int) {
   require is_power_of_two(run), is_power_of_two(distance), distance <= run
   require is_ready(xs, run, distance)
 
@@ -289,19 +298,19 @@ pub proof fn layer_makes_progress(xs: [u16], run: Int, distance: Int) {
   }
 }
 
-pub spec fn is_ascending(xs: [u16]) -> Bool {
+pub spec fn is_ascending<T: Ordered + Exact>(xs: [T]) -> Bool {
   every j in 0..xs.size {
     every i in 0..j { xs[i] <= xs[j] }
   }
 }
 
-pub proof fn one_run_is_all(xs: [u16], run: Int) {
+pub proof fn one_run_is_all<T: Sortable>(xs: [T], run: Int) {
   require are_runs_sorted(xs, run), xs.size <= run
   claim is_ascending(xs)
 }
 
 // A list that's padded with the largest value can be sorted, and then cut back to its size.
-pub proof fn padding_stays_last(xs: [u16], loaded: [u16], sorted: [u16]) {
+pub proof fn padding_stays_last<T: Sortable>(xs: [T], loaded: [T], sorted: [T]) {
   require xs.size <= loaded.size, every at in 0..loaded.size { loaded[at] == padded(xs, at) }
   require sorted.size == loaded.size, is_ascending(sorted), is_permutation(sorted, loaded)
   decreases loaded.size
@@ -309,7 +318,7 @@ pub proof fn padding_stays_last(xs: [u16], loaded: [u16], sorted: [u16]) {
 
   if loaded.size > xs.size {
     last = loaded.size - 1
-    prove sorted[last] == 65_535
+    prove sorted[last] == T.largest
     padding_stays_last(xs, loaded[..last], sorted[..last])
   }
 }

@@ -2,13 +2,18 @@
 part of network
 
 // Whether these steps take every input whose groups are sorted as far as a layer.
-spec fn lead_to(comparators: [Comparator], inputs: Int, run: Int, distance: Int) -> Bool {
-  every xs: List<u16> {
+spec fn lead_to<T: Sortable>(
+  comparators: [Comparator],
+  inputs: Int,
+  run: Int,
+  distance: Int,
+) -> Bool {
+  every xs: List<T> {
     if has_sorted_groups(xs, inputs) { is_ready(applied(comparators, xs), run, distance) }
   }
 }
 
-proof fn lanes_are_exchanged(before: [Row], after: [Row], low: Int, high: Int) {
+proof fn lanes_are_exchanged<T: Sortable>(before: [Row<T>], after: [Row<T>], low: Int, high: Int) {
   require 0 <= low < high < before.size, after.size == before.size
   require every k in 0..lanes {
     after[low][k] == min(before[low][k], before[high][k])
@@ -21,19 +26,24 @@ proof fn lanes_are_exchanged(before: [Row], after: [Row], low: Int, high: Int) {
   }
 }
 
-spec fn are_groups_sorted(xs: [u16], end: Int) -> Bool {
+spec fn are_groups_sorted<T: Sortable>(xs: [T], end: Int) -> Bool {
   every j in 0..min(end, xs.size) {
     every i in j - j % group_size..j { xs[i] <= xs[j] }
   }
 }
 
-spec fn has_groups_sorted_below(rows: [Row], original: [Row], end: Int) -> Bool {
+spec fn has_groups_sorted_below<T: Sortable>(rows: [Row<T>], original: [Row<T>], end: Int) -> Bool {
   every k in 0..lanes {
     are_groups_sorted(lane(rows, k), end) and is_permutation(lane(rows, k), lane(original, k))
   }
 }
 
-proof fn one_more_group(original: [Row], before: [Row], after: [Row], start: Int) {
+proof fn one_more_group<T: Sortable>(
+  original: [Row<T>],
+  before: [Row<T>],
+  after: [Row<T>],
+  start: Int,
+) {
   spec end = min(start + group_size, before.size)
 
   require 0 <= start < before.size, start % group_size == 0, after.size == before.size

@@ -2,14 +2,23 @@
 part proofs/average
 
 import ./model
-import ./network { InputCount, Network, Row, lane, lanes }
+import ./network { InputCount, Network, Row, Sortable, lane, lanes }
 import ./proofs/batcher { is_ascending }
 
 // Averages are kept in 256ths of a sensor count, because the outer corona can be fainter than one.
 pub const fractions = 256
 
 pub const max_mean = 65_535 * fractions
-pub type Mean = i32 where 0 <= it <= max_mean
+
+// A light's value once it's corrected, in `fractions`. No flat makes it over 8 times as large.
+pub const max_corrected = 8 * max_mean
+pub type Corrected = i32 where -max_corrected <= it <= max_corrected
+pub Corrected is Sortable { largest = max_corrected }
+
+// Stands for a value that's saturated as shot or at a bad position. Every other one is below it.
+pub const discarded: Corrected = max_corrected
+
+pub type Mean = Corrected
 
 // Stands for a position outside a frame. No saturation level is above it, so it's discarded too.
 pub const outside: u16 = 65_535
@@ -62,6 +71,41 @@ pub inline fn of_rows(edit rows: [Row<u16>], sorter: Network<u16>, rules: Rules)
   } else {
     of_sorted_rows(rows, rules)
   }
+}
+
+// Does for corrected values what `of_rows` does for values as they were shot.
+pub simd fn of_corrected_rows(
+  edit rows: [Row<Corrected>],
+  sorter: Network<Corrected>,
+  rules: Rules,
+) -> Averages {
+  require rows.size == sorter.inputs
+
+  sorter.sort(edit rows)
+
+  // The values are chosen as in `of_sorted_rows`, but their sums outgrow 32 bits.
+  var sums = [0; lanes], counts = [u16(0); lanes]
+  for at in rules.trim..rows.size - rules.trim {
+    row = rows[at]
+    further = rows[at + rules.trim]
+    for k in 0..lanes {
+      is_kept = further[k] < discarded
+      value: i32 = row[k]
+      sums[k] += Int(if is_kept { value } else { 0 })
+      counts[k] += u16(if is_kept { 1 } else { 0 })
+    }
+  }
+
+  var averages = no_averages
+  for k in 0..lanes {
+    count = Int(counts[k])
+    if count >= rules.min_frames {
+      averages.counts[k] = counts[k]
+      averages.means[k] = i32((2 * sums[k] + count).floor_div(2 * count))
+    }
+  }
+
+  averages
 }
 
 // Returns a bit for each lane.

@@ -102,3 +102,37 @@ test "the last frames alone can be just enough" {
   expect of_pixel([1000, 1000, 4, 5, 6]) == (1, 5 * 256)
   expect of_pixel([1000, 1000, 1000, 5, 6]) == (0, 0)
 }
+
+fn of_corrected_pixel(values: [Corrected], rules: Rules = usual) -> (Int, Int) {
+  var rows = List<Row<Corrected>>()
+  for value in values { rows.push([value; lanes]) }
+  averages = of_corrected_rows(edit rows, Network(values.size), rules)
+  (Int(averages.counts[0]), Int(averages.means[0]))
+}
+
+test "corrected values can be negative or above saturation, and their halves round up" {
+  expect of_corrected_pixel([-900, -3, -2, 0]) == (2, -2)
+  expect of_corrected_pixel([-900, -3, -3, -2, 0]) == (3, -3)
+  expect of_corrected_pixel([discarded, 0, 900_000, 900_001, discarded - 1]) == (2, 900_001)
+  expect of_corrected_pixel([5, discarded, 6]) == (0, 0)
+}
+
+test "every lane of corrected values matches a plain sort" (size: u8, seed: u64) {
+  var rng = random.new(seed), rows = List<Row<Corrected>>.filled(size % 70, [0; lanes])
+  rules = Rules { ..usual, trim: rng.below(4), min_frames: 1 + rng.below(4) }
+  for edit row in rows {
+    for k, edit value in row {
+      any_value = rng.below(2 * max_corrected) - max_corrected
+      value = i32([max_corrected - 1, discarded, -max_corrected, any_value][rng.below(1 + k % 4)])
+    }
+  }
+
+  var sorted = copy rows
+  averages = of_corrected_rows(edit sorted, Network(rows.size), rules)
+  for k in 0..lanes {
+    usable = rows.map(row => Int(row[k])).filter(value => value != discarded)
+    expected = plain.trimmed_average(usable, rules)
+    expect averages.counts[k] == (expected?.count else 0)
+    expect averages.means[k] == (expected?.mean else 0)
+  }
+}

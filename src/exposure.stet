@@ -30,7 +30,7 @@ pub fn Exposure.is_longer_than(self, other: Exposure) -> Bool {
   i128(@numerator) * other.denominator > i128(other.numerator) * @denominator
 }
 
-// How many times shorter than the longest an exposure can be, before `brightness` outgrows 64 bits.
+// How many times shorter than the longest an exposure can be.
 pub const max_ratio = 4_000_000
 
 pub const unit_gain = 65_536
@@ -74,5 +74,7 @@ pub inline fn brightness(mean: Mean, black: u16, gain: Gain) -> Int {
   claim if gain == unit_gain { result == mean - black * fractions }
   claim (result > 0) == (mean > black * fractions)
 
-  ((Int(mean) - Int(black) * fractions) * gain + unit_gain / 2) >> 16
+  // A corrected mean times all of the gain could outgrow 64 bits, so the fraction goes separately.
+  level = Int(mean) - Int(black) * fractions
+  level * (gain / unit_gain) + ((level * (gain % unit_gain) + unit_gain / 2) >> 16)
 }

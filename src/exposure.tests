@@ -1,4 +1,4 @@
-import ./average { max_mean }
+import ./average { max_corrected, max_mean }
 
 fn seconds(text: Str) -> Exposure { Exposure.read(text) else panic("that's an exposure") }
 
@@ -32,4 +32,11 @@ test "the black level comes off before the gain goes on" {
   expect brightness(110 * 256, 100, 8 * unit_gain) == 80 * 256
   expect brightness(99 * 256, 100, 8 * unit_gain) == -8 * 256
   expect brightness(max_mean, 0, max_ratio * unit_gain) == max_mean * max_ratio
+}
+
+test "the largest corrected means can take the largest gains" {
+  mean: Mean = i32(each(-1, 1) * max_corrected)
+  expect brightness(mean, 0, max_ratio * unit_gain) == Int(mean) * max_ratio
+  expect brightness(mean, 0, max_ratio * unit_gain - unit_gain / 2)
+    == Int(mean) * max_ratio - mean / 2
 }

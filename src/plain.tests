@@ -8,11 +8,15 @@ pub data Average { count: Int, mean: Int }
 
 // Takes one pixel's values from the frames that cover it.
 pub fn average_of(values: [u16], rules: Rules) -> Average? {
-  usable = values.filter(value => value < rules.saturation).sorted()
-  count = usable.size - 2 * rules.trim
+  usable = values.filter(value => value < rules.saturation)
+  trimmed_average(usable.map(value => 256 * Int(value)), rules)
+}
+
+// Takes usable values, in 256ths.
+pub fn trimmed_average(values: [Int], rules: Rules) -> Average? {
+  count = values.size - 2 * rules.trim
   if count < rules.min_frames { return none }
-  sum = usable[rules.trim..rules.trim + count].sum(value => Int(value))
-  Average { count, mean: rounded(256 * sum, count) }
+  Average { count, mean: rounded(values.sorted()[rules.trim..rules.trim + count].sum(), count) }
 }
 
 // Returns what a shifted frame has for a pixel of the picture, or none if it doesn't cover it.

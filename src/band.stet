@@ -1,13 +1,25 @@
 // A stretch of the combined picture, which is filled in from the longest exposure to the shortest.
 part proofs/band
 
-import ./average { Averages, Rules }
+import ./average { Averages, Corrected, Rules }
+import ./correction { Correction }
 import ./exposure { Gain }
 import ./model { Pixel }
 import ./network { Network, Row, lane, lanes }
 
 // How one burst's samples become pixels.
-pub data Recipe { sorter: Network<u16>, rules: Rules, black: u16, gain: Gain }
+pub data Recipe {
+  sorter: Network<u16>,
+  rules: Rules,
+  black: u16,
+  gain: Gain,
+  correction: Correction? = none,  // There's none for a burst with no darks and no flats.
+}
+
+// What's still to be subtracted from an average.
+fn Recipe.black_left(self) -> u16 {
+  if @correction is none { @black } else { 0 }
+}
 
 pub spec fn Recipe.pixel_from(self, values: [u16]) -> Pixel {
   opaque
@@ -162,8 +174,16 @@ pub spec fn values_at(samples: [u8], stride: Int, frames: Int, at: Int) -> [u16]
 }
 
 // Gives each marked pixel of the run the burst's average, if it has one, and returns how many got
-// one. Each frame's samples for the run start `stride` bytes after those of the frame before.
-pub simd fn Band.fill(edit self, run: Run, samples: [u8], stride: Size, recipe: Recipe) -> Int {
+// one. Each frame's samples for the run start `stride` bytes after those of the frame before. The
+// band starts at the picture's pixel `first`.
+pub simd fn Band.fill(
+  edit self,
+  first: Size,
+  run: Run,
+  samples: [u8],
+  stride: Size,
+  recipe: Recipe,
+) -> Int {
   claim @size() == old @size()
   claim every pixel in 0..@size() {
     @pixel(pixel)
@@ -175,6 +195,8 @@ pub simd fn Band.fill(edit self, run: Run, samples: [u8], stride: Size, recipe: 
   }
 
   var rows = List.filled(recipe.sorter.inputs, [u16(0); lanes]), filled = 0
+  var corrected = List<Row<Corrected>>()
+  if recipe.correction is not none { corrected.grow_to(rows.size, [0; lanes]) }
   for at in run.start..run.end {
     invariant every pixel in 0..@size() {
       @pixel(pixel)
@@ -189,7 +211,13 @@ pub simd fn Band.fill(edit self, run: Run, samples: [u8], stride: Size, recipe: 
     load(edit rows, samples[(at - run.start) * block_bytes..], stride)
     spec loaded = rows
     proof block_is_loaded(loaded, samples, stride, at - run.start)
-    averages = average.of_rows(edit rows, recipe.sorter, recipe.rules)
+    averages = if recipe.correction is some(corrector) {
+      corrector.apply(rows, first + at * lanes, recipe.rules.saturation, edit corrected)
+      average.of_corrected_rows(edit corrected, corrector.sorter, recipe.rules)
+    } else {
+      average.of_rows(edit rows, recipe.sorter, recipe.rules)
+    }
+
     prove every k in 0..lanes {
       pixel_of(averages, k, recipe) == pixel_for(run, samples, stride, recipe, at * lanes + k)
     } by {
@@ -233,7 +261,7 @@ inline fn Band.merge_block(edit self, block: Size, averages: Averages, recipe: R
 
   edit values = @picture.chunk(block, 8 * lanes)
   edit counts = @map.chunk(block, 2 * lanes)
-  merge(edit values, edit counts, averages, recipe.black, recipe.gain)
+  merge(edit values, edit counts, averages, recipe.black_left(), recipe.gain)
 }
 
 // Merges a burst's averages into a block, and returns how many pixels got one.

@@ -1,3 +1,5 @@
+import ./correction { PerPosition, bad, unit_factor }
+
 const rules = Rules { saturation: 1000, trim: 1, min_frames: 1 }
 
 fn marked_band(blocks: Size) -> Band {
@@ -7,14 +9,27 @@ fn marked_band(blocks: Size) -> Band {
 }
 
 // Fills the band from a burst whose value is `value_at(frame, pixel)`.
-fn Band.fill_by(edit self, frames: Int, ratio: Int, value_at: fn(Int, Int) -> Int) -> Int {
+fn Band.fill_by(
+  edit self,
+  frames: Int,
+  ratio: Int,
+  value_at: fn(Int, Int) -> Int,
+  corrector: Correction? = none,
+) -> Int {
   var samples = List<u8>()
   for frame in 0..frames {
     for pixel in 0..@blocks() * lanes { samples.put_be16(u16(value_at(frame, pixel))) }
   }
 
-  recipe = Recipe { sorter: Network(frames), rules, black: 10, gain: ratio * exposure.unit_gain }
-  @fill(Run { start: 0, end: @blocks() }, samples, @blocks() * block_bytes, recipe)
+  recipe = Recipe {
+    sorter: Network(frames),
+    rules,
+    black: 10,
+    gain: ratio * exposure.unit_gain,
+    correction: corrector,
+  }
+
+  @fill(0, Run { start: 0, end: @blocks() }, samples, @blocks() * block_bytes, recipe)
 }
 
 fn Band.pixel_at(self, pixel: Int) -> (Int, Int) {
@@ -27,6 +42,24 @@ test "each pixel is averaged from its own samples" {
   for pixel in 0..3 * lanes { expect band.pixel_at(pixel) == ((pixel - 9) * 256 + 128, 2) }
 
   expect not band.has_marked(each(0..3))
+}
+
+test "each frame is corrected at its own position on the sensor, and black isn't subtracted" {
+  corrector = Correction {
+    dark_levels: PerPosition {
+      listed: List.filled_by(2 * lanes, at => i32(256 * at)),
+      elsewhere: bad,
+    },
+    factors: Frozen.of(PerPosition { elsewhere: 2 * unit_factor }),
+    shifts: [0, 1, 2, 3],
+    sorter: Network(4),
+  }
+
+  var band = marked_band(2)
+  expect band.fill_by(4, 3, (frame, pixel) => 7 + pixel + frame, corrector) == 62
+  expect band.pixel_at(each(0..=60)) == (7 * 2 * 3 * 256, 2)
+  expect band.pixel_at(61) == (7 * 2 * 3 * 256, 1)
+  expect band.pixel_at(62) == (exposure.marked, 0)
 }
 
 test "a shorter exposure fills only what the longer ones left" {

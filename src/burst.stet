@@ -89,7 +89,7 @@ fn Burst.fill(self, edit combined: Band, first: Size, batch: Batch, edit buffer:
     }
 
     spec before = combined
-    filled += combined.fill(run, buffer[at..], stride, @recipe)
+    filled += combined.fill(first, run, buffer[at..], stride, @recipe)
     prove every files: Files {
       if @is_read(files, first, batch.runs, stride, buffer, @frames.size) {
         @has_filled(files, first, batch.runs[.._done + 1], old combined, combined)

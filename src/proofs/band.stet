@@ -20,7 +20,7 @@ spec fn pixel_of(averages: Averages, k: Int, recipe: Recipe) -> Pixel {
 
   if averages.counts[k] == 0 { return model.marked() }
   Pixel {
-    value: exposure.brightness(averages.means[k], recipe.black, recipe.gain),
+    value: exposure.brightness(averages.means[k], recipe.black_left(), recipe.gain),
     count: averages.counts[k],
   }
 }

@@ -1,0 +1,62 @@
+// Takes the sensor's dark level and uneven response out of a light's values.
+import ./average { Corrected, discarded, fractions, max_mean }
+import ./network { Network, Row, lanes }
+
+// Stands for the dark level or the factor of a bad position. 0 can't, since either can really be 0.
+pub const bad = -1
+
+// The average of a set of darks or flats, in `fractions`.
+pub type Level = i32 where bad <= it <= max_mean
+
+pub const unit_factor = 65_536
+pub type Factor = i32 where bad <= it <= 8 * unit_factor
+
+// A number for each position on the sensor. None is listed if they're all the same.
+pub data PerPosition<T: Plain> { listed: List<T> = [], elsewhere: T }
+
+pub inline fn PerPosition.at(self, position: Int) -> T { @listed.get(position) else @elsewhere }
+
+inline fn PerPosition.row_at(self, position: Int) -> Row<T> {
+  var row = [@elsewhere; lanes]
+  if 0 <= position <= @listed.size - lanes {
+    for k in 0..lanes { row[k] = @listed[position + k] }
+  } else if not @listed.is_empty() {
+    for k in 0..lanes { row[k] = @at(position + k) }
+  }
+
+  row
+}
+
+// What one burst's values are corrected with.
+pub data Correction {
+  dark_levels: PerPosition<Level>,
+  factors: Frozen<PerPosition<Factor>>,
+  shifts: List<Int>,  // For each frame, how far a pixel's position on the sensor is from its own.
+  sorter: Network<Corrected>,
+}
+
+// Corrects each frame's row, for the picture's pixels from `first` on.
+pub simd fn Correction.apply(
+  self,
+  rows: [Row<u16>],
+  first: Size,
+  saturation: u16,
+  edit results: [Row<Corrected>],
+) {
+  require rows.size == @shifts.size, results.size == rows.size
+
+  for frame, row in rows {
+    position = first + @shifts[frame]
+    dark_levels = @dark_levels.row_at(position)
+    factors = @factors.row_at(position)
+    for k in 0..lanes {
+      results[frame][k] = corrected(row[k], saturation, dark_levels[k], factors[k])
+    }
+  }
+}
+
+inline fn corrected(value: u16, saturation: u16, dark_level: Level, factor: Factor) -> Corrected {
+  light = i32(value) * fractions - dark_level
+  scaled = i32((Int(light) * Int(factor) + unit_factor / 2) >> 16)
+  if (value < saturation) & (dark_level != bad) & (factor != bad) { scaled } else { discarded }
+}

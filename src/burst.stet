@@ -3,13 +3,16 @@ part proofs/burst
 
 import ./average { Rules }
 import ./band { Band, Batch, Recipe, Run, block_bytes, blocks_in, covers, runs_in, sample_at }
+import ./correction { Correction, Factor, Level, PerPosition }
 import ./exposure { Exposure }
 import ./frame { Frame }
 import ./model { Pixel }
 import ./network { Network, lanes }
 import ./plan
 
+// A set of darks or flats is held as a burst too, since it's read and averaged in the same way.
 pub type Burst {
+  pub readonly kind: plan.Kind,
   pub readonly exposure: Exposure,
   pub readonly recipe: Recipe,
   pub readonly frames: List<Frame>,
@@ -18,10 +21,20 @@ pub type Burst {
 
 pub fn Burst.open(folder: Path, listed: plan.Burst, rules: Rules, black: u16) -> Burst {
   Burst {
+    kind: listed.kind,
     exposure: listed.exposure,
     recipe: Recipe { sorter: Network(listed.entries.size), rules, black, gain: listed.gain },
     frames: listed.entries.map(entry => frame.open(entry.path_in(folder), entry.offset)),
   }
+}
+
+pub fn Burst.correct_with(
+  edit self,
+  take dark_levels: PerPosition<Level>,
+  factors: Frozen<PerPosition<Factor>>,
+) {
+  shifts = @frames.map(source => source.shift())
+  @recipe.correction = Correction { dark_levels, factors, shifts, sorter: Network(@frames.size) }
 }
 
 // What each file holds, by its name. A proof can't know that no other program changes a frame, so

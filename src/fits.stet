@@ -16,32 +16,55 @@ pub fn Layout.map_at(self, pixel: Int) -> Int {
   @picture_at(@shape.area()).round_up(record_bytes) + record_bytes + 2 * pixel
 }
 
+// How many darks and flats are listed.
+pub data Totals { darks: Int = 0, flats: Int = 0 }
+
 // Returns all of the file but its pixels, as pieces and their positions.
-pub fn Layout.framing(self, longest: Exposure, rules: Rules, black: u16) -> List<(Int, List<u8>)> {
+pub fn Layout.framing(
+  self,
+  longest: Exposure,
+  rules: Rules,
+  black: u16,
+  totals: Totals,
+) -> List<(Int, List<u8>)> {
   picture_end = @picture_at(@shape.area())
   map_end = @map_at(@shape.area())
   [
-    (0, picture_header(@shape, longest, rules, black).into_bytes()),
+    (0, picture_header(@shape, longest, rules, black, totals).into_bytes()),
     (picture_end, concat([padding(picture_end), map_header(@shape)])),
     (map_end, padding(map_end)),
   ]
 }
 
-fn picture_header(shape: Shape, longest: Exposure, rules: Rules, black: u16) -> Text {
+fn picture_header(
+  shape: Shape,
+  longest: Exposure,
+  rules: Rules,
+  black: u16,
+  totals: Totals,
+) -> Text {
   header(
-    [card("SIMPLE", "T", "a standard FITS file")] + axes(64, shape) + [
-      card("EXTEND", "T", "the map of frame counts follows"),
-      card("BSCALE", real(1.0 / F64(average.fractions)), "sensor counts for each stored unit"),
-      card("BLANK", "{exposure.marked}", "too few usable values"),
-      text_card("BUNIT", "adu", "sensor counts above the black level"),
-      text_card("ROWORDER", "TOP-DOWN", "as in the frames"),
-      card("EXPTIME", real(longest.seconds()), "every pixel is scaled to these seconds"),
-      card("BLACKLEV", "{black}", "subtracted from each average"),
-      card("SATLEVEL", "{rules.saturation}", "values from this one up were discarded"),
-      card("TRIM", "{rules.trim}", "values dropped at each end"),
-      card("MINFRAME", "{rules.min_frames}", "fewest values in an average"),
-    ]
+    [card("SIMPLE", "T", "a standard FITS file")]
+      + axes(64, shape)
+      + [
+        card("EXTEND", "T", "the map of frame counts follows"),
+        card("BSCALE", real(1.0 / F64(average.fractions)), "sensor counts for each stored unit"),
+        card("BLANK", "{exposure.marked}", "too few usable values"),
+        text_card("BUNIT", "adu", "sensor counts above the black level"),
+        text_card("ROWORDER", "TOP-DOWN", "as in the frames"),
+        card("EXPTIME", real(longest.seconds()), "every pixel is scaled to these seconds"),
+        card("BLACKLEV", "{black}", "subtracted from each average"),
+        card("SATLEVEL", "{rules.saturation}", "values from this one up were discarded"),
+        card("TRIM", "{rules.trim}", "values dropped at each end"),
+        card("MINFRAME", "{rules.min_frames}", "fewest values in an average"),
+      ]
+      + totals.cards()
   )
+}
+
+fn Totals.cards(self) -> List<Text> {
+  if @darks == 0 and @flats == 0 { return [] }
+  [card("NDARKS", "{@darks}", "darks listed"), card("NFLATS", "{@flats}", "flats listed")]
 }
 
 // Whether a file that starts with these bytes is a result, even one that's since been edited.

@@ -7,9 +7,9 @@ fn cards_of(text: Str) -> List<Text> {
   cards.filter(line => not line.is_empty())
 }
 
-fn header_for(seconds: Str) -> Text {
+fn header_for(seconds: Str, totals: Totals = Totals {}) -> Text {
   longest = Exposure.read(seconds) else panic("that's an exposure")
-  picture_header(shape, longest, Rules { saturation: 16_000, trim: 2, min_frames: 3 }, 512)
+  picture_header(shape, longest, Rules { saturation: 16_000, trim: 2, min_frames: 3 }, 512, totals)
 }
 
 test "the picture's header has the standard's layout" {
@@ -31,6 +31,13 @@ test "the picture's header has the standard's layout" {
     "MINFRAME=                    3",
     "END",
   ]
+}
+
+test "either kind of set adds both totals to the picture's header" {
+  (darks, flats) = each((7, 0), (0, 3), (7, 3))
+  expect cards_of(header_for("2", Totals { darks, flats }))
+    == cards_of(header_for("2"))[..15]
+      + ["NDARKS  =                    {darks}", "NFLATS  =                    {flats}", "END"]
 }
 
 test "the map's header has the standard's layout" {
@@ -59,7 +66,10 @@ test "the framing and the pixels fill the file, with no gap or overlap" {
   area = each(1, 359, 360, 361, 1440)
   layout = Layout { shape: Shape { width: area, height: 1 } }
   longest = Exposure.read("1") else panic("that's an exposure")
-  framing = layout.framing(longest, Rules { saturation: 9, trim: 1, min_frames: 1 }, 0)
+  framing = layout.framing(longest, Rules { saturation: 9, trim: 1, min_frames: 1 }, 0, Totals {
+    darks: each(0, 3),
+  })
+
   expect framing.map(((at, bytes)) => (at, at + bytes.size)) == [
     (0, layout.picture_at(0)),
     (layout.picture_at(area), layout.map_at(0)),

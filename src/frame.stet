@@ -31,6 +31,8 @@ pub fn open(path: Path, offset: Offset) -> Frame {
 
 pub fn Frame.name(self) -> Str { @file.name }
 
+pub fn Frame.shift(self) -> Int { @offset.distance(@header.shape) }
+
 pub fn Frame.invalid(self, message: Str) -> Invalid { Invalid { file: @file.name, message } }
 
 // Fails if the file has been written to since it was opened, as far as its size and time show.

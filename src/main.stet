@@ -5,6 +5,8 @@ import file_changes
 import io
 import system
 import ./average { MinFrames, Rules, Saturation }
+import ./burst { Burst }
+import ./calibration
 import ./draft { Draft }
 import ./frame
 import ./links
@@ -15,7 +17,7 @@ import ./stack { Stack }
 // Combines bursts of eclipse frames into one picture, with a map of how many frames each pixel
 // used.
 data Options {
-  folder: cli.File,  // holds the PGM frames and frames.csv, with the columns file,exposure,dx,dy
+  folder: cli.File,  // holds the PGM frames and frames.csv, with columns file,exposure,dx,dy[,kind]
   out: cli.File,  // the FITS file to write
   saturation: Saturation,  // discard values from this one up
   black: u16 = 0,  // the value of a pixel that got no light
@@ -51,7 +53,7 @@ fn run(options: Options) {
   check_within(list, folder)
   listed = plan.parse(io.read_text(list))
   check_not_input(out, list)
-  entries = listed.flat_map(burst => burst.entries)
+  entries = (listed.bursts + listed.sets).flat_map(burst => burst.entries)
   var linked = links.Folder(folder)
   for entry in entries {
     path = entry.path_in(folder)
@@ -98,11 +100,17 @@ fn print_summary(frames: Stack, given: [Int]) {
   for at, burst in frames.bursts {
     needed = burst.recipe.rules.frames_needed()
     note = if burst.frames.size < needed { " (a burst needs {needed} frames)" } else { "" }
-    size = burst.frames.size.with_noun("frame", "frames")
-    Console.print("{burst.exposure.text()} s, {size}: {pixels(given[at])}{note}")
+    Console.print("{describe(burst, frames.sets)}: {pixels(given[at])}{note}")
   }
 
   Console.print("marked: {pixels(frames.shape.area() - given.sum())}")
+}
+
+fn describe(shot: Burst, sets: [Burst]) -> Text {
+  text = "{shot.exposure.text()} s, {shot.frames.size.with_noun("frame", "frames")}"
+  if sets.is_empty() { return text }
+  darks = calibration.darks_of(sets, shot.exposure)?.frames.size else 0
+  "{text}, {darks.with_noun("dark", "darks")}"
 }
 
 fn pixels(count: Int) -> Text { count.with_noun("pixel", "pixels") }

@@ -132,6 +132,114 @@ test "a dark speck can hand a pixel to a longer exposure's clean frames" with sc
   })
 }
 
+// Writes frames of one row, each from its line of frames.csv and its samples as characters.
+fn write_listed(frames: [(Str, Str)]) {
+  var list = "file,exposure,dx,dy,kind\n"
+  for (line, values) in frames {
+    write_file("in/{line.cut(',').0}", "P5 {values.size} 1 255\n{values}")
+    list.add("{line}\n")
+  }
+
+  write_file("in/frames.csv", list)
+}
+
+fn expect_stored(picture: [Int?], map: [Int]) {
+  expect output_pixels(map.size).map(pixel => pixel.value) == picture
+  expect output_pixels(map.size).map(pixel => pixel.count) == map
+}
+
+fn expect_totals(darks: Int, flats: Int) {
+  expect output()[..2880].contains("NDARKS  = " + "{darks}".pad_start(20))
+  expect output()[..2880].contains("NFLATS  = " + "{flats}".pad_start(20))
+}
+
+test "darks are subtracted before the shift" with scenarios {
+  with_tool(() => {
+    write_listed([
+      ("a.pgm,1,0,0,light", ":ZP"),
+      ("b.pgm,1,0,0,", `<\Q`),
+      ("c.pgm,1,1,0,light", "7PG"),
+      ("d1.pgm,1,0,0,dark", "0F2"),
+      ("d2.pgm,1.0,,,dark", "0F2"),
+      ("d3.pgm,1,0,0,dark", "1F2"),
+      ("d4.pgm,1,0,0,dark", "<F2"),
+    ])
+
+    expect run_command("in out.fits --saturation 255")
+      == CommandResult { stdout: "1 s, 3 frames, 4 darks: 2 pixels\nmarked: 1 pixel\n" }
+    expect_stored([2560, 5376, none], [1, 1, 0])
+    expect_totals(4, 0)
+    expect run_command("in out.fits --saturation 255 --min-frames 2").stdout
+      == "1 s, 3 frames, 4 darks: 0 pixels (a burst needs 4 frames)\nmarked: 3 pixels\n"
+  })
+}
+
+test "a position that darks leave bad goes to a shorter exposure, which uses black" with scenarios {
+  with_tool(() => {
+    write_listed([
+      ("a.pgm,1,0,0,light", "zdd"),
+      ("b.pgm,1,0,0,light", "zdd"),
+      ("c.pgm,1,0,0,light", "zdd"),
+      ("e.pgm,1/4,0,0,light", "F<7"),
+      ("f.pgm,1/4,0,0,light", "F<7"),
+      ("g.pgm,1/4,0,0,light", "F<7"),
+      ("d1.pgm,1,0,0,dark", "2z2"),
+      ("d2.pgm,1,0,0,dark", "2Z2"),
+      ("d3.pgm,1,0,0,dark", "2[2"),
+    ])
+
+    expect run_command("in out.fits --saturation 122 --black 40") == CommandResult {
+      stdout: "1 s, 3 frames, 3 darks: 1 pixel\n1/4 s, 3 frames, 0 darks: 2 pixels\n"
+        + "marked: 0 pixels\n",
+    }
+
+    expect_stored([30_720, 20_480, 12_800], [1, 1, 1])
+  })
+}
+
+test "a list whose sets can't be used is refused, and OUT stays as it was" with scenarios {
+  (lines, message) = each(
+    (
+      "d1.pgm,1/10,0,0,dark d2.pgm,1/10,0,0,dark d3.pgm,1/10,0,0,dark",
+      "it lists darks of 1/10 s, but no lights of that time",
+    ),
+    (
+      "d1.pgm,1,0,0,dark d2.pgm,1,0,0,dark",
+      "a set of darks needs 3 frames with --trim 1, but the one of 1 s has 2",
+    ),
+    ("z.pgm,1,0,0,bias", "the kind has to be light or dark, on line 5"),
+  )
+
+  lights = ["a.pgm,1,0,0,light", "b.pgm,1,0,0,light", "c.pgm,1,0,0,light"]
+  with_tool(() => {
+    write_listed(lights.map(line => (line, "PZ")) + lines.words().map(line => (line, "22")))
+    write_file("out.fits", samples.earlier_result())
+    expect run_command("in out.fits --saturation 255")
+      == CommandResult { exit_code: 1, stderr: "stacker: frames.csv: {message}\n" }
+    expect output() == samples.earlier_result().bytes
+  })
+}
+
+test "a set's files are checked as a light's are" with scenarios {
+  kind = "dark"
+  command = "in out.fits --saturation 255 --trim 0"
+  with_tool(() => {
+    write_listed([("a.pgm,1,0,0,", "PZ"), ("s.pgm,1,,,{kind}", "222")])
+    expect_refusal(
+      command,
+      "in/s.pgm: it's 3x1 with values up to 255, but in/a.pgm is 2x1 with values up to 255",
+    )
+
+    write_file("in/s.pgm", "P5 2 1 255\n222")
+    expect_refusal(command, "in/s.pgm: it has 14 bytes, but its header calls for 13")
+    write_file("in/s.pgm", "P5 2 1 255\n22")
+    expect_refusal(
+      command.replace("out.fits", "in/s.pgm"),
+      "in/s.pgm: it's an input, so it can't be the output",
+    )
+  })
+}
+
 fn expect_refusal(command: Str, message: Str) {
   expect run_command(command) == CommandResult { exit_code: 1, stderr: "stacker: {message}\n" }
   expect read_file_bytes("out.fits") is none

@@ -1,4 +1,4 @@
-// The list of frames, which gives each one's exposure time and offset.
+// The list of frames, which gives each one's kind, exposure time and offset.
 import csv
 import ./exposure { Exposure, Gain }
 import ./network
@@ -12,28 +12,49 @@ pub fn Entry.path_in(self, folder: Path) -> Path {
   }
 }
 
-// All the frames with one exposure time.
-pub data Burst { exposure: Exposure, gain: Gain, entries: List<Entry> }
+pub table Kind | group: Str {
+  light        | "a burst"
+  dark         | "a set of darks"
+}
+
+// All the frames of one kind with one exposure time.
+pub data Burst { kind: Kind, exposure: Exposure, gain: Gain, entries: List<Entry> }
+
+// The bursts are the lights, and the sets are the rest, which are never scaled.
+pub data Plan { bursts: List<Burst>, sets: List<Burst> }
+
+// Fails if the trim would leave nothing of a set.
+pub fn Plan.check_trim(self, trim: network.InputCount) {
+  set = @sets.first_where(set => set.entries.size <= 2 * trim) else return
+  fail Invalid {
+    message: "{set.kind.group} needs {2 * trim + 1} frames with --trim {trim},"
+      + " but the one of {set.exposure.text()} s has {set.entries.size}",
+  }
+}
 
 pub data Invalid { message: Text }
 
-data Line { file: Text, exposure: Text, dx: i32, dy: i32 }
+data Line { file: Text, exposure: Text, dx: i32?, dy: i32?, kind: Text? }
 Line is csv.Csv
 
 // Returns at least one burst, with the longest exposure first.
-pub fn parse(text: Str) -> List<Burst> {
-  claim if succeeds { result.size > 0 }
+pub fn parse(text: Str) -> Plan {
+  claim if succeeds { result.bursts.size > 0 }
   claim if succeeds {
-    every j in 0..result.size {
-      every i in 0..j { not result[j].exposure.is_longer_than(result[i].exposure) }
+    every j in 0..result.bursts.size {
+      every i in 0..j {
+        not result.bursts[j].exposure.is_longer_than(result.bursts[i].exposure)
+      }
     }
   }
 
   claim if succeeds {
-    every burst in result { burst.exposure.has_gain(result[0].exposure, burst.gain) }
+    every burst in result.bursts {
+      burst.exposure.has_gain(result.bursts[0].exposure, burst.gain)
+    }
   }
 
-  groups = group_by_exposure(text) catch e {
+  groups = group_frames(text) catch e {
     match e {
       Invalid(invalid) => fail invalid
       csv.ParseError(error) => fail Invalid { message: "{error}" }
@@ -41,41 +62,82 @@ pub fn parse(text: Str) -> List<Burst> {
     }
   }
 
-  var exposures = groups.keys()
+  if groups.is_empty() { fail Invalid { message: "it lists no frames" } }
+
+  var exposures = List<Exposure>(), sets = List<Burst>()
+  for (kind, time), entries in groups {
+    if kind is :light {
+      exposures.push(time)
+    } else {
+      sets.push(Burst { kind, exposure: time, gain: exposure.unit_gain, entries })
+    }
+  }
+
   exposures.sort_with((a, b) => a.is_longer_than(b))
-  longest = exposures.first() else fail Invalid { message: "it lists no frames" }
-  exposures.map(time => {
+  longest = exposures.first() else fail Invalid { message: "it lists no lights" }
+  bursts = exposures.map(time => {
     gain = time.gain_to(longest) else fail Invalid {
       message: "{longest.text()} s is over {exposure.max_ratio} times as long as {time.text()} s",
     }
 
-    Burst { exposure: time, gain, entries: groups[time] }
+    Burst { kind: :light, exposure: time, gain, entries: groups[(:light, time)] }
   })
+
+  check_times(sets, Set.of(exposures))
+  Plan { bursts, sets }
 }
 
-fn group_by_exposure(text: Str) -> Map<Exposure, List<Entry>> {
+fn check_times(sets: [Burst], burst_times: Set<Exposure>) {
+  for set in sets {
+    if not burst_times.has(set.exposure) {
+      fail Invalid {
+        message: "it lists darks of {set.exposure.text()} s, but no lights of that time",
+      }
+    }
+  }
+}
+
+fn group_frames(text: Str) -> Map<(Kind, Exposure), List<Entry>> {
   strict = to_strict_csv(text)
   var reader = csv.named_reader(strict, ',')
-  var groups = Map<Exposure, List<Entry>>()
+  var groups = Map<(Kind, Exposure), List<Entry>>()
   var files = Set<Text>()
   reader.rename_columns(name => name.trim())
   while reader.next() {
-    line = reader.decode<Line>(csv.RecordOptions { trim_cells: true })
+    line = reader.decode<Line>(csv.RecordOptions { allow_missing: ["kind"], trim_cells: true })
+    kind = Kind.from_name(line.kind else "light")
+      else fail at_line(reader.line, "the kind has to be light or dark")
+    offset = line.offset(kind, reader.line)
     time = Exposure.read(line.exposure)
       else fail at_line(reader.line, "the exposure has to be seconds, such as 2, 0.004 or 1/250")
 
     // A speck in a frame that counted twice would survive the trimming.
     if not files.add(line.file) { fail at_line(reader.line, "{line.file} is listed twice") }
 
-    edit entries = groups.get_or_insert(time, [])
+    edit entries = groups.get_or_insert((kind, time), [])
     if entries.size == network.max_inputs {
-      fail at_line(reader.line, "a burst can have at most {network.max_inputs} frames")
+      fail at_line(reader.line, "{kind.group} can have at most {network.max_inputs} frames")
     }
 
-    entries.push(Entry { file: line.file, offset: Offset { dx: line.dx, dy: line.dy } })
+    entries.push(Entry { file: line.file, offset })
   }
 
   groups
+}
+
+fn Line.offset(self, kind: Kind, number: Int) -> Offset {
+  if kind is :light {
+    return Offset {
+      dx: @dx else fail at_line(number, "dx: is empty, but must be a whole number"),
+      dy: @dy else fail at_line(number, "dy: is empty, but must be a whole number"),
+    }
+  }
+
+  if (@dx else 0) != 0 or (@dy else 0) != 0 {
+    fail at_line(number, "a {kind.name} has no offset, so its dx and dy have to be 0 or empty")
+  }
+
+  Offset { dx: 0, dy: 0 }
 }
 
 // Drops the spaces on blank lines and around quoted cells. Each line keeps its number.

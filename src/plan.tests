@@ -8,7 +8,7 @@ fn problem(text: Str) -> Text {
 }
 
 test "frames are grouped by exposure, with the longest first" {
-  bursts = parse(heading + "a,1/250,0,0\nb,2,1,-2\nc,0.004,3,4\nd,1/8,0,0\n")
+  bursts = parse(heading + "a,1/250,0,0\nb,2,1,-2\nc,0.004,3,4\nd,1/8,0,0\n").bursts
   expect bursts.map(burst => burst.exposure.text()) == ["2", "1/8", "1/250"]
   expect bursts.map(burst => burst.gain / exposure.unit_gain) == [1, 16, 500]
   expect bursts[0].entries == [Entry { file: "b", offset: Offset { dx: 1, dy: -2 } }]
@@ -26,7 +26,7 @@ test "every listed frame is in its exposure's burst, however many bursts there a
     expected.get_or_insert(seconds, []).push(Entry { file: "{at}.pgm", offset })
   }
 
-  expect parse(text).map(burst => (burst.exposure.text(), burst.entries))
+  expect parse(text).bursts.map(burst => (burst.exposure.text(), burst.entries))
     == expected.keys().sorted().reversed().map(seconds => ("{seconds}", expected[seconds]))
 }
 
@@ -84,4 +84,41 @@ test "a burst can have as many frames as the map can count" {
   full = heading + List.filled_by(32_767, n => "{n},1,0,0\n").join("")
   expect problem(full) == "none"
   expect problem(full + "x,1,0,0") == "a burst can have at most 32767 frames, on line 32769"
+}
+
+const one_light = "file,exposure,dx,dy,kind\na,1,0,0,light\n"
+
+test "a missing or empty kind is a light" {
+  expect parse("file,exposure,dx,dy, kind\na,1,0,0,{each("", " ", `""`, " light ")}")
+    == parse(heading + "a,1,0,0")
+}
+
+test "the darks of one time are a set, and no part of its burst" {
+  listed = parse(one_light + "d,1,0,,dark\nb,2,0,0,\ne,2,,0,dark\nf,1.0, , ,dark")
+  expect listed.bursts == parse(one_light + "b,2,0,0,").bursts
+  expect listed.sets.map(set => set.entries.map(entry => entry.file)) == [["d", "f"], ["e"]]
+}
+
+test "darks that can't be used are refused" {
+  expect problem(one_light + "d,1,0,0,{each("bias", "Dark")}")
+    == "the kind has to be light or dark, on line 3"
+  expect problem("file,exposure,dx,dy,kind\nd,1,0,0,dark") == "it lists no lights"
+  expect problem(one_light + "d,1,{each("1,0", ",-1")},dark")
+    == "a dark has no offset, so its dx and dy have to be 0 or empty, on line 3"
+  expect problem(one_light + "d,0.1,,,dark")
+    == "it lists darks of 1/10 s, but no lights of that time"
+  expect problem(one_light + "a,1,,,dark") == "a is listed twice, on line 3"
+}
+
+test "a light's offset still can't be empty" {
+  expect problem(one_light + "b,1,,0,") == "dx: is empty, but must be a whole number, on line 3"
+  expect problem(heading + "b,1,0,") == "dy: is empty, but must be a whole number, on line 2"
+}
+
+test "a set can have as many frames as a burst" {
+  kind = "dark"
+  full = one_light + List.filled_by(32_767, n => "{n},1,,,{kind}\n").join("")
+  expect problem(full) == "none"
+  expect problem(full + "x,1,,,{kind}")
+    == "a set of {kind}s can have at most 32767 frames, on line 32770"
 }

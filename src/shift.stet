@@ -6,6 +6,9 @@ import ./pgm { Shape }
 // The picture's pixel (x, y) is the frame's pixel (x + dx, y + dy).
 pub data Offset { dx: i32, dy: i32 }
 
+// How far the number of a frame's pixel is from the picture's, wherever the frame covers it.
+pub fn Offset.distance(self, shape: Shape) -> Int { Int(@dy) * shape.width + @dx }
+
 // Fills `samples` with the frame's big-endian u16s for the picture's pixels from `first` on. Those
 // that the frame doesn't cover, or that are past the picture's end, become `average.outside`.
 // `read_from` has to fill its slice with the frame's own samples, starting at a pixel of the frame.
@@ -20,7 +23,7 @@ pub fn align<E>(
 
   // Every pixel's number moves by the same amount, so a single read puts all the rows in place.
   count = samples.size / 2
-  source = first + Int(offset.dy) * shape.width + offset.dx
+  source = first + offset.distance(shape)
   present = overlap(count, source, shape.area())
   if present.start < present.end {
     read_from(source + present.start, edit samples[2 * present.start..2 * present.end])

@@ -7,6 +7,7 @@ import tasks
 import ./average { Rules }
 import ./band { Band, Batch, block_bytes, covers, runs_in }
 import ./burst { Burst, Files, frame_stride }
+import ./calibration
 import ./draft { Draft }
 import ./fits
 import ./frame { Frame }
@@ -16,10 +17,17 @@ import ./pgm { Header, Shape }
 import ./plan
 
 // The longest exposure comes first, and every frame has this shape.
-pub type Stack { pub readonly shape: Shape, pub readonly bursts: List<Burst> }
+pub type Stack {
+  pub readonly shape: Shape,
+  pub readonly bursts: List<Burst>,
+  pub readonly sets: List<Burst>,
+}
   claim @bursts.size > 0
   // A speck in a frame that counted twice would survive the trimming.
-  claim are_different_files(@bursts.flat_map(burst => burst.frames.map(source => source.stat)))
+  claim are_different_files(
+    @bursts.flat_map(burst => burst.frames.map(source => source.stat))
+      + @sets.flat_map(set => set.frames.map(source => source.stat))
+  )
 
 spec fn are_different_files(stats: [io.Stat]) -> Bool {
   every j in 0..stats.size {
@@ -38,31 +46,49 @@ spec fn pixel_from(bursts: [Burst], files: Files, pixel: Int) -> Pixel {
   model.combined(bursts.map(burst => burst.pixel(files, pixel)))
 }
 
-pub fn open(folder: Path, listed: [plan.Burst], rules: Rules, black: u16) -> Stack {
-  require listed.size > 0
+pub fn open(folder: Path, listed: plan.Plan, rules: Rules, black: u16) -> Stack {
+  require listed.bursts.size > 0
   claim if succeeds {
-    result.bursts.size == listed.size and every at, burst in result.bursts {
-      burst.exposure == listed[at].exposure
-        and burst.recipe.gain == listed[at].gain
+    result.bursts.size == listed.bursts.size and every at, burst in result.bursts {
+      burst.exposure == listed.bursts[at].exposure
+        and burst.recipe.gain == listed.bursts[at].gain
         and burst.recipe.rules == rules
         and burst.recipe.black == black
-        and burst.frames.size == listed[at].entries.size
+        and burst.frames.size == listed.bursts[at].entries.size
     }
   }
 
-  bursts = listed.map(burst => Burst.open(folder, burst, rules, black))
+  listed.check_trim(rules.trim)
+  var bursts = listed.bursts.map(burst => Burst.open(folder, burst, rules, black))
+  sets = listed.sets.map(set => Burst.open(folder, set, Rules { ..rules, min_frames: 1 }, 0))
   first = bursts[0].frames[0]
-  for burst in bursts {
-    for other in burst.frames { check_frame(other, first, rules) }
+  shape = first.header.shape
+  for group in [bursts[..], sets[..]] {
+    for burst in group {
+      for other in burst.frames { check_frame(other, first, rules) }
+    }
   }
 
-  stats = bursts.flat_map(burst => burst.frames.map(source => source.stat))
-  if find_same_file(stats) is some((earlier, later)) {
-    names = bursts.flat_map(burst => burst.frames.map(source => Text(source.name())))
+  if find_same_file(stats_of(bursts) + stats_of(sets)) is some((earlier, later)) {
+    names = names_of(bursts) + names_of(sets)
     fail frame.Invalid { file: names[later], message: "it's the same file as {names[earlier]}" }
   }
 
-  Stack { shape: first.header.shape, bursts }
+  calibration.calibrate(edit bursts, sets, shape.area(), black)
+  Stack { shape, bursts, sets }
+}
+
+fn stats_of(bursts: [Burst]) -> List<io.Stat> {
+  bursts.flat_map(burst => burst.frames.map(source => source.stat))
+}
+
+fn names_of(bursts: [Burst]) -> List<Text> {
+  bursts.flat_map(burst => burst.frames.map(source => Text(source.name())))
+}
+
+// How many darks or flats are listed.
+fn Stack.total(self, kind: plan.Kind) -> Int {
+  @sets.sum(set => if set.kind == kind { set.frames.size } else { 0 })
 }
 
 // Returns two positions that have the same file, whatever names it was opened by.
@@ -122,11 +148,15 @@ pub data Division {
 }
 
 pub fn Stack.divide(self, max_workers: Int) -> Division {
-  blocks = @shape.area().ceil_div(lanes)
+  Division(@shape.area(), @most_frames(), max_workers)
+}
+
+pub fn Division.new(area: Int, frames: Int, max_workers: Int) -> Division {
+  blocks = area.ceil_div(lanes)
 
   // A batch should fit in a core's cache, unless that makes each read too short to be worth its
   // call.
-  batch_blocks = min((768 * 1024 / (@most_frames() * block_bytes)).clamp(64, 1024), blocks)
+  batch_blocks = min((768 * 1024 / (frames * block_bytes)).clamp(64, 1024), blocks)
 
   // Long bands take fewer writes, but every core should get some.
   band_blocks = (blocks / (4 * max_workers)).clamp(batch_blocks, 2048)
@@ -151,14 +181,20 @@ pub fn Stack.write(self, out: Draft, division: Division) -> List<Int> {
     }
   }
 
+  claim if succeeds {
+    every set in @sets {
+      every source in set.frames { source.was_found_unchanged() }
+    }
+  }
+
   claim before Frame.read_fully { Frame.check_unchanged never called }
 
   longest = @bursts[0]
   layout = fits.Layout { shape: @shape }
   out.reserve(layout.map_at(@shape.area()))
-  for (at, bytes) in layout.framing(longest.exposure, longest.recipe.rules, longest.recipe.black) {
-    out.write_at(at, bytes)
-  }
+  totals = fits.Totals { darks: @total(:dark) }
+  framing = layout.framing(longest.exposure, longest.recipe.rules, longest.recipe.black, totals)
+  for (at, bytes) in framing { out.write_at(at, bytes) }
 
   bands = @shape.area().ceil_div(division.band_blocks * lanes)
   with Progress = Tally { given: List.filled(@bursts.size, 0) } {
@@ -181,6 +217,10 @@ pub fn Stack.write(self, out: Draft, division: Division) -> List<Int> {
     // A frame that changed between two reads would leave bands from both of its versions.
     for burst in @bursts {
       for source in burst.frames { source.check_unchanged() }
+    }
+
+    for set in @sets {
+      for source in set.frames { source.check_unchanged() }
     }
 
     Progress.totals()

@@ -31,6 +31,36 @@ test "a frame that's listed again under another name is refused" {
   }
 }
 
+fn light_and_set(name: Str, kind: Str) -> Stack {
+  list = "file,exposure,dx,dy,kind\na.pgm,2,0,0,\n{name},2,,,{kind}"
+  open("in", plan.parse(list), Rules { saturation: 255, trim: 0, min_frames: 1 }, 0)
+}
+
+test "a light can't be in a set under another name" {
+  io.make_folders("in")
+  io.save("in/a.pgm", "P5 1 1 255\nA")
+  file_details.make_hard_link("in/a.pgm", "in/hard.pgm")
+  expect light_and_set("hard.pgm", "dark") fails frame.Invalid {
+    file: "in/hard.pgm",
+    message: "it's the same file as in/a.pgm",
+  }
+}
+
+test "a change to a set's frame stops the save" {
+  io.make_folders("in")
+  for name in ["a", "s"] { io.save("in/{name}.pgm", "P5 1 1 255\nA") }
+  frames = light_and_set("s.pgm", "dark")
+  _ = tasks.sleep(1s)
+  io.open_to_write("in/s.pgm").write_at(11, "B")
+  expect frames.save_on_three_cores("out.fits") fails io.Error {
+    path: "in/s.pgm",
+    reason: :changed,
+    ..,
+  }
+
+  expect not io.exists("out.fits")
+}
+
 test "however cores divide the work, the result is the plain version's" (seed: u64) {
   var rng = random.new(seed)
   shape = Shape { width: 1 + rng.below(90), height: 1 + rng.below(5) }

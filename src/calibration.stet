@@ -1,0 +1,56 @@
+// Works out each burst's correction from the darks. The frames' offsets can be any size, so the
+// results are held for the whole sensor, at four bytes a position.
+import cores
+import ./average { fractions }
+import ./band { Band }
+import ./burst { Burst, frame_stride }
+import ./correction { Factor, Level, PerPosition, bad, unit_factor }
+import ./exposure { Exposure }
+import ./network { lanes }
+import ./stack { Division }
+
+pub fn darks_of(sets: [Burst], time: Exposure) -> read Burst? {
+  sets.first_where(set => set.kind is :dark and set.exposure == time)
+}
+
+// Gives a correction to each burst that needs one.
+pub fn calibrate(edit bursts: [Burst], sets: [Burst], area: Size, black: u16) {
+  factors = Frozen.of(PerPosition<Factor> { elsewhere: unit_factor })
+  for edit burst in bursts {
+    if darks_of(sets, burst.exposure) is not none {
+      burst.correct_with(dark_levels(sets, burst.exposure, area, black), factors)
+    }
+  }
+}
+
+fn dark_levels(sets: [Burst], time: Exposure, area: Size, black: u16) -> PerPosition<Level> {
+  darks = darks_of(sets, time) else return PerPosition { elsewhere: i32(black) * fractions }
+  PerPosition { listed: average_of(darks, area), elsewhere: bad }
+}
+
+// Returns a set's average at each position, working on all cores.
+fn average_of(set: Burst, area: Size) -> List<Level> {
+  division = Division(area, set.frames.size, cores.count())
+  band_size = division.band_blocks * lanes
+  var levels = List<Level>()
+  levels.reserve(area)
+  cores.fold(
+    List.filled_by(area.ceil_div(band_size), number => number * band_size),
+    :in_order,
+    levels,
+    first => average_band(set, first, min(band_size, area - first), division.batch_blocks),
+    (edit earlier, take later) => earlier.append(later),
+  )
+}
+
+// A set has no offsets, black or gain, so its average is the picture that it gives as a burst.
+fn average_band(set: Burst, first: Size, size: Size, batch_blocks: Size) -> List<Level> {
+  var buffer = List.filled(set.frames.size * frame_stride(batch_blocks), u8(0))
+  var averaged = Band()
+  averaged.reset(size.ceil_div(lanes))
+  _ = set.fill_all(edit averaged, first, averaged.marked_batches(batch_blocks), edit buffer)
+  List.filled_by(size, at => {
+    value = Int.wrap(averaged.picture.load_be64(8 * at))
+    if value == exposure.marked { bad } else { i32(value) }
+  })
+}

@@ -1,5 +1,5 @@
-// Works out each burst's correction from the darks. The frames' offsets can be any size, so the
-// results are held for the whole sensor, at four bytes a position.
+// Works out each burst's correction from the darks and flats. The frames' offsets can be any size,
+// so the results are held for the whole sensor, at four bytes a position.
 import cores
 import ./average { fractions }
 import ./band { Band }
@@ -13,14 +13,25 @@ pub fn darks_of(sets: [Burst], time: Exposure) -> read Burst? {
   sets.first_where(set => set.kind is :dark and set.exposure == time)
 }
 
-// Gives a correction to each burst that needs one.
-pub fn calibrate(edit bursts: [Burst], sets: [Burst], area: Size, black: u16) {
-  factors = Frozen.of(PerPosition<Factor> { elsewhere: unit_factor })
+pub fn flats_of(sets: [Burst]) -> read Burst? { sets.first_where(set => set.kind is :flat) }
+
+// Gives a correction to each burst that needs one, and returns how many positions the flats make
+// bad.
+pub fn calibrate(edit bursts: [Burst], sets: [Burst], area: Size, black: u16) -> Int {
+  factors = Frozen.of(flat_factors(sets, area, black))
   for edit burst in bursts {
-    if darks_of(sets, burst.exposure) is not none {
+    if flats_of(sets) is not none or darks_of(sets, burst.exposure) is not none {
       burst.correct_with(dark_levels(sets, burst.exposure, area, black), factors)
     }
   }
+
+  factors.listed.count(factor => factor == bad)
+}
+
+fn flat_factors(sets: [Burst], area: Size, black: u16) -> PerPosition<Factor> {
+  flats = flats_of(sets) else return PerPosition { elsewhere: unit_factor }
+  darks = dark_levels(sets, flats.exposure, area, black)
+  PerPosition { listed: correction.factors_from(average_of(flats, area), darks), elsewhere: bad }
 }
 
 fn dark_levels(sets: [Burst], time: Exposure, area: Size, black: u16) -> PerPosition<Level> {

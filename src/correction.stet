@@ -27,6 +27,30 @@ inline fn PerPosition.row_at(self, position: Int) -> Row<T> {
   row
 }
 
+// Takes the flats' average at each position, and returns the factors that even out their response.
+pub fn factors_from(flats: [Level], dark_levels: PerPosition<Level>) -> List<Factor> {
+  var sum = 0, count = 0
+  for position, flat in flats {
+    found = response(flat, dark_levels.at(position))
+    sum += found
+    count += Int(found > 0)
+  }
+
+  if count == 0 { return List.filled(flats.size, bad) }
+  mean = (2 * sum + count) / (2 * count)
+  List.filled_by(flats.size, at => factor_for(response(flats[at], dark_levels.at(at)), mean))
+}
+
+// It's 0 where the response is missing or isn't above 0.
+inline fn response(flat: Level, dark_level: Level) -> Int {
+  if flat == bad or dark_level == bad { 0 } else { max(flat - dark_level, 0) }
+}
+
+inline fn factor_for(found: Int, mean: Int) -> Factor {
+  if found == 0 or 8 * found < mean { return bad }
+  i32((2 * unit_factor * mean + found) / (2 * found))
+}
+
 // What one burst's values are corrected with.
 pub data Correction {
   dark_levels: PerPosition<Level>,

@@ -22,3 +22,23 @@ test "a row can reach past either end of the sensor" {
     }
   }
 }
+
+const no_darks = PerPosition<Level> { elsewhere: 0 }
+
+test "a response of exactly an eighth of the rounded mean is still good" {
+  expect factors_from([10, 150], no_darks) == [8 * unit_factor, 34_953]
+  expect factors_from([10, 115, 116], no_darks)[0] == 8 * unit_factor
+  expect factors_from([10, 151], no_darks) == [bad, 35_155]
+}
+
+test "only responses above 0 count toward the mean" {
+  dark_levels = PerPosition<Level> { listed: [0, bad, 50, 60, 50], elsewhere: bad }
+  expect factors_from([bad, 50, 50, 50, 51], dark_levels) == [bad, bad, bad, bad, unit_factor]
+  expect factors_from([bad, 50, 50, 50, 50], dark_levels) == [bad; 5]
+}
+
+test "a response far above the mean has a factor of 0" {
+  var flats = List<Level>.filled(400_000, 1)
+  flats[0] = max_mean
+  expect factors_from(flats, no_darks)[0] == 0
+}

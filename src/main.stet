@@ -103,6 +103,11 @@ fn print_summary(frames: Stack, given: [Int]) {
     Console.print("{describe(burst, frames.sets)}: {pixels(given[at])}{note}")
   }
 
+  if calibration.flats_of(frames.sets) is some(flats) {
+    bad = frames.bad_positions.with_noun("bad position", "bad positions")
+    Console.print("flats, {describe(flats, frames.sets)}: {bad}")
+  }
+
   Console.print("marked: {pixels(frames.shape.area() - given.sum())}")
 }
 

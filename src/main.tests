@@ -197,17 +197,64 @@ test "a position that darks leave bad goes to a shorter exposure, which uses bla
   })
 }
 
+test "flats even out the response, and a weak one makes its position bad" with scenarios {
+  with_tool(() => {
+    write_listed([
+      ("a.pgm,1,0,0,light", `HC"$(`),
+      ("b.pgm,1,0,0,light", "ID#$("),
+      ("c.pgm,1,0,0,light", "JE$$("),
+      ("f1.pgm,1/100,0,0,flat", "of&%!"),
+      ("f2.pgm,1/100,0,0,flat", "qh&%!"),
+      ("f3.pgm,1/100,0,0,flat", "zq&%!"),
+    ])
+
+    expect run_command("in out.fits --saturation 255 --black 33") == CommandResult {
+      stdout: "1 s, 3 frames, 0 darks: 3 pixels\n"
+        + "flats, 1/100 s, 3 frames, 0 darks: 2 bad positions\nmarked: 2 pixels\n",
+    }
+
+    expect_stored([5120, 5048, 4096, none, none], [1, 1, 1, 0, 0])
+    expect_totals(0, 3)
+  })
+}
+
+test "flats have their own darks, and --min-frames doesn't apply to a set" with scenarios {
+  with_tool(() => {
+    write_listed([
+      ("f.pgm,2,,,flat", "xPF"),
+      ("fd.pgm,2,,,dark", "<2F"),
+      ("a.pgm,1/2,0,0,light", "1<Z"),
+      ("b.pgm,1/2,0,0,light", "2=Z"),
+      ("d.pgm,0.5,0,0,dark", "222"),
+    ])
+
+    expect run_command("in out.fits --saturation 255 --black 33 --trim 0 --min-frames 2")
+      == CommandResult {
+        stdout: "1/2 s, 2 frames, 1 dark: 2 pixels\n"
+          + "flats, 2 s, 1 frame, 1 dark: 1 bad position\nmarked: 1 pixel\n",
+      }
+
+    expect_stored([-96, 4032, none], [2, 2, 0])
+    expect_totals(2, 1)
+  })
+}
+
 test "a list whose sets can't be used is refused, and OUT stays as it was" with scenarios {
   (lines, message) = each(
     (
       "d1.pgm,1/10,0,0,dark d2.pgm,1/10,0,0,dark d3.pgm,1/10,0,0,dark",
-      "it lists darks of 1/10 s, but no lights of that time",
+      "it lists darks of 1/10 s, but no lights or flats of that time",
     ),
     (
       "d1.pgm,1,0,0,dark d2.pgm,1,0,0,dark",
       "a set of darks needs 3 frames with --trim 1, but the one of 1 s has 2",
     ),
-    ("z.pgm,1,0,0,bias", "the kind has to be light or dark, on line 5"),
+    (
+      "f1.pgm,1/100,0,0,flat f2.pgm,1/125,0,0,flat",
+      "the flats have different exposure times, 1/100 s and 1/125 s",
+    ),
+    ("f.pgm,2,,,flat", "a set of flats needs 3 frames with --trim 1, but the one of 2 s has 1"),
+    ("z.pgm,1,0,0,bias", "the kind has to be light, dark or flat, on line 5"),
   )
 
   lights = ["a.pgm,1,0,0,light", "b.pgm,1,0,0,light", "c.pgm,1,0,0,light"]
@@ -221,7 +268,7 @@ test "a list whose sets can't be used is refused, and OUT stays as it was" with 
 }
 
 test "a set's files are checked as a light's are" with scenarios {
-  kind = "dark"
+  kind = each("dark", "flat")
   command = "in out.fits --saturation 255 --trim 0"
   with_tool(() => {
     write_listed([("a.pgm,1,0,0,", "PZ"), ("s.pgm,1,,,{kind}", "222")])

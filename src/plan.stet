@@ -15,6 +15,7 @@ pub fn Entry.path_in(self, folder: Path) -> Path {
 pub table Kind | group: Str {
   light        | "a burst"
   dark         | "a set of darks"
+  flat         | "a set of flats"
 }
 
 // All the frames of one kind with one exposure time.
@@ -88,10 +89,17 @@ pub fn parse(text: Str) -> Plan {
 }
 
 fn check_times(sets: [Burst], burst_times: Set<Exposure>) {
+  flat_times = sets.filter_map(set => if set.kind is :flat { set.exposure } else { none })
+  if flat_times is [one, other, ..] {
+    fail Invalid {
+      message: "the flats have different exposure times, {one.text()} s and {other.text()} s",
+    }
+  }
+
   for set in sets {
-    if not burst_times.has(set.exposure) {
+    if not (burst_times.has(set.exposure) or flat_times.has(set.exposure)) {
       fail Invalid {
-        message: "it lists darks of {set.exposure.text()} s, but no lights of that time",
+        message: "it lists darks of {set.exposure.text()} s, but no lights or flats of that time",
       }
     }
   }
@@ -106,7 +114,7 @@ fn group_frames(text: Str) -> Map<(Kind, Exposure), List<Entry>> {
   while reader.next() {
     line = reader.decode<Line>(csv.RecordOptions { allow_missing: ["kind"], trim_cells: true })
     kind = Kind.from_name(line.kind else "light")
-      else fail at_line(reader.line, "the kind has to be light or dark")
+      else fail at_line(reader.line, "the kind has to be light, dark or flat")
     offset = line.offset(kind, reader.line)
     time = Exposure.read(line.exposure)
       else fail at_line(reader.line, "the exposure has to be seconds, such as 2, 0.004 or 1/250")

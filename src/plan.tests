@@ -101,13 +101,25 @@ test "the darks of one time are a set, and no part of its burst" {
 
 test "darks that can't be used are refused" {
   expect problem(one_light + "d,1,0,0,{each("bias", "Dark")}")
-    == "the kind has to be light or dark, on line 3"
+    == "the kind has to be light, dark or flat, on line 3"
   expect problem("file,exposure,dx,dy,kind\nd,1,0,0,dark") == "it lists no lights"
   expect problem(one_light + "d,1,{each("1,0", ",-1")},dark")
     == "a dark has no offset, so its dx and dy have to be 0 or empty, on line 3"
   expect problem(one_light + "d,0.1,,,dark")
-    == "it lists darks of 1/10 s, but no lights of that time"
+    == "it lists darks of 1/10 s, but no lights or flats of that time"
   expect problem(one_light + "a,1,,,dark") == "a is listed twice, on line 3"
+}
+
+test "flats have one time and no offset, and can have darks of their own" {
+  expect problem(one_light + "d,9,,,dark\nf,9,0,0,flat") == "none"
+  expect problem(one_light + "f,1/100,,,flat\ng,1/125,,,flat")
+    == "the flats have different exposure times, 1/100 s and 1/125 s"
+  expect problem(one_light + "f,1,0,2,flat")
+    == "a flat has no offset, so its dx and dy have to be 0 or empty, on line 3"
+}
+
+test "the flats' time has no part in the picture's scale, or in its limit" {
+  expect parse(one_light + "f,{each("9", "0.000000001")},,,flat").bursts == parse(one_light).bursts
 }
 
 test "a light's offset still can't be empty" {
@@ -116,7 +128,7 @@ test "a light's offset still can't be empty" {
 }
 
 test "a set can have as many frames as a burst" {
-  kind = "dark"
+  kind = each("dark", "flat")
   full = one_light + List.filled_by(32_767, n => "{n},1,,,{kind}\n").join("")
   expect problem(full) == "none"
   expect problem(full + "x,1,,,{kind}")

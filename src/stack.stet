@@ -21,6 +21,7 @@ pub type Stack {
   pub readonly shape: Shape,
   pub readonly bursts: List<Burst>,
   pub readonly sets: List<Burst>,
+  pub readonly bad_positions: Int,  // These are the ones that the flats make bad.
 }
   claim @bursts.size > 0
   // A speck in a frame that counted twice would survive the trimming.
@@ -74,8 +75,8 @@ pub fn open(folder: Path, listed: plan.Plan, rules: Rules, black: u16) -> Stack 
     fail frame.Invalid { file: names[later], message: "it's the same file as {names[earlier]}" }
   }
 
-  calibration.calibrate(edit bursts, sets, shape.area(), black)
-  Stack { shape, bursts, sets }
+  bad_positions = calibration.calibrate(edit bursts, sets, shape.area(), black)
+  Stack { shape, bursts, sets, bad_positions }
 }
 
 fn stats_of(bursts: [Burst]) -> List<io.Stat> {
@@ -192,7 +193,7 @@ pub fn Stack.write(self, out: Draft, division: Division) -> List<Int> {
   longest = @bursts[0]
   layout = fits.Layout { shape: @shape }
   out.reserve(layout.map_at(@shape.area()))
-  totals = fits.Totals { darks: @total(:dark) }
+  totals = fits.Totals { darks: @total(:dark), flats: @total(:flat) }
   framing = layout.framing(longest.exposure, longest.recipe.rules, longest.recipe.black, totals)
   for (at, bytes) in framing { out.write_at(at, bytes) }
 

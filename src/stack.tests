@@ -40,7 +40,7 @@ test "a light can't be in a set under another name" {
   io.make_folders("in")
   io.save("in/a.pgm", "P5 1 1 255\nA")
   file_details.make_hard_link("in/a.pgm", "in/hard.pgm")
-  expect light_and_set("hard.pgm", "dark") fails frame.Invalid {
+  expect light_and_set("hard.pgm", each("dark", "flat")) fails frame.Invalid {
     file: "in/hard.pgm",
     message: "it's the same file as in/a.pgm",
   }
@@ -49,7 +49,7 @@ test "a light can't be in a set under another name" {
 test "a change to a set's frame stops the save" {
   io.make_folders("in")
   for name in ["a", "s"] { io.save("in/{name}.pgm", "P5 1 1 255\nA") }
-  frames = light_and_set("s.pgm", "dark")
+  frames = light_and_set("s.pgm", each("dark", "flat"))
   _ = tasks.sleep(1s)
   io.open_to_write("in/s.pgm").write_at(11, "B")
   expect frames.save_on_three_cores("out.fits") fails io.Error {

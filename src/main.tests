@@ -239,6 +239,88 @@ test "flats have their own darks, and --min-frames doesn't apply to a set" with 
   })
 }
 
+// Any of the exposures may have darks. There may be flats, of a burst's time or their own.
+fn random_shots(area: Int, trim: Int, max_value: Int, edit rng: random.Rng) -> List<Shot> {
+  var groups = List<(plain.Kind, Int)>()
+  for millis in [3000, 700, 1][rng.below(3)..] { groups.push((:light, millis)) }
+  if rng.below(3) > 0 { groups.push((:flat, [9000, 700, 1][rng.below(3)])) }
+  for millis in Set.of(groups.map(group => group.1)) {
+    if rng.below(3) > 0 { groups.push((:dark, millis)) }
+  }
+
+  var shots = List<Shot>()
+  for (kind, millis) in groups {
+    for _ in 0..1 + if kind is :light { rng.below(12) } else { 2 * trim + rng.below(4) } {
+      drift = Offset { dx: i32(rng.below(7) - 3), dy: i32(rng.below(3) - 1) }
+      shots.push(Shot {
+        samples: List.filled_by(area, _ => u16(rng.below(max_value + 1))),
+        millis,
+        offset: if kind is :light { drift } else { Offset { dx: 0, dy: 0 } },
+        kind,
+      })
+    }
+  }
+
+  shots
+}
+
+test "random darks and flats give the plain version's result, in any order" (seed: u64)
+    with scenarios {
+  var rng = random.new(seed)
+  shape = Shape { width: 1 + rng.below(30), height: 1 + rng.below(6) }
+  max_value = [7, 255, 4095, 65_535][rng.below(4)]
+  saturation = u16(max_value - rng.below(max_value / 3))
+  rules = Rules { saturation, trim: rng.below(3), min_frames: 1 + rng.below(3) }
+  black = rng.below(saturation)
+  var shots = random_shots(shape.area(), rules.trim, max_value, edit rng)
+  command = "in out.fits --saturation {saturation} --black {black}"
+    + " --trim {rules.trim} --min-frames {rules.min_frames}"
+  with_tool(() => {
+    write_shots(shots, shape, max_value)
+    result = run_command(command)
+    expect result.exit_code == 0
+    expect output_pixels(shape.area()) == plain.correct_and_combine(shots, shape, rules, black)
+
+    bad = plain.factors(shots, rules, black).count(factor => factor is none)
+    expect result.stdout.contains(": {bad} bad position") == shots.any(shot => shot.kind is :flat)
+
+    before = output()
+    rng.shuffle(edit shots)
+    write_shots(shots, shape, max_value)
+    expect run_command(command) == result
+    expect output() == before
+  })
+}
+
+test "a fixed pattern in all the frames of an exposure with darks changes nothing" (seed: u64)
+    with scenarios {
+  var rng = random.new(seed)
+  shape = Shape { width: 1 + rng.below(30), height: 1 + rng.below(6) }
+  var shots = random_shots(shape.area(), 1, 4095, edit rng)
+  with_tool(() => {
+    write_shots(shots, shape)
+    result = run_command(usual)
+    before = output()
+
+    // Each exposure gets its own pattern, which stops short of saturating any usable value.
+    for millis in Set.of(shots.filter(shot => shot.kind is :dark).map(shot => shot.millis)) {
+      for at in 0..shape.area() {
+        values =
+          shots.filter_map(shot => if shot.millis == millis { shot.samples[at] } else { none })
+        highest = values.filter(value => value < 4000).max() else continue
+        added = u16(rng.below(4000 - highest))
+        for edit shot in shots {
+          if shot.millis == millis { shot.samples[at] = min(shot.samples[at] + added, 4095) }
+        }
+      }
+    }
+
+    write_shots(shots, shape)
+    expect run_command(usual) == result
+    expect output() == before
+  })
+}
+
 test "a list whose sets can't be used is refused, and OUT stays as it was" with scenarios {
   (lines, message) = each(
     (

@@ -13,9 +13,9 @@ pub fn pgm_bytes(shot: Shot, shape: Shape, max_value: Int) -> List<u8> {
 
 // Names the frames 0.pgm, 1.pgm and so on.
 pub fn frame_list(shots: [Shot]) -> Text {
-  var list = "file,exposure,dx,dy\n"
+  var list = "file,exposure,dx,dy,kind\n"
   for at, shot in shots {
-    list.add("{at}.pgm,{shot.millis}/1000,{shot.offset.dx},{shot.offset.dy}\n")
+    list.add("{at}.pgm,{shot.millis}/1000,{shot.offset.dx},{shot.offset.dy},{shot.kind.name}\n")
   }
 
   list

@@ -21,6 +21,11 @@ for name in ["a.pgm", "away/a.pgm"]:
     list_frame(name)
     assert refusal("in", "out.fits") == f"in/{name}: it leads out of the folder"
 
+Path("in/light.pgm").write_bytes(FRAME)
+for kind in ["dark", "flat"]:
+    Path("in/frames.csv").write_text(f"file,exposure,dx,dy,kind\nlight.pgm,1,0,0,\na.pgm,1,,,{kind}")
+    assert refusal("in", "out.fits") == "in/a.pgm: it leads out of the folder"
+
 # Every kind of target, for a frame or its subfolder, however the folder is named.
 here = Path.cwd()
 for folder in ["in", "in/sub", "in/sub/deep", "in/in", "in2", "elsewhere", "elsewhere/in", "."]:

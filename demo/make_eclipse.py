@@ -1,6 +1,7 @@
-"""Makes up an eclipse to try the stacker on: python3 demo/make_eclipse.py FOLDER
+"""Makes up an eclipse to try the stacker on: python3 demo/make_eclipse.py FOLDER [--flawed]
 
-It writes four bursts of nine 12-bit frames, with drift, noise and passing specks.
+It writes four bursts of nine 12-bit frames, with drift, noise and passing specks. With --flawed,
+the sensor has a fixed pattern and dust, and there are darks and flats to correct them.
 """
 import math
 import random
@@ -16,6 +17,9 @@ EXPOSURES = {"2": 2, "1/4": 1 / 4, "1/30": 1 / 30, "1/250": 1 / 250}
 FRAMES_PER_BURST = 9
 MAX_DRIFT = 6
 STREAMERS = [(0.3, 0.22), (2.7, 0.15), (3.5, 0.25), (5.6, 0.12)]  # direction and width, in radians
+DUST = [(70, 60, 18), (310, 230, 25), (330, 70, 12)]  # x, y and radius
+PATTERN = 3
+FLAT_LIGHT = 500_000  # counts per second
 
 
 def light(x, y):
@@ -33,13 +37,26 @@ def light(x, y):
     return 1 + 300_000 * radius**-16 + 5000 * (0.15 + streamers) * rays * radius**-4.5
 
 
-def expose(scene, seconds, dx, dy, rng):
+def flawed_sensor(rng):
+    """Each position's dark level, and the share of the light that reaches it."""
+    return [
+        (
+            BLACK + rng.gauss(0, PATTERN),
+            1 - sum(0.4 * math.exp(-((math.hypot(x - a, y - b) / r) ** 4)) for a, b, r in DUST),
+        )
+        for y in range(HEIGHT)
+        for x in range(WIDTH)
+    ]
+
+
+def expose(scene, sensor, seconds, dx, dy, rng):
     samples = []
     for y in range(HEIGHT):
         for x in range(WIDTH):
-            signal = scene[x - dx, y - dy] * seconds
+            dark_level, response = sensor[y * WIDTH + x]
+            signal = scene[x - dx, y - dy] * seconds * response
             noise = rng.gauss(0, math.sqrt(READ_NOISE**2 + signal / 4))
-            samples.append(min(max(round(BLACK + signal + noise), 0), SATURATION))
+            samples.append(min(max(round(dark_level + signal + noise), 0), SATURATION))
     return samples
 
 
@@ -53,8 +70,25 @@ def add_specks(samples, frame, dx, dy, rng):
                 samples[y * WIDTH + x] = value
 
 
-def make(folder):
+def write_frame(path, samples):
+    header = f"P5 {WIDTH} {HEIGHT} {SATURATION}\n".encode()
+    path.write_bytes(header + struct.pack(f">{len(samples)}H", *samples))
+
+
+def write_sets(folder, sensor, rng):
+    """Writes darks for each exposure and flats for the shortest, and yields their lines."""
+    sets = [("dark", exposure, 0) for exposure in EXPOSURES] + [("flat", "1/250", FLAT_LIGHT)]
+    for number, (kind, exposure, brightness) in enumerate(sets):
+        scene = {(x, y): brightness for x in range(WIDTH) for y in range(HEIGHT)}
+        for frame in range(FRAMES_PER_BURST):
+            name = f"{kind}-{'abcde'[number]}{frame + 1}.pgm"
+            write_frame(folder / name, expose(scene, sensor, EXPOSURES[exposure], 0, 0, rng))
+            yield f"{name},{exposure},,,{kind}"
+
+
+def make(folder, is_flawed=False):
     rng = random.Random(2027)
+    sensor = flawed_sensor(rng) if is_flawed else [(BLACK, 1)] * (WIDTH * HEIGHT)
     scene = {
         (x, y): light(x, y)
         for x in range(-MAX_DRIFT, WIDTH + MAX_DRIFT)
@@ -65,16 +99,18 @@ def make(folder):
     for burst, (exposure, seconds) in enumerate(EXPOSURES.items()):
         for frame in range(FRAMES_PER_BURST):
             dx, dy = rng.randint(-MAX_DRIFT, MAX_DRIFT), rng.randint(-MAX_DRIFT, MAX_DRIFT)
-            samples = expose(scene, seconds, dx, dy, rng)
+            samples = expose(scene, sensor, seconds, dx, dy, rng)
             add_specks(samples, frame, dx, dy, rng)
             name = f"{'abcd'[burst]}{frame + 1}.pgm"
-            header = f"P5 {WIDTH} {HEIGHT} {SATURATION}\n".encode()
-            (folder / name).write_bytes(header + struct.pack(f">{len(samples)}H", *samples))
+            write_frame(folder / name, samples)
             lines.append(f"{name},{exposure},{dx},{dy}")
+    if is_flawed:
+        lights = [f"{line},light" for line in lines[1:]]
+        lines = [f"{lines[0]},kind", *lights, *write_sets(folder, sensor, rng)]
     (folder / "frames.csv").write_text("\n".join(lines) + "\n")
 
 
 if __name__ == "__main__":
-    if len(sys.argv) != 2:
+    if len(sys.argv) < 2 or sys.argv[2:] not in ([], ["--flawed"]):
         sys.exit(__doc__)
-    make(Path(sys.argv[1]))
+    make(Path(sys.argv[1]), is_flawed=len(sys.argv) == 3)

@@ -3,6 +3,7 @@
 import math
 import os
 import random
+import statistics
 import sys
 from pathlib import Path
 
@@ -52,6 +53,25 @@ assert specks(trimmed) == 0
 # The faintest light is weaker than a frame's noise, and still comes out right on average.
 faint = [error for truth, error in trimmed if truth < 2]
 assert len(faint) > 1000 and abs(sum(faint) / len(faint)) < 0.03
+
+
+def scatter(found, low, high):
+    """The typical error of the pixels whose true values are in this range."""
+    return math.sqrt(statistics.fmean(error**2 for truth, error in found if low <= truth < high))
+
+
+# Darks and flats take out a fixed pattern and dust.
+demo.make(Path("flawed"), is_flawed=True)
+stack("flawed", "corrected.fits", **levels)
+Model("flawed", **levels).check("corrected.fits", places[::13])
+flawed_list = Path("flawed/frames.csv")
+flawed_list.write_text("\n".join(flawed_list.read_text().splitlines()[: 1 + len(lines)]))
+stack("flawed", "uncorrected.fits", **levels)
+corrected, uncorrected = errors("corrected.fits"), errors("uncorrected.fits")
+for low, high in [(0, 2), (2, 50)]:
+    print([round(scatter(found, low, high), 2) for found in [trimmed, corrected, uncorrected]])
+    assert scatter(corrected, low, high) < 1.2 * scatter(trimmed, low, high)
+    assert scatter(uncorrected, low, high) > 1.5 * scatter(trimmed, low, high)
 
 # An output that's a link stays one, and the file that it leads to keeps its permissions.
 kept = Path("kept.fits")

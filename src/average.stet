@@ -46,6 +46,16 @@ pub spec fn Averages.is_of(self, k: Int, values: [u16]) -> Bool {
   @counts[k] == values.size and @means[k] == model.mean(values.sum(), values.size)
 }
 
+pub spec fn Averages.is_of_corrected(self, k: Int, values: [Corrected]) -> Bool {
+  require 0 <= k < lanes
+
+  @counts[k] == values.size and @means[k] == model.rounded(values.sum(), values.size)
+}
+
+pub spec fn without_discarded(values: [Corrected]) -> [Corrected] {
+  values.filter(value => value < discarded)
+}
+
 const no_averages = Averages { counts: [0; lanes], means: [0; lanes] }
 
 // Takes a row for each frame, and may reorder each lane's values.
@@ -57,14 +67,16 @@ pub inline fn of_rows(edit rows: [Row<u16>], sorter: Network<u16>, rules: Rules)
   if not may_have_average(rows, rules) { return no_averages }
   sorter.sort(edit rows)
   prove every k in 0..lanes {
-    model.kept(lane(old rows, k), rules) == kept_of_sorted(lane(rows, k), rules)
+    model.kept(lane(old rows, k), rules)
+      == kept_of_sorted(lane(rows, k), u16(rules.saturation), rules)
   } by {
-    sorting_can_come_first(lane(old rows, k), lane(rows, k), rules)
+    sorting_can_come_first(lane(old rows, k), lane(rows, k), u16(rules.saturation), rules)
   }
 
   if usable_lanes(rows[rows.size - 1], rules.saturation) == u32.max_value() {
     prove every k in 0..lanes {
-      kept_of_sorted(lane(rows, k), rules) == lane(rows[rules.trim..rows.size - rules.trim], k)
+      kept_of_sorted(lane(rows, k), u16(rules.saturation), rules)
+        == lane(rows[rules.trim..rows.size - rules.trim], k)
     }
 
     of_usable_rows(rows[rules.trim..rows.size - rules.trim])
@@ -74,21 +86,50 @@ pub inline fn of_rows(edit rows: [Row<u16>], sorter: Network<u16>, rules: Rules)
 }
 
 // Does for corrected values what `of_rows` does for values as they were shot.
-pub simd fn of_corrected_rows(
+pub inline fn of_corrected_rows(
   edit rows: [Row<Corrected>],
   sorter: Network<Corrected>,
   rules: Rules,
 ) -> Averages {
   require rows.size == sorter.inputs
+  claim never panics
+  claim every k in 0..lanes {
+    result.is_of_corrected(k, model.trimmed(without_discarded(lane(old rows, k)), rules))
+  }
 
   sorter.sort(edit rows)
+  prove every k in 0..lanes {
+    model.trimmed(without_discarded(lane(old rows, k)), rules)
+      == kept_of_sorted(lane(rows, k), discarded, rules)
+  } by {
+    sorting_can_come_first(lane(old rows, k), lane(rows, k), discarded, rules)
+  }
 
-  // The values are chosen as in `of_sorted_rows`, but their sums outgrow 32 bits.
+  of_sorted_corrected_rows(rows, rules)
+}
+
+// The values are chosen as in `of_sorted_rows`, but their sums outgrow 32 bits.
+simd fn of_sorted_corrected_rows(rows: [Row<Corrected>], rules: Rules) -> Averages {
+  require rows.size <= network.max_inputs
+  proved require every k in 0..lanes { is_ascending(lane(rows, k)) }
+  claim every k in 0..lanes {
+    result.is_of_corrected(k, kept_of_sorted(lane(rows, k), discarded, rules))
+  }
+
   var sums = [0; lanes], counts = [u16(0); lanes]
   for at in rules.trim..rows.size - rules.trim {
+    invariant every k in 0..lanes {
+      adds_up_corrected(middle(lane(rows, k), discarded, rules, at), sums[k], counts[k])
+    }
+
     row = rows[at]
     further = rows[at + rules.trim]
     for k in 0..lanes {
+      invariant every j in 0..k {
+        adds_up_corrected(middle(lane(rows, j), discarded, rules, at + 1), sums[j], counts[j])
+      }
+
+      proof middle_grows(lane(rows, k), discarded, rules, at)
       is_kept = further[k] < discarded
       value: i32 = row[k]
       sums[k] += Int(if is_kept { value } else { 0 })
@@ -168,23 +209,25 @@ inline fn of_usable_rows(rows: [Row<u16>]) -> Averages {
 simd fn of_sorted_rows(rows: [Row<u16>], rules: Rules) -> Averages {
   require rows.size <= network.max_inputs
   proved require every k in 0..lanes { is_ascending(lane(rows, k)) }
-  claim every k in 0..lanes { result.is_of(k, kept_of_sorted(lane(rows, k), rules)) }
+  claim every k in 0..lanes {
+    result.is_of(k, kept_of_sorted(lane(rows, k), u16(rules.saturation), rules))
+  }
 
   saturation: u16 = rules.saturation
   var sums = [u32(0); lanes], counts = [u16(0); lanes]
   for at in rules.trim..rows.size - rules.trim {
     invariant every k in 0..lanes {
-      adds_up(middle(lane(rows, k), rules, at), sums[k], counts[k])
+      adds_up(middle(lane(rows, k), u16(rules.saturation), rules, at), sums[k], counts[k])
     }
 
     row = rows[at]
     further = rows[at + rules.trim]
     for k in 0..lanes {
       invariant every j in 0..k {
-        adds_up(middle(lane(rows, j), rules, at + 1), sums[j], counts[j])
+        adds_up(middle(lane(rows, j), u16(rules.saturation), rules, at + 1), sums[j], counts[j])
       }
 
-      proof middle_grows(lane(rows, k), rules, at)
+      proof middle_grows(lane(rows, k), u16(rules.saturation), rules, at)
       is_kept = further[k] < saturation
       value = row[k]
 

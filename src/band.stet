@@ -21,10 +21,11 @@ fn Recipe.black_left(self) -> u16 {
   if @correction is none { @black } else { 0 }
 }
 
-pub spec fn Recipe.pixel_from(self, values: [u16]) -> Pixel {
+pub spec fn Recipe.pixel_from(self, pixel: Int, values: [u16]) -> Pixel {
   opaque
 
-  model.from_burst(values, @rules, @black, @gain)
+  corrector = @correction else return model.from_burst(values, @rules, @black, @gain)
+  model.from_corrected(corrector.of_pixel(pixel, values, @rules.saturation), @rules, @gain)
 }
 
 // A block is as many neighboring pixels as are sorted at once. These are the bytes of one frame's
@@ -188,7 +189,7 @@ pub simd fn Band.fill(
   claim every pixel in 0..@size() {
     @pixel(pixel)
       == if run.has(pixel / lanes) and (old self).pixel(pixel).count == 0 {
-        pixel_for(run, samples, stride, recipe, pixel)
+        pixel_for(first, run, samples, stride, recipe, pixel)
       } else {
         (old self).pixel(pixel)
       }
@@ -201,7 +202,7 @@ pub simd fn Band.fill(
     invariant every pixel in 0..@size() {
       @pixel(pixel)
         == if run.start <= pixel / lanes < at and (old self).pixel(pixel).count == 0 {
-          pixel_for(run, samples, stride, recipe, pixel)
+          pixel_for(first, run, samples, stride, recipe, pixel)
         } else {
           (old self).pixel(pixel)
         }
@@ -213,15 +214,17 @@ pub simd fn Band.fill(
     proof block_is_loaded(loaded, samples, stride, at - run.start)
     averages = if recipe.correction is some(corrector) {
       corrector.apply(rows, first + at * lanes, recipe.rules.saturation, edit corrected)
+      proof block_is_corrected(rows, corrected, corrector, first + at * lanes, recipe.rules)
       average.of_corrected_rows(edit corrected, corrector.sorter, recipe.rules)
     } else {
       average.of_rows(edit rows, recipe.sorter, recipe.rules)
     }
 
     prove every k in 0..lanes {
-      pixel_of(averages, k, recipe) == pixel_for(run, samples, stride, recipe, at * lanes + k)
+      pixel_of(averages, k, recipe)
+        == pixel_for(first, run, samples, stride, recipe, at * lanes + k)
     } by {
-      average_becomes_pixel(averages, k, lane(loaded, k), recipe)
+      average_becomes_pixel(averages, k, first + at * lanes + k, lane(loaded, k), recipe)
     }
 
     filled += @merge_block(at, averages, recipe)
@@ -231,8 +234,18 @@ pub simd fn Band.fill(
 }
 
 // The pixel that a burst gives from its own samples.
-pub spec fn pixel_for(run: Run, samples: [u8], stride: Int, recipe: Recipe, pixel: Int) -> Pixel {
-  recipe.pixel_from(values_at(samples, stride, recipe.sorter.inputs, pixel - run.start * lanes))
+pub spec fn pixel_for(
+  first: Int,
+  run: Run,
+  samples: [u8],
+  stride: Int,
+  recipe: Recipe,
+  pixel: Int,
+) -> Pixel {
+  recipe.pixel_from(
+    first + pixel,
+    values_at(samples, stride, recipe.sorter.inputs, pixel - run.start * lanes),
+  )
 }
 
 inline fn load(edit rows: [Row<u16>], samples: [u8], stride: Size) {

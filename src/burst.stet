@@ -18,6 +18,9 @@ pub type Burst {
   pub readonly frames: List<Frame>,
 }
   claim @recipe.sorter.inputs == @frames.size
+  claim if @recipe.correction is some(corrector) {
+    corrector.shifts == @frames.map(source => source.shift())
+  }
 
 pub fn Burst.open(folder: Path, listed: plan.Burst, rules: Rules, black: u16) -> Burst {
   Burst {
@@ -37,6 +40,12 @@ pub fn Burst.correct_with(
   @recipe.correction = Correction { dark_levels, factors, shifts, sorter: Network(@frames.size) }
 }
 
+pub spec fn Burst.is_same_but_for_correction(self, other: Burst) -> Bool {
+  @exposure == other.exposure
+    and identical(@recipe, Recipe { ..other.recipe, correction: @recipe.correction })
+    and @frames.map(source => source.stat) == other.frames.map(source => source.stat)
+}
+
 // What each file holds, by its name. A proof can't know that no other program changes a frame, so
 // the claims are about any `Files` that all the reads have agreed with.
 pub type Files = Map<Text, List<u8>>
@@ -51,7 +60,10 @@ pub spec fn Burst.is_in(self, files: Files) -> Bool {
 pub spec fn Burst.pixel(self, files: Files, pixel: Int) -> Pixel {
   opaque
 
-  @recipe.pixel_from(@frames.map(source => source.value_at(contents_of(source, files), pixel)))
+  @recipe.pixel_from(
+    pixel,
+    @frames.map(source => source.value_at(contents_of(source, files), pixel)),
+  )
 }
 
 // Fills each batch in turn, and returns how many pixels they gave.

@@ -18,9 +18,12 @@ pub fn flats_of(sets: [Burst]) -> read Burst? { sets.first_where(set => set.kind
 // Gives a correction to each burst that needs one, and returns how many positions the flats make
 // bad.
 pub fn calibrate(edit bursts: [Burst], sets: [Burst], area: Size, black: u16) -> Int {
+  claim every at, burst in bursts { burst.is_same_but_for_correction((old bursts)[at]) }
+
+  has_flats = flats_of(sets) is not none
   factors = Frozen.of(flat_factors(sets, area, black))
   for edit burst in bursts {
-    if flats_of(sets) is not none or darks_of(sets, burst.exposure) is not none {
+    if has_flats or darks_of(sets, burst.exposure) is not none {
       burst.correct_with(dark_levels(sets, burst.exposure, area, black), factors)
     }
   }

@@ -1,5 +1,6 @@
 // Takes the sensor's dark level and uneven response out of a light's values.
 import ./average { Corrected, discarded, fractions, max_mean }
+import ./model
 import ./network { Network, Row, lanes }
 
 // Stands for the dark level or the factor of a bad position. 0 can't, since either can really be 0.
@@ -14,9 +15,15 @@ pub type Factor = i32 where bad <= it <= 8 * unit_factor
 // A number for each position on the sensor. None is listed if they're all the same.
 pub data PerPosition<T: Plain> { listed: List<T> = [], elsewhere: T }
 
-pub inline fn PerPosition.at(self, position: Int) -> T { @listed.get(position) else @elsewhere }
+inline fn PerPosition.at(self, position: Int) -> T { @listed.get(position) else @elsewhere }
+
+pub spec fn PerPosition.value_at(self, position: Int) -> T {
+  if 0 <= position < @listed.size { @listed[position] } else { @elsewhere }
+}
 
 inline fn PerPosition.row_at(self, position: Int) -> Row<T> {
+  claim every k in 0..lanes { identical(result[k], @value_at(position + k)) }
+
   var row = [@elsewhere; lanes]
   if 0 <= position <= @listed.size - lanes {
     for k in 0..lanes { row[k] = @listed[position + k] }
@@ -59,6 +66,27 @@ pub data Correction {
   sorter: Network<Corrected>,
 }
 
+pub spec fn Correction.at(self, position: Int, value: u16, saturation: u16) -> Corrected? {
+  opaque
+
+  claim result != some(discarded)
+
+  model.corrected(value, saturation, @dark_levels.value_at(position), @factors.value_at(position))
+}
+
+// Corrects the value that each frame has for a pixel of the picture.
+pub spec fn Correction.of_pixel(self, pixel: Int, values: [u16], saturation: u16) -> [Corrected?] {
+  opaque
+
+  claim result.size == values.size
+  claim every frame in 0..values.size {
+    result[frame] == @at(pixel + (@shifts.get(frame) else 0), values[frame], saturation)
+  }
+
+  range_list(0, values.size)
+    .map(frame => @at(pixel + (@shifts.get(frame) else 0), values[frame], saturation))
+}
+
 // Corrects each frame's row, for the picture's pixels from `first` on.
 pub simd fn Correction.apply(
   self,
@@ -68,6 +96,12 @@ pub simd fn Correction.apply(
   edit results: [Row<Corrected>],
 ) {
   require rows.size == @shifts.size, results.size == rows.size
+  claim every frame in 0..rows.size {
+    every k in 0..lanes {
+      results[frame][k]
+        == (@at(first + k + @shifts[frame], rows[frame][k], saturation) else discarded)
+    }
+  }
 
   for frame, row in rows {
     position = first + @shifts[frame]
@@ -80,6 +114,8 @@ pub simd fn Correction.apply(
 }
 
 inline fn corrected(value: u16, saturation: u16, dark_level: Level, factor: Factor) -> Corrected {
+  claim result == (model.corrected(value, saturation, dark_level, factor) else discarded)
+
   light = i32(value) * fractions - dark_level
   scaled = i32((Int(light) * Int(factor) + unit_factor / 2) >> 16)
   if (value < saturation) & (dark_level != bad) & (factor != bad) { scaled } else { discarded }

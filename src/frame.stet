@@ -31,7 +31,14 @@ pub fn open(path: Path, offset: Offset) -> Frame {
 
 pub fn Frame.name(self) -> Str { @file.name }
 
-pub fn Frame.shift(self) -> Int { @offset.distance(@header.shape) }
+pub fn Frame.shift(self) -> Int {
+  // It leads from a pixel of the picture to where the frame's value for it was on the sensor.
+  claim every pixel: Size {
+    if model.source(@header.shape, @offset, pixel) is some(position) { position == pixel + result }
+  }
+
+  @offset.distance(@header.shape)
+}
 
 pub fn Frame.invalid(self, message: Str) -> Invalid { Invalid { file: @file.name, message } }
 

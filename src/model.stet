@@ -2,7 +2,8 @@
 // they call none of its code. None of this is compiled.
 part proofs/model
 
-import ./average { Rules }
+import ./average { Corrected, Rules }
+import ./correction { Factor, Level }
 import ./network { max_inputs }
 import ./pgm { Header, Shape }
 import ./proofs/batcher { is_ascending }
@@ -31,7 +32,11 @@ pub spec fn sample(file: [u8], header: Header, pixel: Int) -> u16 {
 // The values that are averaged, out of all that one burst has for a pixel. It's empty if there are
 // too few.
 pub spec fn kept(values: [u16], rules: Rules) -> [u16] {
-  usable = values.filter(value => value < rules.saturation).sorted()
+  trimmed(values.filter(value => value < rules.saturation), rules)
+}
+
+pub spec fn trimmed<T: Ordered + Plain>(values: [T], rules: Rules) -> [T] {
+  usable = values.sorted()
   if usable.size - 2 * rules.trim < rules.min_frames { return [] }
   usable[rules.trim..usable.size - rules.trim]
 }
@@ -56,6 +61,33 @@ pub spec fn from_burst(values: [u16], rules: Rules, black: Int, gain: Int) -> Pi
   left = kept(values, rules)
   if left.size == 0 { return marked() }
   Pixel { value: scaled(mean(left.sum(), left.size), black, gain), count: left.size }
+}
+
+// Divides, with halves rounded up. A mean of no values is 0.
+pub spec fn rounded(above: Int, below: Int) -> Int {
+  if below <= 0 { 0 } else { (2 * above + below).floor_div(2 * below) }
+}
+
+// A light's value in 256ths, or none if it's discarded. A bad position's level or factor is -1.
+pub spec fn corrected(
+  value: u16,
+  saturation: u16,
+  dark_level: Level,
+  factor: Factor,
+) -> Corrected? {
+  if value >= saturation or dark_level == -1 or factor == -1 { return none }
+  i32(rounded((256 * value - dark_level) * factor, 65_536))
+}
+
+pub spec fn kept_corrected(values: [Corrected?], rules: Rules) -> [Corrected] {
+  trimmed(values.filter_map(value => value), rules)
+}
+
+// The pixel that one burst would give, if it has darks or there are flats.
+pub spec fn from_corrected(values: [Corrected?], rules: Rules, gain: Int) -> Pixel {
+  left = kept_corrected(values, rules)
+  if left.size == 0 { return marked() }
+  Pixel { value: scaled(rounded(left.sum(), left.size), 0, gain), count: left.size }
 }
 
 // Takes what each burst would give, with the longest exposure first.

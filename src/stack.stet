@@ -25,10 +25,11 @@ pub type Stack {
 }
   claim @bursts.size > 0
   // A speck in a frame that counted twice would survive the trimming.
-  claim are_different_files(
-    @bursts.flat_map(burst => burst.frames.map(source => source.stat))
-      + @sets.flat_map(set => set.frames.map(source => source.stat))
-  )
+  claim are_different_files(files_of(@bursts) + files_of(@sets))
+
+spec fn files_of(bursts: [Burst]) -> [io.Stat] {
+  bursts.flat_map(burst => burst.frames.map(source => source.stat))
+}
 
 spec fn are_different_files(stats: [io.Stat]) -> Bool {
   every j in 0..stats.size {
@@ -75,7 +76,9 @@ pub fn open(folder: Path, listed: plan.Plan, rules: Rules, black: u16) -> Stack 
     fail frame.Invalid { file: names[later], message: "it's the same file as {names[earlier]}" }
   }
 
+  spec uncorrected = bursts
   bad_positions = calibration.calibrate(edit bursts, sets, shape.area(), black)
+  proof corrections_keep_the_files(uncorrected, bursts)
   Stack { shape, bursts, sets, bad_positions }
 }
 
@@ -216,15 +219,21 @@ pub fn Stack.write(self, out: Draft, division: Division) -> List<Int> {
     out.sync()
 
     // A frame that changed between two reads would leave bands from both of its versions.
-    for burst in @bursts {
-      for source in burst.frames { source.check_unchanged() }
-    }
-
-    for set in @sets {
-      for source in set.frames { source.check_unchanged() }
-    }
-
+    check_unchanged(@bursts)
+    check_unchanged(@sets)
     Progress.totals()
+  }
+}
+
+fn check_unchanged(bursts: [Burst]) {
+  claim if succeeds {
+    every burst in bursts {
+      every source in burst.frames { source.was_found_unchanged() }
+    }
+  }
+
+  for burst in bursts {
+    for source in burst.frames { source.check_unchanged() }
   }
 }
 

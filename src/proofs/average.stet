@@ -1,56 +1,62 @@
 // Why averaging sorted rows gives what model.stet does.
 part of average
 
-// Whether just the first `usable` values are below the saturation level.
-spec fn splits_at(xs: [u16], saturation: u16, usable: Int) -> Bool {
-  0 <= usable <= xs.size and every at in 0..xs.size { (xs[at] < saturation) == (at < usable) }
+// Whether just the first `usable` values are below the limit. That's the saturation level for
+// values as they were shot, and `discarded` for corrected ones.
+spec fn splits_at<T: Sortable>(xs: [T], limit: T, usable: Int) -> Bool {
+  0 <= usable <= xs.size and every at in 0..xs.size { (xs[at] < limit) == (at < usable) }
 }
 
-spec fn usable_count(xs: [u16], rules: Rules) -> Int { xs.count(value => value < rules.saturation) }
+spec fn usable_count<T: Sortable>(xs: [T], limit: T) -> Int { xs.count(value => value < limit) }
 
-proof fn usable_values_come_first(xs: [u16], rules: Rules) {
+proof fn usable_values_come_first<T: Sortable>(xs: [T], limit: T) {
   require is_ascending(xs)
   decreases xs.size
-  claim splits_at(xs, rules.saturation, usable_count(xs, rules))
-  claim xs.filter(value => value < rules.saturation) == xs[..usable_count(xs, rules)]
+  claim splits_at(xs, limit, usable_count(xs, limit))
+  claim xs.filter(value => value < limit) == xs[..usable_count(xs, limit)]
 
-  if xs.size > 0 { usable_values_come_first(xs[..xs.size - 1], rules) }
+  if xs.size > 0 { usable_values_come_first(xs[..xs.size - 1], limit) }
 }
 
 // What's left of a sorted lane's rows below `end`, without the unusable values and the extremes.
-spec fn middle(xs: [u16], rules: Rules, end: Int) -> [u16] {
-  stop = min(end, usable_count(xs, rules) - rules.trim)
+spec fn middle<T: Sortable>(xs: [T], limit: T, rules: Rules, end: Int) -> [T] {
+  stop = min(end, usable_count(xs, limit) - rules.trim)
   if stop <= rules.trim { [] } else { xs[rules.trim..stop] }
 }
 
-spec fn kept_of_sorted(xs: [u16], rules: Rules) -> [u16] {
-  left = middle(xs, rules, xs.size)
+spec fn kept_of_sorted<T: Sortable>(xs: [T], limit: T, rules: Rules) -> [T] {
+  left = middle(xs, limit, rules, xs.size)
   if left.size < rules.min_frames { [] } else { left }
 }
 
 // Discarding values after the sort leaves the same ones as discarding them before it.
-proof fn sorting_can_come_first(values: [u16], xs: [u16], rules: Rules) {
+proof fn sorting_can_come_first<T: Sortable>(values: [T], xs: [T], limit: T, rules: Rules) {
   require is_ascending(xs), is_permutation(xs, values), values.size <= network.max_inputs
-  claim model.kept(values, rules) == kept_of_sorted(xs, rules)
+  claim model.trimmed(values.filter(value => value < limit), rules)
+    == kept_of_sorted(xs, limit, rules)
 
-  usable_values_come_first(xs, rules)
-  permutation_filter(xs, values, value => value < rules.saturation)
-  prove values.filter(value => value < rules.saturation).sorted() == xs[..usable_count(xs, rules)]
+  usable_values_come_first(xs, limit)
+  permutation_filter(xs, values, value => value < limit)
+  prove values.filter(value => value < limit).sorted() == xs[..usable_count(xs, limit)]
 }
 
 spec fn adds_up(values: [u16], sum: Int, count: Int) -> Bool {
   sum == values.sum() and count == values.size and sum <= 65_535 * count
 }
 
-proof fn middle_grows(xs: [u16], rules: Rules, at: Int) {
+spec fn adds_up_corrected(values: [Corrected], sum: Int, count: Int) -> Bool {
+  sum == values.sum() and count == values.size and sum.abs() <= max_corrected * count
+}
+
+proof fn middle_grows<T: Sortable>(xs: [T], limit: T, rules: Rules, at: Int) {
   require is_ascending(xs), rules.trim <= at < xs.size - rules.trim
 
-  spec before = middle(xs, rules, at)
-  spec after = middle(xs, rules, at + 1)
-  spec is_kept = xs[at + rules.trim] < rules.saturation
-  claim after.size == before.size + Int(is_kept)
-  claim after.sum() == before.sum() + if is_kept { xs[at] } else { 0 }
-  claim after.size <= xs.size and after.sum() <= 65_535 * xs.size
+  spec before = middle(xs, limit, rules, at)
+  spec after = middle(xs, limit, rules, at + 1)
+  claim after == if xs[at + rules.trim] < limit { before + [xs[at]] } else { before }
+  claim after.size <= xs.size
+
+  usable_values_come_first(xs, limit)
 }
 
 proof fn too_few_are_left(xs: [u16], rules: Rules) {
@@ -61,7 +67,7 @@ proof fn too_few_are_left(xs: [u16], rules: Rules) {
   skipped = max(xs.size - rules.frames_needed() + 1, 0)
 
   // Only the rows that weren't looked at can be usable.
-  prove usable_count(xs, rules) <= xs.size - skipped
+  prove usable_count(xs, u16(rules.saturation)) <= xs.size - skipped
 }
 
 // The float that `mean` cuts off is strictly between the right answer and the next integer.

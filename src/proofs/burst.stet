@@ -92,7 +92,8 @@ proof fn run_has_its_samples(
   require start <= buffer.size
 
   claim every at in run.start * lanes..run.end * lanes {
-    band.pixel_for(run, buffer[start..], stride, burst.recipe, at) == burst.pixel(files, first + at)
+    band.pixel_for(first, run, buffer[start..], stride, burst.recipe, at)
+      == burst.pixel(files, first + at)
   } by {
     i = at - run.start * lanes
     values = band.values_at(buffer[start..], stride, burst.frames.size, i)

@@ -68,3 +68,13 @@ proof fn one_more_burst(
     prove if before.pixel(at).count == 0 { covers(runs_in(batches), at / lanes) }
   }
 }
+
+proof fn corrections_keep_the_files(before: [Burst], after: [Burst]) {
+  require after.size == before.size
+  require every at, burst in after { burst.is_same_but_for_correction(before[at]) }
+  decreases after.size
+  claim files_of(after) == files_of(before)
+
+  last = after.size - 1
+  if last >= 0 { corrections_keep_the_files(before[..last], after[..last]) }
+}

@@ -60,10 +60,11 @@ pub spec fn Burst.is_in(self, files: Files) -> Bool {
 pub spec fn Burst.pixel(self, files: Files, pixel: Int) -> Pixel {
   opaque
 
-  @recipe.pixel_from(
-    pixel,
-    @frames.map(source => source.value_at(contents_of(source, files), pixel)),
-  )
+  @recipe.pixel_from(pixel, @values(files, pixel))
+}
+
+pub spec fn Burst.values(self, files: Files, pixel: Int) -> [u16] {
+  @frames.map(source => source.value_at(contents_of(source, files), pixel))
 }
 
 // Fills each batch in turn, and returns how many pixels they gave.

@@ -3,9 +3,10 @@
 import cores
 import ./average { fractions }
 import ./band { Band }
-import ./burst { Burst, frame_stride }
+import ./burst { Burst, Files, frame_stride }
 import ./correction { Factor, Level, PerPosition, bad, unit_factor }
 import ./exposure { Exposure }
+import ./model
 import ./network { lanes }
 import ./stack { Division }
 
@@ -59,6 +60,17 @@ fn average_of(set: Burst, area: Size) -> List<Level> {
 
 // A set has no offsets, black or gain, so its average is the picture that it gives as a burst.
 fn average_band(set: Burst, first: Size, size: Size, batch_blocks: Size) -> List<Level> {
+  require set.recipe.black == 0, set.recipe.gain == exposure.unit_gain
+  require set.recipe.correction is none, set.recipe.rules.min_frames == 1
+  claim if succeeds { result.size == size }
+  claim every files: Files {
+    if succeeds and set.is_in(files) {
+      every at, level in result {
+        level == model.set_average(set.values(files, first + at), set.recipe.rules)
+      }
+    }
+  }
+
   var buffer = List.filled(set.frames.size * frame_stride(batch_blocks), u8(0))
   var averaged = Band()
   averaged.reset(size.ceil_div(lanes))

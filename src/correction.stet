@@ -36,8 +36,19 @@ inline fn PerPosition.row_at(self, position: Int) -> Row<T> {
 
 // Takes the flats' average at each position, and returns the factors that even out their response.
 pub fn factors_from(flats: [Level], dark_levels: PerPosition<Level>) -> List<Factor> {
+  spec responses =
+    range_list(0, flats.size).map(at => model.response(flats[at], dark_levels.value_at(at)))
+  claim result.size == flats.size
+  claim every at, factor in result {
+    factor == model.factor_for(responses[at], model.mean_response(responses))
+  }
+
   var sum = 0, count = 0
   for position, flat in flats {
+    spec positive = responses[..position].filter(earlier => earlier > 0)
+
+    invariant sum == positive.sum() and count == positive.size
+
     found = response(flat, dark_levels.at(position))
     sum += found
     count += Int(found > 0)

@@ -68,7 +68,27 @@ pub spec fn rounded(above: Int, below: Int) -> Int {
   if below <= 0 { 0 } else { (2 * above + below).floor_div(2 * below) }
 }
 
-// A light's value in 256ths, or none if it's discarded. A bad position's level or factor is -1.
+// Takes what a set of darks or flats has at one position. Here and below, -1 means that it's bad.
+pub spec fn set_average(values: [u16], rules: Rules) -> Int {
+  left = kept(values, Rules { ..rules, min_frames: 1 })
+  if left.size == 0 { -1 } else { mean(left.sum(), left.size) }
+}
+
+// One that's missing counts as 0, which is as bad.
+pub spec fn response(flat_average: Int, dark_level: Int) -> Int {
+  if flat_average == -1 or dark_level == -1 { 0 } else { flat_average - dark_level }
+}
+
+pub spec fn mean_response(responses: [Int]) -> Int {
+  positive = responses.filter(found => found > 0)
+  rounded(positive.sum(), positive.size)
+}
+
+pub spec fn factor_for(found: Int, m: Int) -> Int {
+  if found <= 0 or 8 * found < m { -1 } else { rounded(65_536 * m, found) }
+}
+
+// A light's value in 256ths, or none if it's discarded.
 pub spec fn corrected(
   value: u16,
   saturation: u16,
@@ -155,5 +175,112 @@ pub proof fn faint_light_is_kept(values: [u16], rules: Rules, black: u16, gain: 
   spec left = kept(values, rules)
   claim if left.size > 0 and 512 * (left.sum() - black * left.size) >= left.size {
     from_burst(values, rules, black, gain).value > 0
+  }
+}
+
+// Rule 1, with corrections. The frame might as well not be there.
+pub proof fn discarded_values_are_ignored(
+  earlier: [Corrected?],
+  value: u16,
+  dark_level: Level,
+  factor: Factor,
+  later: [Corrected?],
+  rules: Rules,
+) {
+  require earlier.size + later.size < max_inputs
+  require value >= rules.saturation or dark_level == -1 or factor == -1
+  claim kept_corrected(
+    earlier + [corrected(value, rules.saturation, dark_level, factor)] + later,
+    rules,
+  ) == kept_corrected(earlier + later, rules)
+}
+
+// Rule 3, for corrected values.
+pub proof fn corrected_order_is_ignored(
+  values: [Corrected?],
+  reordered: [Corrected?],
+  rules: Rules,
+  gain: Int,
+) {
+  require values.size <= max_inputs, is_permutation(values, reordered)
+  claim from_corrected(values, rules, gain) == from_corrected(reordered, rules, gain)
+
+  usable_values_are_reordered(values, reordered)
+  prove values.filter_map(value => value).sorted() == reordered.filter_map(value => value).sorted()
+}
+
+// Rule 3, for darks and flats.
+pub proof fn set_order_is_ignored(values: [u16], reordered: [u16], rules: Rules) {
+  require values.size <= max_inputs, is_permutation(values, reordered)
+  claim set_average(values, rules) == set_average(reordered, rules)
+
+  prove values.filter(value => value < rules.saturation).sorted()
+    == reordered.filter(value => value < rules.saturation).sorted()
+}
+
+// Rule 6, for corrected values.
+pub proof fn corrected_specks_stay_in_range(
+  clean: [Corrected?],
+  specks: [Corrected?],
+  low: Corrected,
+  high: Corrected,
+  rules: Rules,
+  gain: Int,
+) {
+  require clean.size + specks.size <= max_inputs, specks.size <= rules.trim, gain > 0
+  require every item in clean {
+    if item is some(value) { low <= value <= high }
+  }
+
+  spec pixel = from_corrected(clean + specks, rules, gain)
+  claim if pixel.count > 0 { scaled(low, 0, gain) <= pixel.value <= scaled(high, 0, gain) }
+
+  left = kept_corrected(clean + specks, rules)
+  if left.size > 0 {
+    prove clean.filter_map(value => value).count(x => x < low or x > high) == 0
+    strays_are_trimmed((clean + specks).filter_map(value => value), low, high, rules)
+    corrected_mean_is_in_range(left, low, high)
+  }
+}
+
+// Rule 9. A pattern that's in all of a set's values is in its average, with no error from rounding.
+pub proof fn pattern_is_in_the_average(values: [u16], raised: [u16], pattern: u16, rules: Rules) {
+  require values.size <= max_inputs, raised.size == values.size
+  require every at in 0..values.size {
+    is_raised(values[at], raised[at], pattern, rules.saturation)
+  }
+
+  spec level = set_average(values, rules)
+  claim set_average(raised, rules) == if level == -1 { -1 } else { level + 256 * pattern }
+
+  sorted_values_are_raised(values, raised, pattern, rules.saturation)
+  left = kept(values, Rules { ..rules, min_frames: 1 })
+  mean_is_raised(left, kept(raised, Rules { ..rules, min_frames: 1 }), pattern)
+}
+
+// So it cancels, in a light's value and in the flats' response.
+pub proof fn pattern_cancels(
+  value: u16,
+  raised: u16,
+  pattern: u16,
+  saturation: u16,
+  level: Level,
+  raised_level: Level,
+  factor: Factor,
+  flat_average: Size,
+) {
+  require is_raised(value, raised, pattern, saturation)
+  require raised_level == if level == -1 { -1 } else { level + 256 * pattern }
+  claim corrected(raised, saturation, raised_level, factor)
+    == corrected(value, saturation, level, factor)
+  claim response(flat_average + 256 * pattern, raised_level) == response(flat_average, level)
+}
+
+// Whether adding the pattern gave this value, without saturating one that was usable.
+pub spec fn is_raised(value: u16, raised: u16, pattern: u16, saturation: u16) -> Bool {
+  if value >= saturation {
+    raised >= saturation
+  } else {
+    raised == value + pattern and raised < saturation
   }
 }

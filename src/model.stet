@@ -237,7 +237,6 @@ pub proof fn corrected_specks_stay_in_range(
 
   left = kept_corrected(clean + specks, rules)
   if left.size > 0 {
-    prove clean.filter_map(value => value).count(x => x < low or x > high) == 0
     strays_are_trimmed((clean + specks).filter_map(value => value), low, high, rules)
     corrected_mean_is_in_range(left, low, high)
   }

@@ -55,8 +55,6 @@ proof fn middle_grows<T: Sortable>(xs: [T], limit: T, rules: Rules, at: Int) {
   spec after = middle(xs, limit, rules, at + 1)
   claim after == if xs[at + rules.trim] < limit { before + [xs[at]] } else { before }
   claim after.size <= xs.size
-
-  usable_values_come_first(xs, limit)
 }
 
 proof fn too_few_are_left(xs: [u16], rules: Rules) {

@@ -36,11 +36,7 @@ proof fn discarded_stands_for_none(stored: [Corrected], values: [Corrected?]) {
   claim average.without_discarded(stored) == values.filter_map(value => value)
 
   last = values.size - 1
-  if last >= 0 {
-    discarded_stands_for_none(stored[..last], values[..last])
-    prove stored == stored[..last] + [stored[last]]
-    prove values == values[..last] + [values[last]]
-  }
+  if last >= 0 { discarded_stands_for_none(stored[..last], values[..last]) }
 }
 
 proof fn block_is_corrected(

@@ -318,6 +318,8 @@ pub proof fn padding_stays_last<T: Sortable>(xs: [T], loaded: [T], sorted: [T]) 
 
   if loaded.size > xs.size {
     last = loaded.size - 1
+
+    // Both lists end with the padding, so they still match without it.
     prove sorted[last] == T.largest
     padding_stays_last(xs, loaded[..last], sorted[..last])
   }

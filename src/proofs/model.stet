@@ -45,6 +45,8 @@ proof fn usable_values_are_reordered(xs: [Corrected?], ys: [Corrected?]) {
   claim is_permutation(xs.filter_map(x => x), ys.filter_map(x => x))
 
   permutation_map(xs.filter(x => x is not none), ys.filter(x => x is not none), x => x else 0)
+
+  // Those are the two lists in the claim.
   filtering_can_come_first(xs)
   filtering_can_come_first(ys)
 }

@@ -20,8 +20,6 @@ proof fn longer_ones_come_first(bursts: [Burst], done: Int, files: Files, pixel:
   claim if so_far.count != 0 { pixel_from(bursts, files, pixel) == so_far }
   claim pixel_from(bursts[..done + 1], files, pixel)
     == if so_far.count == 0 { bursts[done].pixel(files, pixel) } else { so_far }
-
-  unfold pixel_from(bursts[..done + 1], files, pixel)
 }
 
 proof fn shorter_ones_are_not_needed(

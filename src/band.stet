@@ -177,7 +177,7 @@ pub spec fn values_at(samples: [u8], stride: Int, frames: Int, at: Int) -> [u16]
 // Gives each marked pixel of the run the burst's average, if it has one, and returns how many got
 // one. Each frame's samples for the run start `stride` bytes after those of the frame before. The
 // band starts at the picture's pixel `first`.
-pub simd fn Band.fill(
+pub fn Band.fill(
   edit self,
   first: Size,
   run: Run,
@@ -185,6 +185,23 @@ pub simd fn Band.fill(
   stride: Size,
   recipe: Recipe,
 ) -> Int {
+  // The loop is compiled twice, since one that could also correct is slower for plain lights.
+  if recipe.correction is none {
+    @fill_blocks<0>(first, run, samples, stride, recipe)
+  } else {
+    @fill_blocks<1>(first, run, samples, stride, recipe)
+  }
+}
+
+simd fn Band.fill_blocks<corrections>(
+  edit self,
+  first: Size,
+  run: Run,
+  samples: [u8],
+  stride: Size,
+  recipe: Recipe,
+) -> Int {
+  require corrections == Int(recipe.correction is not none)
   claim @size() == old @size()
   claim every pixel in 0..@size() {
     @pixel(pixel)
@@ -196,8 +213,7 @@ pub simd fn Band.fill(
   }
 
   var rows = List.filled(recipe.sorter.inputs, [u16(0); lanes]), filled = 0
-  var corrected = List<Row<Corrected>>()
-  if recipe.correction is not none { corrected.grow_to(rows.size, [0; lanes]) }
+  var corrected = List<Row<Corrected>>.filled(corrections * rows.size, [0; lanes])
   for at in run.start..run.end {
     invariant every pixel in 0..@size() {
       @pixel(pixel)
@@ -212,7 +228,7 @@ pub simd fn Band.fill(
     load(edit rows, samples[(at - run.start) * block_bytes..], stride)
     spec loaded = rows
     proof block_is_loaded(loaded, samples, stride, at - run.start)
-    averages = if recipe.correction is some(corrector) {
+    averages = if corrections > 0 and recipe.correction is some(corrector) {
       corrector.apply(rows, first + at * lanes, recipe.rules.saturation, edit corrected)
       proof block_is_corrected(rows, corrected, corrector, first + at * lanes, recipe.rules)
       average.of_corrected_rows(edit corrected, corrector.sorter, recipe.rules)
@@ -310,9 +326,21 @@ simd fn merge(
 
   var had = [u16(0); lanes], filled: u32 = 0
   for k in 0..lanes { had[k] = counts.load_be16(2 * k) }
+
+  // Most pixels come from the longest exposure, for which the multiplying compiles away.
+  var scaled = [0; lanes]
+  if gain == exposure.unit_gain {
+    for k in 0..lanes {
+      scaled[k] = exposure.brightness(averages.means[k], black, exposure.unit_gain)
+    }
+  } else {
+    for k in 0..lanes {
+      scaled[k] = exposure.brightness(averages.means[k], black, gain)
+    }
+  }
+
   for k in 0..lanes {
-    brightness = exposure.brightness(averages.means[k], black, gain)
-    offered = u64.wrap(if averages.counts[k] > 0 { brightness } else { exposure.marked })
+    offered = u64.wrap(if averages.counts[k] > 0 { scaled[k] } else { exposure.marked })
     kept = values.load_be64(8 * k)
     values.store_be64(8 * k, if had[k] == 0 { offered } else { kept })
   }

@@ -75,6 +75,8 @@ pub inline fn brightness(mean: Mean, black: u16, gain: Gain) -> Int {
   claim (result > 0) == (mean > black * fractions)
 
   // A corrected mean times all of the gain could outgrow 64 bits, so the fraction goes separately.
-  level = Int(mean) - Int(black) * fractions
-  level * (gain / unit_gain) + ((level * (gain % unit_gain) + unit_gain / 2) >> 16)
+  // Vectors multiply i32s more quickly than Ints.
+  level: i32 = mean - i32(black) * fractions
+  (whole, fraction) = (i32(gain / unit_gain), i32(gain % unit_gain))
+  Int(level) * Int(whole) + ((Int(level) * Int(fraction) + unit_gain / 2) >> 16)
 }

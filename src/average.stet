@@ -18,6 +18,7 @@ pub Corrected is Sortable { largest = max_corrected }
 // Stands for a value that's saturated as shot or at a bad position. Every other one is below it.
 pub const discarded: Corrected = max_corrected
 
+// The mean of values as they were shot is in this range too.
 pub type Mean = Corrected
 
 // Stands for a position outside a frame. No saturation level is above it, so it's discarded too.

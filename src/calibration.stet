@@ -9,6 +9,7 @@ import ./exposure { Exposure }
 import ./model
 import ./network { lanes }
 import ./stack { Division }
+import ./frame
 
 pub fn darks_of(sets: [Burst], time: Exposure) -> read Burst? {
   sets.first_where(set => set.kind is :dark and set.exposure == time)
@@ -16,10 +17,21 @@ pub fn darks_of(sets: [Burst], time: Exposure) -> read Burst? {
 
 pub fn flats_of(sets: [Burst]) -> read Burst? { sets.first_where(set => set.kind is :flat) }
 
+pub spec fn is_corrected(sets: [Burst], time: Exposure) -> Bool {
+  any set in sets {
+    set.kind is :flat or (set.kind is :dark and set.exposure == time)
+  }
+}
+
 // Gives a correction to each burst that needs one, and returns how many positions the flats make
 // bad.
 pub fn calibrate(edit bursts: [Burst], sets: [Burst], area: Size, black: u16) -> Int {
   claim every at, burst in bursts { burst.is_same_but_for_correction((old bursts)[at]) }
+  claim every at, burst in bursts {
+    if succeeds and (old bursts)[at].recipe.correction is none {
+      (burst.recipe.correction is not none) == is_corrected(sets, burst.exposure)
+    }
+  }
 
   has_flats = flats_of(sets) is not none
   factors = Frozen.of(flat_factors(sets, area, black))
@@ -62,6 +74,7 @@ fn average_of(set: Burst, area: Size) -> List<Level> {
 fn average_band(set: Burst, first: Size, size: Size, batch_blocks: Size) -> List<Level> {
   require set.recipe.black == 0, set.recipe.gain == exposure.unit_gain
   require set.recipe.correction is none, set.recipe.rules.min_frames == 1
+  claim if succeeds { frame.Frame.read_fully never failed }
   claim if succeeds { result.size == size }
   claim every files: Files {
     if succeeds and set.is_in(files) {

@@ -38,6 +38,7 @@ claim before file_changes.PendingFile.commit { Stack.write returned _ }
 claim never uses files except [files.read, draft.save, Draft.reserve, Draft.write_at, Draft.sync]
 
 // Rule 8. The output is checked before any stacking, and again after it.
+claim before calibration.calibrate { draft.check_replaceable returned _ }
 claim before Stack.write { draft.check_replaceable returned _ }
 
 claim before file_changes.PendingFile.commit {

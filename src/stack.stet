@@ -60,6 +60,13 @@ pub fn open(folder: Path, listed: plan.Plan, rules: Rules, black: u16) -> Stack 
     }
   }
 
+  // Rule 10. With only lights, no burst has a correction.
+  claim if succeeds {
+    result.sets.size == listed.sets.size and every burst in result.bursts {
+      (burst.recipe.correction is not none) == calibration.is_corrected(result.sets, burst.exposure)
+    }
+  }
+
   listed.check_trim(rules.trim)
   var bursts = listed.bursts.map(burst => Burst.open(folder, burst, rules, black))
   sets = listed.sets.map(set => Burst.open(folder, set, Rules { ..rules, min_frames: 1 }, 0))

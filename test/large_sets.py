@@ -36,7 +36,7 @@ def check(name, width, height, exposures, lights, set_size, drift, **options):
     Model(name, SATURATION, period=min(PERIOD, width * height), **options).check("out.fits", places)
 
 
-# The memory depends on the frames' size and the number of exposures, and hardly on the frames in each.
+# The memory depends on the frames' size and the number of exposures, so bursts can be short.
 check("full-size", 6000, 4000, [f"1/{4**n}" for n in range(7)], 3, 3, (300, 300))
 assert resource.getrusage(resource.RUSAGE_CHILDREN).ru_maxrss * 1024 < 10**9
 

@@ -16,7 +16,7 @@ None.
 10. A run with only lights gives the same bytes and summary as it did before there were darks and flats, and is no slower.
 
 ## Other rules
-- A kind is written in small letters, so `Dark` is refused. A light's dx and dy can't be empty.
+- A kind is written in small letters, so `Dark` is refused. A column headed `Kind` is ignored like any other column, which makes every frame a light. A light's dx and dy can't be empty.
 - If the flats have a burst's exposure time, one set of darks serves both. Both of their lines in the summary count it, and `NDARKS` counts it once.
 - A response is compared with an eighth of M after M is rounded, and that eighth isn't rounded.
 - Flats with no response above 0 aren't an error. Every position is bad, so every pixel is marked.

@@ -1,6 +1,6 @@
 # Eclipse Frame Stacker
 
-Combines bursts of eclipse frames into one picture. It shifts the frames into line, sorts each pixel's values with a SIMD sorting network, and averages them without the saturated ones and the extremes. Passing specks disappear, and the faint outer corona stays.
+Combines bursts of eclipse frames into one picture. It shifts the frames into line, sorts each pixel's values with a SIMD sorting network, and averages them without the saturated ones and the extremes. Passing specks disappear, and the faint outer corona stays. Darks and flats can take out the sensor's fixed pattern and dust first.
 
 ## Try it
 This builds the program, makes up an eclipse, and stacks it:
@@ -28,18 +28,19 @@ Open the result in a FITS viewer, with a logarithmic scale. Add `--trim 0` to se
     b1.pgm,1/250,4,-1
 
 - `file` is a binary PGM (P5) of 8 or 16 bits, inside the folder. All have the same size and largest value.
-- `exposure` is in seconds, such as `2`, `0.004` or `1/250`. Frames with equal times are one burst.
+- `exposure` is in seconds, such as `2`, `0.004` or `1/250`. Lights with equal times are one burst.
 - `dx` and `dy` are whole pixels. What belongs at (x, y) in the picture is at (x + dx, y + dy) in the frame, counting right and down.
+- `kind` is an optional column, with `light`, `dark` or `flat`. Missing or empty means light.
 
 | Option | Meaning | Default |
 |-|-|-|
 | `--saturation LEVEL` | Values from this one up are discarded | required |
-| `--black LEVEL` | The value of a pixel that got no light | 0 |
+| `--black LEVEL` | The value of a pixel that got no light, in an exposure without darks | 0 |
 | `--trim N` | How many of a pixel's values are dropped at each end | 1 |
 | `--min-frames N` | How many have to be left | 1 |
 
 ## How a pixel is worked out
-Starting with the longest exposure:
+With only lights, and starting with the longest exposure:
 
 1. Take the pixel's value from each of the burst's frames that covers it, and discard the saturated ones.
 2. Drop the `--trim` lowest and the `--trim` highest. If fewer than `--min-frames` are left, try the next shorter exposure. If there's none, mark the pixel.
@@ -48,10 +49,55 @@ Starting with the longest exposure:
 
 Averages run low just below saturation, since the values that survive there are the ones that noise made darker. With nine 12-bit frames and photon noise, that's by up to 1%. Raising `--min-frames` hands those pixels to a shorter exposure, or marks them if there's none. For bursts of nine and the default trim, `--min-frames 7` uses an exposure only where all nine values are usable.
 
+## Darks and flats
+List them with the lights, with a dx and dy that are 0 or empty:
+
+    file,exposure,dx,dy,kind
+    a1.pgm,2,3,-1,light
+    dark-a1.pgm,2,,,dark
+    dark-d1.pgm,1/250,,,dark
+    flat-e1.pgm,1/250,,,flat
+    ...
+
+The darks of one exposure time are a set, and so are all the flats. Only lights make bursts and set the picture's scale, but every rule about a frame's file applies to all three kinds.
+
+These belong to positions on the sensor, before any shift. Halves always round up.
+
+- A set's **average** discards the saturated values, drops `--trim` at each end, and averages the rest to the nearest 256th. `--min-frames` doesn't apply.
+- An exposure's **dark level** is its darks' average, or `--black` if it has no darks. Where they leave no value, the position is bad for that exposure.
+- The **response** is the flats' average less their own exposure's dark level. M is the mean of all the responses above 0, to the nearest 256th. Where the response is missing, isn't above 0, or is below M/8, the position is bad for every exposure.
+- The **factor** is M over the response, to the nearest 65,536th. Without flats it's 1.
+
+In step 1, a light's value is discarded if it's saturated as shot, or its position is bad. Otherwise the dark level is subtracted, and it's multiplied by the factor and rounded to a 256th. It may then be negative, or above the saturation level. The other steps use these corrected values, and step 3 doesn't subtract black again. So with a dark level of 50, a response of 30 and an M of 45, values of 60 and 61 become 15 and 16.5.
+
+This makes up an eclipse on a sensor with a pattern of 3 counts and some dust:
+
+    python3 demo/make_eclipse.py tmp/flawed --flawed
+    tmp/stacker tmp/flawed tmp/corrected.fits --saturation 4095 --black 64
+
+The summary then counts each exposure's darks, and the positions that the flats make bad:
+
+    2 s, 9 frames, 9 darks: 115,294 pixels
+    1/4 s, 9 frames, 9 darks: 2,417 pixels
+    1/30 s, 9 frames, 9 darks: 1,669 pixels
+    1/250 s, 9 frames, 9 darks: 619 pixels
+    flats, 1/250 s, 9 frames, 9 darks: 0 bad positions
+    marked: 1 pixel
+
+The scatter of its faintest light is 0.39 counts a second, against 0.63 with only the lights and 0.38 on a flawless sensor.
+
+frames.csv is refused, with exit code 1 and OUT left as it was, if it has:
+
+- another kind, or no lights
+- a dark or flat with an offset
+- flats of different exposure times
+- darks whose time is neither a burst's nor the flats'
+- a set with no more frames than twice `--trim`, or over 32,767
+
 ## Output
 OUT is one FITS file, which is replaced whole or not at all. It has two images of the frames' size, top row first:
 
-- **The picture,** as 64-bit integers. Each is in 256ths of a count at the longest exposure, which the header gives as `BSCALE` and `EXPTIME`. Noise can make one negative. A marked pixel holds `BLANK`, which is -2^63.
+- **The picture,** as 64-bit integers. Each is in 256ths of a count at the longest exposure, which the header gives as `BSCALE` and `EXPTIME`. Noise can make one negative. A marked pixel holds `BLANK`, which is -2^63. If any dark or flat is listed, the header has their totals as `NDARKS` and `NFLATS`.
 - **The map,** an extension named `FRAMES`, as 16-bit integers. Each is the number of values that were averaged, and is 0 for a marked pixel.
 
 A file that's already at OUT is replaced only if it's empty or an earlier result, and any other is refused before any stacking. An earlier result is a file whose first 2,880 bytes are FITS header cards that begin with `SIMPLE` and include both a `SATLEVEL` card and a `MINFRAME` card. Its name doesn't matter, and for a link it's the file that it leads to that counts. **A result that another program has edited is still replaced if it kept those cards.** OUT is checked again at the end, so only a file that arrives in the instant between that check and the rename can be lost.
@@ -61,26 +107,31 @@ The exit code is 1 if a file is wrong or can't be read or written, and 2 for a w
 ## Speed
 On four cores with AVX-512, 210 frames of 24 megapixels (10 GB, in seven bursts of 30) took 0.17 s from the system's cache and 3 to 4 s from disk, in about 10 MB of memory. An eighth of the longest exposure was saturated. Shorter exposures are read only where they're needed, and about two thirds of the time is the system's work of reading frames and saving the result.
 
+With 10 darks for each burst and 20 flats as well (14 GB in all), a run took 0.9 s from the cache and 5 to 7 s from disk, in 790 MB. When every burst had to be read whole, it took 2.4 s from the cache at best. The memory is 4 bytes a pixel for each burst that has darks, and 4 more with flats, so at this size ten bursts with darks would take over 1 GB.
+
 ## What's proved, and what's tested
-src/model.stet states the four steps above, with a plain sort. The picture is worked out in bands, and the main proof runs from the bytes that are read from the frames to a band's finished bytes. It takes it that no other program changes a frame meanwhile.
+src/model.stet states the four steps and the corrections above, with a plain sort. The picture is worked out in bands, and the main proof runs from the bytes that are read from the frames to a band's finished bytes. It takes it that no other program changes a frame meanwhile.
 
 Proved for every input:
-- Each pixel of a band, and its count, is the one that the model gives from the shifted frames. It comes from the longest exposure that has enough usable values, or is marked, and nothing of an earlier band is left.
-- The networks sort, for every length of burst up to 32,767. The averages are the model's, despite the short cuts, the wrapping sums and the division by floats. Sorting and averaging never crash.
-- A frame that's saturated at a pixel, or doesn't cover it, has no effect on that pixel. Nor has the order of a burst's values.
-- With no more specks than `--trim`, a pixel is within the range of the usable clean values of the exposure that gave it. A speck can change which exposure that is, or leave the pixel marked (NOTES.md, rule 6).
+- Each pixel of a band, and its count, is the one that the model gives from the shifted frames and the dark levels and factors that their bursts hold. It comes from the longest exposure that has enough usable values, or is marked, and nothing of an earlier band is left.
+- Each band of a set's average is the model's, from the bytes of its frames. M, the factors and the positions that the flats make bad are the model's, given the flats' average and dark levels. A burst is corrected just if it has darks or there are flats. Joining a set's bands, and handing each burst and the flats their own dark levels, are only tested.
+- The networks sort raw and corrected values, for every length of burst up to 32,767. The averages are the model's, despite the short cuts, the wrapping sums and the division by floats. Sorting and averaging never crash.
+- A frame that's saturated at a pixel, has a bad position there, or doesn't cover it, has no effect on that pixel. Nor has the order of a burst's values, or of a set's.
+- Adding the same amount to a position's darks and to a light or the flats leaves the corrected value or the response as it was, unless that saturates a value. That a whole output is then unchanged is only tested.
+- With no more specks than `--trim`, a pixel is within the range of the usable clean values of the exposure that gave it, after any correction. A speck can change which exposure that is, or leave the pixel marked (NOTES.md, rule 6).
 - No two frames have the same identity on the disk, so a link can't make one count twice, though a copy can. That each frame records its own file's identity is only tested.
-- If the values that are kept average at least a 512th of a count above black, the pixel is above 0.
+- In a burst that isn't corrected, if the values that are kept average at least a 512th of a count above black, the pixel is above 0.
 - The ratio of two exposures, and an average that's scaled by it, are rounded to the nearest. Scaling never overflows, and never gives the mark.
 - While the bands are worked out, no core ignores a failed read, write or sync. The output is replaced only after the code that writes it has succeeded. That one core's failure stops the whole save is only tested.
-- The output is replaced only if every frame of every burst still has its recorded size and modification time after the last of the samples has been read.
+- The output is replaced only if every frame of every burst and set still has its recorded size and modification time after the last of the samples has been read.
 - The check of OUT passes only a file that's missing, empty or an earlier result. It has to pass before any stacking, and again between the stacking and the replacement. That it's given the file that will be replaced, and passes every result, is only tested.
 - No PGM header can crash the code that parses it.
 
 Only tested:
-- The command line, frames.csv and the PGM headers are read as described, the options reach the code that stacks, and each frame gets its own file, exposure and offset.
+- The command line, frames.csv and the PGM headers are read as described, the options reach the code that stacks, and each frame gets its own file, kind, exposure and offset.
 - Every band is worked out and written to its place, however the cores divide the work, and the summary's numbers are right. Whole outputs are compared with plain versions in Stet and in Python, also with the frames reordered, and full-size ones at a sample of pixels.
-- Specks vanish from the made-up eclipse, and its faintest light comes out right on average.
+- Specks vanish from the made-up eclipse, and its faintest light comes out right on average. Darks and flats bring the flawed one's scatter back to within a fifth of that eclipse's.
+- Seven full-size bursts with darks and flats take under 1 GB.
 - The output never replaces an input, and a kill, a power cut or a failing disk never leaves half of it.
 - A frame or a frames.csv that leads out of the folder by a link is refused in one line (NOTES.md has an exception), and other links are followed.
 - A frame's size and modification time are recorded when it's opened, and a run that fails for a changed frame names it.

@@ -1,7 +1,7 @@
 # Notes
 
 ## Open questions
-None.
+- A preview is a second part of the result, but no system replaces two files in one step. A kill or a power cut at the instant of the two renames can leave one file new and the other as it was, though each is whole. Is that near enough to rule 7? Running again mends it.
 
 ## Rules that must always hold
 1. A value that's saturated as shot never enters an average, and nor does a light's value at a bad position.
@@ -10,10 +10,12 @@ None.
 4. Each pixel comes from the longest exposure that has enough usable values there, and the map says how many were averaged. If no exposure has enough, the pixel is marked.
 5. The result is exactly the one that a plain sort gives.
 6. A speck that crosses a pixel in no more of a burst's frames than are trimmed can't pull it outside the range of the clean frames, and light fainter than one count isn't rounded away. The clean frames are those of the exposure that the pixel comes from under rule 4, which have a usable value there and no speck. Their range is that of their corrected values, on the picture's scale. So if a saturated speck leaves a burst with too few values, it's the shorter exposure's clean frames that count: with 1 s frames of 100, 101 and a speck, and 1/100 s frames of 1, 2 and 3, the range is 100 to 300, and the pixel is 200.
-7. A run never damages my frames, and never leaves half a result.
-8. A run never replaces a file that holds anything but an earlier result.
+7. A run never damages my frames, and never leaves half a result. A preview is part of the result, so if either file can't be saved, both stay as they were.
+8. A run never replaces a file that holds anything but an earlier result. For the preview's file, that's an earlier preview.
 9. Where an exposure has darks, adding one fixed pattern to all its frames, darks included, changes no output integer, unless it saturates a value. Flats of that exposure are among its frames.
 10. A run with only lights gives the same bytes and summary as it did before there were darks and flats, and is no slower.
+11. Each grey of a preview is exactly the one for that pixel of OUT, so a brighter pixel never looks darker.
+12. OUT's bytes and the summary are the same with or without a preview, and a run without one is no slower.
 
 ## Other rules
 - A kind is written in small letters, so `Dark` is refused. A column headed `Kind` is ignored like any other column, which makes every frame a light. A light's dx and dy can't be empty.
@@ -36,7 +38,12 @@ None.
 - An earlier result's cards are read as FITS defines them. All 2,880 bytes are printable ASCII, each of the three keywords fills the start of a card and is followed by `= `, and cards after `END` don't count. `END` itself may come later in the file.
 - An OUT that can't be read is refused. OUT is checked again just before it's replaced, so a file that's put there during a run fails the run, unless it arrives in the instant after that check.
 - If OUT is a link, the file that it leads to is replaced. A file that's replaced keeps its permissions.
-- A run that's killed, even by Ctrl-C, leaves a hidden `.saving~` file beside OUT. The next run with that OUT removes it.
+- The preview's file is treated as OUT is in the two lines above.
+- The preview can have any name, but rules 7 and 8 come first. So it can't be OUT under any name, or a listed frame, even one that's an earlier preview. Those give exit code 1.
+- A preview doesn't replace an earlier FITS result, and OUT doesn't replace an earlier preview.
+- `--preview -` and `--preview -x` count as giving no name. Write `./-` or `./-x` for such a file.
+- A run without `--preview` leaves an earlier preview alone, so that one no longer shows OUT.
+- A run that's killed, even by Ctrl-C, leaves a hidden `.saving~` file beside OUT, and one beside any preview. The next run with those names removes them.
 - In frames.csv, other columns, blank lines and spaces around cells are ignored. No two columns can have the same name, unless it's empty.
 - Each number in an exposure has at most nine decimal places, and is at most 1,000,000.
 - The output's integers set two limits: 32,767 frames in a burst, and a longest exposure of 4,000,000 times the shortest.

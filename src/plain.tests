@@ -112,5 +112,27 @@ pub fn correct_and_combine(shots: [Shot], shape: Shape, rules: Rules, black: Int
   })
 }
 
+// 10 * log2(1 + b) is log2((256 + value) ^ 10) - 80, so this counts that power's bits.
+pub fn grey(stored: Int?) -> u8 {
+  value = stored else return 255
+  var digits: List<u32> = [1]
+  for _ in 0..10 {
+    var carry: i128 = 0
+    for edit digit in digits {
+      carry += i128(digit) * (i128(max(value, 0)) + 256)
+      digit = u32(carry % (1 << 32))
+      carry /= 1 << 32
+    }
+
+    while carry > 0 {
+      digits.push(u32(carry % (1 << 32)))
+      carry /= 1 << 32
+    }
+  }
+
+  highest = digits.size - 1
+  u8(min(32 * highest + digits[highest].bit_width() - 1 - 80, 254))
+}
+
 // Divides, and rounds halves up.
 fn rounded(above: Int, below: Int) -> Int { (2 * above + below).floor_div(2 * below) }

@@ -1,0 +1,37 @@
+// The preview: an 8-bit PGM of the picture, on a fixed logarithmic scale.
+import ./average { fractions }
+import ./exposure
+
+const marked_grey = 255
+const brightest_grey = 254
+
+// Each doubling is ten greys. These are where the last nine begin, in the doubling from 2^33, which
+// holds the brightest grey: 2^(33 + n/10), rounded up.
+const tenths = [
+  9_206_463_941,
+  9_867_243_736,
+  10_575_449_984,
+  11_334_486_648,
+  12_148_002_000,
+  13_019_906_167,
+  13_954_389_914,
+  14_955_944_796,
+  16_029_384_739,
+]
+
+inline fn grey(stored: Int) -> u8 {
+  // This is 1 + b, in 256ths. Floats could round it across the start of a grey.
+  level = stored.clamp(0, (1 << 34) - 1 - fractions) + fractions
+  doublings = level.bit_width() - 9
+  raised = level << (25 - doublings)
+  var reached = 10 * doublings
+  for start in tenths { reached += Int(raised >= start) }
+  if stored == exposure.marked { marked_grey } else { u8(min(reached, brightest_grey)) }
+}
+
+// Takes a stretch of the picture as it's written to the FITS file.
+pub simd fn shade(picture: [u8], edit greys: [u8]) {
+  require picture.size == 8 * greys.size
+
+  for at in 0..greys.size { greys[at] = grey(Int.wrap(picture.load_be64(8 * at))) }
+}

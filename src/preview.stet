@@ -1,6 +1,18 @@
 // The preview: an 8-bit PGM of the picture, on a fixed logarithmic scale.
 import ./average { fractions }
 import ./exposure
+import ./pgm { Shape }
+
+pub fn header(shape: Shape) -> Text {
+  "P5\n# Eclipse Frame Stacker preview\n{shape.width} {shape.height}\n255\n"
+}
+
+// Whether a file that starts with these bytes is a preview. Frames are PGMs too, so only this
+// exact header counts.
+pub fn is_preview(start: [u8]) -> Bool {
+  found = pgm.parse_header(start) catch _ { return false }
+  start.starts_with(header(found.shape))
+}
 
 const marked_grey = 255
 const brightest_grey = 254

@@ -24,3 +24,26 @@ test "values of any size get the plain version's greys" (drawn: List<(Int, u8)>)
   expect greys
     == values.map(value => plain.grey(if value == Int.min_value() { none } else { value }))
 }
+
+expect header(Shape { width: 6000, height: 4000 })
+  == "P5\n# Eclipse Frame Stacker preview\n6000 4000\n255\n"
+
+test "a preview of any shape is recognized" (shape: Shape, greys: List<u8>) {
+  expect is_preview(concat([header(shape), greys]))
+}
+
+test "a file that only resembles a preview isn't one" {
+  start = each(
+    "",
+    "P5\n1 1\n255\nA",
+    "P5\n# my camera\n1 1\n255\nA",
+    "P5\n# Eclipse Frame Stacker preview, retouched\n1 1\n255\nA",
+    "P5\n# retouched\n# Eclipse Frame Stacker preview\n1 1\n255\nA",
+    "P5\n# Eclipse Frame Stacker preview\n# retouched\n1 1\n255\nA",
+    "P5\n# Eclipse Frame Stacker preview\n1 1\n2550\nAB",
+    "P6\n# Eclipse Frame Stacker preview\n1 1\n255\nABC",
+    "P5\n# Eclipse Frame Stacker preview\nis how they begin\n",
+  )
+
+  expect not is_preview(start)
+}

@@ -4,4 +4,4 @@ stet 55 sha384:26ddffcae810c9e652173bd82c143449b901fbec22662ef3d37be99e9c436ea6b
 limits src/main.stet
   // The list is named so that main can ask where it leads, and refuse it in its own words.
   may read $1, $1/frames.csv
-  may edit $2
+  may edit $2, $--preview

@@ -1,31 +1,58 @@
 // Saves a file whose parts are written in any order, from any core.
-import file_changes { SaveOptions }
+import file_changes { PendingFile, SaveOptions }
 import file_details
 import io
 import system { Disk, FileId, OpenFile }
 import tasks
 import ./fits
+import ./preview
 
 // A hidden file that will take the output's place.
 pub type Draft { file: FileId, path: Path }
 
-pub data NotAResult { file: Text }
+// The files of a result. Each replaces only its own kind.
+pub table Part | noun: Str {
+  picture      | "result"
+  preview      | "preview"
+}
 
-// Fails unless the file is missing, empty or an earlier result.
-pub fn check_replaceable(path: Path) {
+pub data NotAResult { file: Text, wanted: Part }
+
+// Fails unless the file is missing, empty or that part of an earlier result.
+pub fn check_replaceable(path: Path, wanted: Part) {
   claim never uses files except [files.read]
   claim every contents: List<u8> {
     if succeeds and io.holds(path.display(), contents) {
-      io.stat(path) returned none or contents.is_empty() or fits.is_result(contents)
+      io.stat(path) returned none or contents.is_empty() or match wanted {
+        :picture => fits.is_result(contents)
+        :preview => contents.starts_with("P5\n# Eclipse Frame Stacker preview\n")
+      }
     }
   }
 
   stat = io.stat(path) else return
-  if stat.kind is not :file { fail NotAResult { file: path.display() } }
+  if stat.kind is not :file { fail NotAResult { file: path.display(), wanted } }
 
   var start = List.filled(fits.record_bytes, u8(0))
   size = io.open(path).read_at(0, edit start)
-  if size > 0 and not fits.is_result(start[..size]) { fail NotAResult { file: path.display() } }
+  is_wanted = match wanted {
+    :picture => fits.is_result(start[..size])
+    :preview => preview.is_preview(start[..size])
+  }
+
+  if size > 0 and not is_wanted { fail NotAResult { file: path.display(), wanted } }
+}
+
+pub data SameFile { file: Text }
+
+// Fails if both names lead to one file, even one that isn't there yet.
+pub fn check_separate(out: Path, preview_path: Path) {
+  first = file_details.resolve_link(preview_path)
+  second = file_details.resolve_link(out)
+  if io.is_same_file(first, second)
+      or (io.is_within(first, second) and io.is_within(second, first)) {
+    fail SameFile { file: preview_path.display() }
+  }
 }
 
 // Replaces the file whole or not at all, as `io.save` does. If `path` is a link, it replaces the
@@ -41,15 +68,44 @@ pub fn save(path: Path, fill: fn(Draft) fails io.Error) {
   ]
 
   target = file_details.resolve_link(path)
+  with_pending(path, target, pending => {
+    fill(Draft { file: pending.file, path })
+
+    // Another program may have put a file there meanwhile.
+    check_replaceable(target, :picture)
+    pending.commit()
+  })
+}
+
+// Like `save`, but neither file is replaced until `fill` has written and synced both.
+pub fn save_both(out: Path, preview_path: Path, fill: fn(Draft, Draft) fails io.Error) {
+  out_target = file_details.resolve_link(out)
+  preview_target = file_details.resolve_link(preview_path)
+  with_pending(out, out_target, new_out => {
+    with_pending(preview_path, preview_target, new_preview => {
+      fill(
+        Draft { file: new_out.file, path: out },
+        Draft { file: new_preview.file, path: preview_path },
+      )
+      check_replaceable(out_target, :picture)
+      check_replaceable(preview_target, :preview)
+
+      // Nothing waits for the disk between the renames, since a kill there would part the two.
+      new_preview.commit_unsynced()
+      new_out.commit_unsynced()
+      io.sync_parent(preview_target)
+      io.sync_parent(out_target)
+    }) catch io.Error(e) {
+      // A link is reported by the name that the user gave.
+      fail if e.path == preview_target.display() { io.error(preview_path, e.reason) } else { e }
+    }
+  })
+}
+
+fn with_pending<E>(path: Path, target: Path, work: fn(PendingFile) fails E | io.Error) {
   file_details.with_parent(target, (folder, name) => {
     if name.is_empty() { fail io.error(path, :invalid) }
-    file_changes.with_uncommitted_file_in(folder, name, SaveOptions { mode: 0o666 }, pending => {
-      fill(Draft { file: pending.file, path })
-
-      // Another program may have put a file there meanwhile.
-      check_replaceable(target)
-      pending.commit()
-    })
+    file_changes.with_uncommitted_file_in(folder, name, SaveOptions { mode: 0o666 }, work)
   })
 }
 

@@ -23,6 +23,7 @@ data Options {
   black: u16 = 0,  // the value of a pixel that got no light
   trim: InputCount = 1,  // drop this many of a pixel's values at each end
   min_frames: MinFrames = 1,  // use an exposure only where this many values are left
+  preview: cli.File?,  // also save the picture as an 8-bit grey PGM, on a fixed logarithmic scale
 } where black < saturation, "--black has to be below --saturation"
 
 Options is cli.Cli {
@@ -30,12 +31,21 @@ Options is cli.Cli {
   out as "OUT"
   saturation as "--saturation LEVEL"
   black as "--black LEVEL"
+  preview as "--preview FILE"
 }
 
 // The output is only replaced once all of it has been written, and files are changed only by way of
 // its draft.
 claim before file_changes.PendingFile.commit { Stack.write returned _ }
-claim never uses files except [files.read, draft.save, Draft.reserve, Draft.write_at, Draft.sync]
+
+claim never uses files except [
+  files.read,
+  draft.save,
+  draft.save_both,
+  Draft.reserve,
+  Draft.write_at,
+  Draft.sync,
+]
 
 // Rule 8. The output is checked before any stacking, and again after it.
 claim before calibration.calibrate { draft.check_replaceable returned _ }
@@ -50,6 +60,9 @@ fn run(options: Options) {
 
   folder = options.folder.path()
   out = options.out.path()
+  preview = options.preview?.path()
+  if preview is some(path) { draft.check_replaceable(path, :preview) }
+
   list: Path = "{folder}/frames.csv"
   check_within(list, folder)
   listed = plan.parse(io.read_text(list))
@@ -61,6 +74,13 @@ fn run(options: Options) {
     if linked.leads_out(entry.file) { fail leads_out(path) }
   }
 
+  if preview is some(path) {
+    draft.check_separate(out, path)
+
+    // An earlier preview is a PGM, so it can be a frame too.
+    for entry in entries { check_not_input(path, entry.path_in(folder)) }
+  }
+
   rules = Rules {
     saturation: options.saturation,
     trim: options.trim,
@@ -68,7 +88,7 @@ fn run(options: Options) {
   }
 
   frames = {
-    draft.check_replaceable(out)
+    draft.check_replaceable(out, :picture)
     stack.open(folder, listed, rules, options.black)
   } catch e {
     // No file passes as both the output and a frame, so this only looks for a better message.
@@ -77,7 +97,13 @@ fn run(options: Options) {
   }
 
   var given = List<Int>()
-  draft.save(out, file => { given = frames.write(file, frames.divide(cores.count())) })
+  division = frames.divide(cores.count())
+  if preview is some(path) {
+    draft.save_both(out, path, (file, greys) => { given = frames.write(file, division, greys) })
+  } else {
+    draft.save(out, file => { given = frames.write(file, division) })
+  }
+
   print_summary(frames, given)
 }
 
@@ -128,7 +154,9 @@ fn main() -> u8 {
       io.Error(error) => error.unquoted()
       plan.Invalid(invalid) => "frames.csv: {invalid.message}"
       frame.Invalid(invalid) => "{invalid.file}: {invalid.message}"
-      draft.NotAResult(kept) => "{kept.file}: it isn't an earlier result, so it can't be replaced"
+      draft.NotAResult(kept) =>
+        "{kept.file}: it isn't an earlier {kept.wanted.noun}, so it can't be replaced"
+      draft.SameFile(same) => "{same.file}: it's OUT, so it can't be the preview too"
     }
 
     return io.report(1, "stacker: {system.unquoted_line(message)}")

@@ -94,6 +94,10 @@ test "random expeditions match the plain version, in any order" (seed: u64) with
     write_shots(shots, shape, max_value)
     expect run_command(command) == result
     expect output() == before
+
+    expect run_command("{command} --preview look.pgm") == result
+    expect output() == before
+    expect read_file_bytes("look.pgm") == samples.preview_of(before, shape)
   })
 }
 
@@ -289,6 +293,10 @@ test "random darks and flats give the plain version's result, in any order" (see
     write_shots(shots, shape, max_value)
     expect run_command(command) == result
     expect output() == before
+
+    expect run_command("{command} --preview look.pgm") == result
+    expect output() == before
+    expect read_file_bytes("look.pgm") == samples.preview_of(before, shape)
   })
 }
 
@@ -634,5 +642,154 @@ test "two runs at once can replace each other's result" with scenarios {
   with_tool(() => {
     write_three_frames()
     scenarios.check_concurrent("in out.fits --saturation 255", "in out.fits --saturation 122")
+  })
+}
+
+fn expect_preview(
+  options: Str,
+  summary: Str,
+  width: pgm.Side,
+  greys: [u8],
+  name: Str = "look.pgm",
+) {
+  expect run_command("in out.fits {options} --preview '{name}'")
+    == CommandResult { stdout: summary }
+  expect read_file_bytes(name)
+    == samples.preview_bytes(Shape { width, height: greys.size / width }, greys)
+}
+
+test "a preview is saved, and running again brings it up to date" with scenarios {
+  with_tool(() => {
+    write_three_frames()
+    for (name, values) in [("a", "@ABDdz"), ("b", "@ABDez"), ("c", "@BnEfx")] {
+      write_file("in/{name}.pgm", "P5 3 2 255\n{values}")
+    }
+
+    expect_preview("--saturation 122 --black 65", "1 s, 3 frames: 5 pixels\nmarked: 1 pixel\n", 3, [
+      0, 0, 10, 20, 52, 255,
+    ])
+    expect_preview(
+      "--saturation 122 --black 65 --trim 0",
+      "1 s, 3 frames: 6 pixels\nmarked: 0 pixels\n",
+      3,
+      [0, 4, 40, 21, 52, 58],
+    )
+  })
+}
+
+test "the brightest pixels stop short of the marked ones' grey" with scenarios {
+  with_tool(() => {
+    write_listed([("a.pgm,1,0,0,light", "g~~~~"), ("b.pgm,1/1000000,0,0,light", "()TU}")])
+    expect_preview(
+      "--saturation 126 --black 40 --trim 0",
+      "1 s, 1 frame: 1 pixel\n1/1000000 s, 1 frame: 4 pixels\nmarked: 0 pixels\n",
+      5,
+      [60, 199, 253, 254, 254],
+    )
+  })
+}
+
+test "a preview of shifted frames has its top row first, and can go among them" with scenarios {
+  with_tool(() => {
+    write_file(
+      "in/frames.csv",
+      "file,exposure,dx,dy,kind\na.pgm,2,0,1,light\nb.pgm,1/4,1,0,light\n",
+    )
+    write_file("in/a.pgm", "P5 2 3 255\nZZ/z7G")
+    write_file("in/b.pgm", "P5 2 3 255\nZ8ZZZ,")
+    expect_preview(
+      "--saturation 122 --black 40 --trim 0",
+      "2 s, 1 frame: 3 pixels\n1/4 s, 1 frame: 1 pixel\nmarked: 2 pixels\n",
+      2,
+      [30, 255, 40, 50, 50, 255],
+      "in/quick look",
+    )
+  })
+}
+
+test "a preview shows the corrected picture" with scenarios {
+  with_tool(() => {
+    write_listed([
+      ("a.pgm,1,0,0,light", "<FF"),
+      ("b.pgm,1,0,0,light", "=FF"),
+      ("c.pgm,1,0,0,dark", "222"),
+      ("d.pgm,1/100,0,0,flat", "Fd("),
+    ])
+    expect_preview(
+      "--saturation 255 --black 40 --trim 0",
+      "1 s, 2 frames, 1 dark: 2 pixels\n"
+        + "flats, 1/100 s, 1 frame, 0 darks: 1 bad position\nmarked: 1 pixel\n",
+      3,
+      [40, 40, 255],
+    )
+  })
+}
+
+test "--preview needs a name, as --help says" with scenarios {
+  name = each("", "''", "--trim=0")
+  with_tool(() => {
+    write_three_frames()
+    result = run_command("in out.fits --saturation 122 --preview {name}")
+    expect result.exit_code == 2 and result.stdout == "" and result.stderr.contains("--preview")
+    expect files_on_disk() == 4
+    expect run_command("--help").stdout.contains("--preview FILE")
+  })
+}
+
+const previewed = "in out.fits --saturation 255 --preview"
+
+fn not_a_preview(name: Str) -> Text {
+  "{name}: it isn't an earlier preview, so it can't be replaced"
+}
+
+test "a preview replaces only an empty file or an earlier preview" with scenarios {
+  with_tool(() => {
+    write_three_frames()
+    write_file("in/spare.pgm", "P5\n# my camera\n2 1\n255\nAB")
+    write_file("notes.txt", "# Eclipse Frame Stacker preview\n")
+    write_file("best.fits", samples.earlier_result())
+    for name in ["in/a.pgm", "in/frames.csv", "in/spare.pgm", "notes.txt", "best.fits"] {
+      before = read_file_bytes(name)
+      expect_refusal("{previewed} {name}", not_a_preview(name))
+      expect read_file_bytes(name) == before and files_on_disk() == 7
+    }
+
+    for contents in [List<u8>(), samples.earlier_preview()] {
+      write_file("notes.txt", contents)
+      expect run_command("{previewed} notes.txt").exit_code == 0
+      expect read_file_bytes("notes.txt")
+        == samples.preview_of(output(), Shape { width: 2, height: 1 })
+    }
+
+    expect run_command("in notes.txt --saturation 255") == not_replaced("notes.txt")
+  })
+}
+
+test "an earlier preview that's listed as a frame isn't replaced" with scenarios {
+  kind = each("light", "dark", "flat")
+  name = each("in/look.pgm", "in/../in/look.pgm")
+  with_tool(() => {
+    write_listed([("a.pgm,1,0,0,", "PZ"), ("look.pgm,1,0,0,{kind}", "")])
+    write_file("in/look.pgm", samples.earlier_preview())
+    expect_refusal(
+      "{previewed} {name} --trim 0",
+      "{name}: it's an input, so it can't be the output",
+    )
+    expect read_file_bytes("in/look.pgm") == samples.earlier_preview()
+  })
+}
+
+test "a preview that has nowhere to go is named, and OUT isn't saved" with scenarios {
+  (name, message) = each(
+    ("out.fits", "it's OUT, so it can't be the preview too"),
+    ("in/../out.fits", "it's OUT, so it can't be the preview too"),
+    ("lost/look.pgm", "no such file or folder"),
+    ("in", "it isn't an earlier preview, so it can't be replaced"),
+  )
+
+  with_tool(() => {
+    write_three_frames()
+    expect_refusal("{previewed} {name}", "{name}: {message}")
+    expect files_on_disk() == 4
   })
 }

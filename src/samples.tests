@@ -41,3 +41,14 @@ pub fn pixels_in(bytes: [u8], area: Int) -> List<Pixel> {
     }
   })
 }
+
+pub fn preview_bytes(shape: Shape, greys: [u8]) -> List<u8> {
+  concat(["P5\n# Eclipse Frame Stacker preview\n{shape.width} {shape.height}\n255\n", greys])
+}
+
+pub fn earlier_preview() -> List<u8> { preview_bytes(Shape { width: 2, height: 1 }, "AB") }
+
+// The preview that belongs with an output file.
+pub fn preview_of(output: [u8], shape: Shape) -> List<u8> {
+  preview_bytes(shape, pixels_in(output, shape.area()).map(pixel => plain.grey(pixel.value)))
+}

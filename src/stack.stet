@@ -15,6 +15,7 @@ import ./model { Pixel }
 import ./network { lanes }
 import ./pgm { Header, Shape }
 import ./plan
+import ./preview
 
 // The longest exposure comes first, and every frame has this shape.
 pub type Stack {
@@ -183,8 +184,8 @@ fn Stack.most_frames(self) -> Int {
   @bursts.map(burst => burst.frames.size).max() else panic("a stack has a burst")
 }
 
-// Writes the FITS file, and returns how many pixels each burst gave.
-pub fn Stack.write(self, out: Draft, division: Division) -> List<Int> {
+// Writes the FITS file and any preview, and returns how many pixels each burst gave.
+pub fn Stack.write(self, out: Draft, division: Division, preview_out: Draft? = none) -> List<Int> {
   // Every frame is found unchanged, and nothing is read after that.
   claim if succeeds {
     every burst in @bursts {
@@ -206,6 +207,11 @@ pub fn Stack.write(self, out: Draft, division: Division) -> List<Int> {
   totals = fits.Totals { darks: @total(:dark), flats: @total(:flat) }
   framing = layout.framing(longest.exposure, longest.recipe.rules, longest.recipe.black, totals)
   for (at, bytes) in framing { out.write_at(at, bytes) }
+  if preview_out is some(file) {
+    header = preview.header(@shape)
+    file.reserve(header.size + @shape.area())
+    file.write_at(0, header)
+  }
 
   bands = @shape.area().ceil_div(division.band_blocks * lanes)
   with Progress = Tally { given: List.filled(@bursts.size, 0) } {
@@ -216,7 +222,7 @@ pub fn Stack.write(self, out: Draft, division: Division) -> List<Int> {
       claim if succeeds { Frame.read_fully never failed }
 
       if core < division.workers {
-        @write_bands(out, layout, division)
+        @write_bands(out, preview_out, layout, division)
       } else {
         sync_early(out, bands, division.sync_bands)
       }
@@ -224,6 +230,7 @@ pub fn Stack.write(self, out: Draft, division: Division) -> List<Int> {
 
     // The wait for the disk has to come before the last checks of the frames and the output.
     out.sync()
+    if preview_out is some(file) { file.sync() }
 
     // A frame that changed between two reads would leave bands from both of its versions.
     check_unchanged(@bursts)
@@ -262,14 +269,20 @@ fn sync_early(out: Draft, bands: Int, sync_bands: Int) {
 }
 
 // One core's work. It takes bands until there are none left, and writes each to its place.
-fn Stack.write_bands(self, out: Draft, layout: fits.Layout, division: Division) {
+fn Stack.write_bands(
+  self,
+  out: Draft,
+  preview_out: Draft?,
+  layout: fits.Layout,
+  division: Division,
+) {
   claim if succeeds { Draft.write_at never failed }
   claim if succeeds { Frame.read_fully never failed }
 
   area = @shape.area()
   band_pixels = division.band_blocks * lanes
   var buffer = List.filled(@most_frames() * frame_stride(division.batch_blocks), u8(0))
-  var combined = Band(), given = List.filled(@bursts.size, 0)
+  var combined = Band(), given = List.filled(@bursts.size, 0), greys = List<u8>()
   loop {
     first = Progress.next_band() * band_pixels
     if first >= area { break }
@@ -277,6 +290,11 @@ fn Stack.write_bands(self, out: Draft, layout: fits.Layout, division: Division) 
     @combine(edit combined, first, pixels, division.batch_blocks, edit buffer, edit given)
     out.write_at(layout.picture_at(first), combined.picture[..8 * pixels])
     out.write_at(layout.map_at(first), combined.map[..2 * pixels])
+    if preview_out is some(file) {
+      greys.grow_to(pixels, 0)
+      preview.shade(combined.picture[..8 * pixels], edit greys[..pixels])
+      file.write_at(preview.header(@shape).size + first, greys[..pixels])
+    }
   }
 
   Progress.add(given)

@@ -88,6 +88,13 @@ test "however cores divide the work, the result is the plain version's" (seed: u
   expected = plain.combine(shots, shape, rules, 100)
   expect samples.pixels_in(io.read("out.fits"), shape.area()) == expected
   expect given.sum() == expected.count(pixel => pixel.count > 0)
+
+  simulate(only: [], () => draft.save_both("both.fits", "look.pgm", (out, greys) => {
+    expect frames.write(out, division, greys) == given
+  }))
+
+  expect io.read("both.fits") == io.read("out.fits")
+  expect io.read("look.pgm") == samples.preview_of(io.read("out.fits"), shape)
 }
 
 fn one_frame() -> Stack {

@@ -4,6 +4,7 @@ import file_details
 import io
 import system { Disk, FileId, OpenFile }
 import tasks
+import unix { FileInfo }
 import ./fits
 import ./preview
 
@@ -87,12 +88,26 @@ pub fn save_both(out: Path, preview_path: Path, fill: fn(Draft, Draft) fails io.
         Draft { file: new_out.file, path: out },
         Draft { file: new_preview.file, path: preview_path },
       )
+      earlier = if io.exists(preview_target) { some(io.open(preview_target)) } else { none }
       check_replaceable(out_target, :picture)
       check_replaceable(preview_target, :preview)
 
       // Nothing waits for the disk between the renames, since a kill there would part the two.
-      new_preview.commit_unsynced()
-      new_out.commit_unsynced()
+      {
+        new_preview.commit_unsynced()
+
+        // Only now can a disk that ignores case show that two new names are one.
+        check_separate(out, preview_path)
+        new_out.commit_unsynced()
+      } catch e {
+        // A rename that fails may still have been made.
+        if is_at(new_preview, preview_target) and not is_at(new_out, out_target) {
+          put_back(preview_target, earlier)
+        }
+
+        fail e
+      }
+
       io.sync_parent(preview_target)
       io.sync_parent(out_target)
     }) catch io.Error(e) {
@@ -100,6 +115,22 @@ pub fn save_both(out: Path, preview_path: Path, fill: fn(Draft, Draft) fails io.
       fail if e.path == preview_target.display() { io.error(preview_path, e.reason) } else { e }
     }
   })
+}
+
+fn is_at(pending: PendingFile, path: Path) -> Bool {
+  found = io.stat(path) else return false
+  match FileInfo.stat_of(pending.file) {
+    :ok(made) => (found.device, found.inode) == (made.device, made.inode)
+    :failed(reason) => fail io.error(path, reason)
+  }
+}
+
+fn put_back(path: Path, earlier: io.File?) {
+  if earlier is some(file) {
+    io.save_with(path, add => file.read_with(add))
+  } else {
+    io.remove(path)
+  }
 }
 
 fn with_pending<E>(path: Path, target: Path, work: fn(PendingFile) fails E | io.Error) {

@@ -97,7 +97,7 @@ pub fn save_both(out: Path, preview_path: Path, fill: fn(Draft, Draft) fails io.
         new_preview.commit_unsynced()
 
         // Only now can a disk that ignores case show that two new names are one.
-        check_separate(out, preview_path)
+        if is_at(new_preview, out_target) { fail SameFile { file: preview_path.display() } }
         new_out.commit_unsynced()
       } catch e {
         // A rename that fails may still have been made.

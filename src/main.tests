@@ -793,3 +793,88 @@ test "a preview that has nowhere to go is named, and OUT isn't saved" with scena
     expect files_on_disk() == 4
   })
 }
+
+fn saved_pair() -> (List<u8>?, List<u8>?) {
+  (read_file_bytes("out.fits"), read_file_bytes("look.pgm"))
+}
+
+fn write_earlier_pair() {
+  write_file("out.fits", samples.earlier_result())
+  write_file("look.pgm", samples.earlier_preview())
+}
+
+fn is_matching_pair() -> Bool {
+  if output() == samples.earlier_result().bytes {
+    return saved_pair().1 == samples.earlier_preview()
+  }
+
+  saved_pair().1 == samples.preview_of(output(), Shape { width: 2, height: 1 })
+}
+
+test "a file that's put at either name before the last looks is kept, and so is the other"
+    with scenarios {
+  name = each("out.fits", "look.pgm")
+  with_tool(() => {
+    write_three_frames()
+    var operation = 1, lost_at = List<Int>()
+    loop {
+      write_earlier_pair()
+      before = saved_pair()
+      (result, some(some(arrived))) = sim.pause_at_file_operation(
+        operation,
+        1m,
+        () => run_command("{previewed} look.pgm"),
+        _ => {
+          if saved_pair() != before { return none }
+          write_file(name, "a camera's file")
+          some(saved_pair())
+        },
+      ) else break
+
+      if saved_pair() == arrived {
+        expect result.exit_code == 1 and result.stderr.contains(name) and files_on_disk() == 6
+      } else {
+        lost_at.push(operation)
+      }
+
+      operation += 1
+    }
+
+    // After its last look a file is closed, and the first rename takes three operations. The
+    // preview's check comes after OUT's.
+    unguarded = if name == "out.fits" { 7 } else { 4 }
+    expect lost_at == List.filled_by(unguarded, at => operation - unguarded + at)
+  })
+}
+
+test "a kill or another run can part the two files only between their renames" with scenarios {
+  is_killed = each(true, false)
+  with_tool(() => {
+    write_three_frames()
+    var operation = 1, parted_at = List<Int>()
+    loop {
+      write_earlier_pair()
+      (result, some(_)) = sim.pause_at_file_operation(
+        operation,
+        1m,
+        () => run_command("{previewed} look.pgm"),
+        caller => {
+          if is_killed {
+            sim.kill(caller)
+          } else {
+            expect run_command("{previewed} look.pgm --black 60").exit_code == 0
+          }
+        },
+      ) else break
+
+      expect is_killed or result.exit_code == 0
+      if not is_matching_pair() { parted_at.push(operation) }
+      expect run_command("{previewed} look.pgm").exit_code == 0
+      expect is_matching_pair() and files_on_disk() == 6
+      operation += 1
+    }
+
+    // These run from the first rename to the second, and include the two of `draft.is_at`.
+    expect parted_at == List.filled_by(5, at => parted_at[0] + at)
+  })
+}

@@ -33,11 +33,16 @@ const tenths = [
 
 inline fn grey(stored: Int) -> u8 {
   // This is 1 + b, in 256ths. Floats could round it across the start of a grey.
-  level = stored.clamp(0, (1 << 34) - 1 - fractions) + fractions
-  doublings = level.bit_width() - 9
-  raised = level << (25 - doublings)
-  var reached = 10 * doublings
-  for start in tenths { reached += Int(raised >= start) }
+  var level = stored.clamp(0, (1 << 34) - 1 - fractions) + fractions, reached = 250
+
+  // It's doubled until it reaches 2^33, in fixed steps, since vectors can't count leading zeros.
+  for doublings in [16, 8, 4, 2, 1] {
+    has_room = level < 1 << (34 - doublings)
+    level = if has_room { level << doublings } else { level }
+    reached -= if has_room { 10 * doublings } else { 0 }
+  }
+
+  for start in tenths { reached += Int(level >= start) }
   if stored == exposure.marked { marked_grey } else { u8(min(reached, brightest_grey)) }
 }
 

@@ -1,6 +1,7 @@
 import file_details
 import io
 import random
+import sim { Sim }
 import system { FakeDisk, FsError }
 import ./plain { Shot }
 import ./samples
@@ -123,6 +124,30 @@ test "a disk that fails under several cores leaves the old output or the whole n
 
   saved = io.read("out.fits")
   expect saved == io.read("whole.fits") or (has_failed and saved == samples.earlier_result().bytes)
+}
+
+test "whatever fails, each file is old or whole, and a saved pair survives a power cut" {
+  frames = one_frame()
+  frames.save_on_three_cores("whole.fits")
+  whole = io.read("whole.fits")
+  io.make_folders("sent")
+  io.save("out.fits", samples.earlier_result())
+  io.save("sent/look.pgm", samples.earlier_preview())
+  division = Division { workers: 3, band_blocks: 3, batch_blocks: 1, sync_bands: 1 }
+  var has_failed = false
+  simulate(() => {
+    draft.save_both("out.fits", "sent/look.pgm", (out, greys) => {
+      _ = frames.write(out, division, greys)
+    }) catch _ {
+      has_failed = true
+    }
+  })
+
+  Disk.restart(Sim.below(9))
+  (saved, shown) = (io.read("out.fits"), io.read("sent/look.pgm"))
+  expect saved == whole or (has_failed and saved == samples.earlier_result().bytes)
+  expect shown == samples.preview_of(whole, frames.shape)
+    or (has_failed and shown == samples.earlier_preview())
 }
 
 // As on Linux, the sync that fails loses what was written, and the next one succeeds.

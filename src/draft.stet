@@ -11,37 +11,43 @@ import ./preview
 // A hidden file that will take the output's place.
 pub type Draft { file: FileId, path: Path }
 
-// The files of a result. Each replaces only its own kind.
-pub table Part | noun: Str {
-  picture      | "result"
-  preview      | "preview"
-}
+pub data NotAResult { file: Text }
 
-pub data NotAResult { file: Text, wanted: Part }
-
-// Fails unless the file is missing, empty or that part of an earlier result.
-pub fn check_replaceable(path: Path, wanted: Part) {
+// Fails unless the file is missing, empty or an earlier result.
+pub fn check_replaceable(path: Path) {
   claim never uses files except [files.read]
   claim every contents: List<u8> {
     if succeeds and io.holds(path.display(), contents) {
-      io.stat(path) returned none or contents.is_empty() or match wanted {
-        :picture => fits.is_result(contents)
-        :preview => contents.starts_with("P5\n# Eclipse Frame Stacker preview\n")
-      }
+      io.stat(path) returned none or contents.is_empty() or fits.is_result(contents)
     }
   }
 
-  stat = io.stat(path) else return
-  if stat.kind is not :file { fail NotAResult { file: path.display(), wanted } }
+  if not is_replaceable(path, fits.is_result) { fail NotAResult { file: path.display() } }
+}
+
+pub data NotAPreview { file: Text }
+
+// Fails unless the file is missing, empty or an earlier preview.
+pub fn check_preview_replaceable(path: Path) {
+  claim never uses files except [files.read]
+  claim every contents: List<u8> {
+    if succeeds and io.holds(path.display(), contents) {
+      io.stat(path) returned none
+        or contents.is_empty()
+        or contents.starts_with("P5\n# Eclipse Frame Stacker preview\n")
+    }
+  }
+
+  if not is_replaceable(path, preview.is_preview) { fail NotAPreview { file: path.display() } }
+}
+
+fn is_replaceable(path: Path, is_ours: fn([u8]) -> Bool) -> Bool {
+  stat = io.stat(path) else return true
+  if stat.kind is not :file { return false }
 
   var start = List.filled(fits.record_bytes, u8(0))
   size = io.open(path).read_at(0, edit start)
-  is_wanted = match wanted {
-    :picture => fits.is_result(start[..size])
-    :preview => preview.is_preview(start[..size])
-  }
-
-  if size > 0 and not is_wanted { fail NotAResult { file: path.display(), wanted } }
+  size == 0 or is_ours(start[..size])
 }
 
 pub data SameFile { file: Text }
@@ -73,13 +79,23 @@ pub fn save(path: Path, fill: fn(Draft) fails io.Error) {
     fill(Draft { file: pending.file, path })
 
     // Another program may have put a file there meanwhile.
-    check_replaceable(target, :picture)
+    check_replaceable(target)
     pending.commit()
   })
 }
 
 // Like `save`, but neither file is replaced until `fill` has written and synced both.
 pub fn save_both(out: Path, preview_path: Path, fill: fn(Draft, Draft) fails io.Error) {
+  claim never uses files except [
+    files.read,
+    fill,
+    file_details.with_parent,
+    file_changes.with_uncommitted_file_in,
+    file_changes.PendingFile.commit_unsynced,
+    io.sync_parent,
+    put_back,
+  ]
+
   out_target = file_details.resolve_link(out)
   preview_target = file_details.resolve_link(preview_path)
   with_pending(out, out_target, new_out => {
@@ -88,33 +104,45 @@ pub fn save_both(out: Path, preview_path: Path, fill: fn(Draft, Draft) fails io.
         Draft { file: new_out.file, path: out },
         Draft { file: new_preview.file, path: preview_path },
       )
-      earlier = if io.exists(preview_target) { some(io.open(preview_target)) } else { none }
-      check_replaceable(out_target, :picture)
-      check_replaceable(preview_target, :preview)
 
-      // Nothing waits for the disk between the renames, since a kill there would part the two.
-      {
-        new_preview.commit_unsynced()
-
-        // Only now can a disk that ignores case show that two new names are one.
-        if is_at(new_preview, out_target) { fail SameFile { file: preview_path.display() } }
-        new_out.commit_unsynced()
-      } catch e {
-        // A rename that fails may still have been made.
-        if is_at(new_preview, preview_target) and not is_at(new_out, out_target) {
-          put_back(preview_target, earlier)
-        }
-
-        fail e
-      }
-
-      io.sync_parent(preview_target)
-      io.sync_parent(out_target)
+      commit_both(new_out, out_target, new_preview, preview_target)
     }) catch io.Error(e) {
       // A link is reported by the name that the user gave.
       fail if e.path == preview_target.display() { io.error(preview_path, e.reason) } else { e }
     }
   })
+}
+
+fn commit_both(new_out: PendingFile, out: Path, new_preview: PendingFile, preview_path: Path) {
+  claim before PendingFile.commit_unsynced { check_replaceable(out) returned _ }
+  claim before PendingFile.commit_unsynced { check_preview_replaceable(preview_path) returned _ }
+
+  // Only a rename is ever undone, and then the save fails.
+  claim before put_back { PendingFile.commit_unsynced called }
+  claim if succeeds { put_back never called }
+
+  earlier = if io.exists(preview_path) { some(io.open(preview_path)) } else { none }
+  check_replaceable(out)
+  check_preview_replaceable(preview_path)
+
+  // Nothing waits for the disk between the renames, since a kill there would part the two.
+  {
+    new_preview.commit_unsynced()
+
+    // Only now can a disk that ignores case show that two new names are one.
+    if is_at(new_preview, out) { fail SameFile { file: preview_path.display() } }
+    new_out.commit_unsynced()
+  } catch e {
+    // A rename that fails may still have been made.
+    if is_at(new_preview, preview_path) and not is_at(new_out, out) {
+      put_back(preview_path, earlier)
+    }
+
+    fail e
+  }
+
+  io.sync_parent(preview_path)
+  io.sync_parent(out)
 }
 
 fn is_at(pending: PendingFile, path: Path) -> Bool {

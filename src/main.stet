@@ -38,6 +38,8 @@ Options is cli.Cli {
 // its draft.
 claim before file_changes.PendingFile.commit { Stack.write returned _ }
 
+claim before file_changes.PendingFile.commit_unsynced { Stack.write returned _ }
+
 claim never uses files except [
   files.read,
   draft.save,
@@ -50,9 +52,18 @@ claim never uses files except [
 // Rule 8. The output is checked before any stacking, and again after it.
 claim before calibration.calibrate { draft.check_replaceable returned _ }
 claim before Stack.write { draft.check_replaceable returned _ }
+claim before draft.save_both(_, path, _) { draft.check_preview_replaceable(path) returned _ }
 
 claim before file_changes.PendingFile.commit {
   after Stack.write returned _ { draft.check_replaceable returned _ }
+}
+
+claim before file_changes.PendingFile.commit_unsynced {
+  after Stack.write returned _ { draft.check_replaceable returned _ }
+}
+
+claim before file_changes.PendingFile.commit_unsynced {
+  after Stack.write returned _ { draft.check_preview_replaceable returned _ }
 }
 
 fn run(options: Options) {
@@ -61,7 +72,7 @@ fn run(options: Options) {
   folder = options.folder.path()
   out = options.out.path()
   preview = options.preview?.path()
-  if preview is some(path) { draft.check_replaceable(path, :preview) }
+  if preview is some(path) { draft.check_preview_replaceable(path) }
 
   list: Path = "{folder}/frames.csv"
   check_within(list, folder)
@@ -88,7 +99,7 @@ fn run(options: Options) {
   }
 
   frames = {
-    draft.check_replaceable(out, :picture)
+    draft.check_replaceable(out)
     stack.open(folder, listed, rules, options.black)
   } catch e {
     // No file passes as both the output and a frame, so this only looks for a better message.
@@ -154,8 +165,8 @@ fn main() -> u8 {
       io.Error(error) => error.unquoted()
       plan.Invalid(invalid) => "frames.csv: {invalid.message}"
       frame.Invalid(invalid) => "{invalid.file}: {invalid.message}"
-      draft.NotAResult(kept) =>
-        "{kept.file}: it isn't an earlier {kept.wanted.noun}, so it can't be replaced"
+      draft.NotAResult(kept) => "{kept.file}: it isn't an earlier result, so it can't be replaced"
+      draft.NotAPreview(kept) => "{kept.file}: it isn't an earlier preview, so it can't be replaced"
       draft.SameFile(same) => "{same.file}: it's OUT, so it can't be the preview too"
     }
 

@@ -115,6 +115,17 @@ pub spec fn combined(pixels: [Pixel]) -> Pixel {
   pixels.first_where(pixel => pixel.count > 0) else marked()
 }
 
+// Whether 10 * log2(1 + b) is at least this grey. Both sides are raised, to keep it in integers.
+pub spec fn reaches(stored: Int, grey: Int) -> Bool {
+  (256 + max(stored, 0)).power(10) >= 2.power(80 + grey)
+}
+
+// Whether this is the preview's grey for a pixel of the picture.
+pub spec fn is_grey_of(stored: Int, grey: Int) -> Bool {
+  if stored == marked().value { return grey == 255 }
+  0 <= grey <= 254 and reaches(stored, grey) and (grey == 254 or not reaches(stored, grey + 1))
+}
+
 // Rule 1. No saturated value is averaged.
 pub proof fn kept_values_are_usable(values: [u16], rules: Rules) {
   require values.size <= max_inputs

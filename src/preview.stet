@@ -1,6 +1,9 @@
 // The preview: an 8-bit PGM of the picture, on a fixed logarithmic scale.
+part proofs/preview
+
 import ./average { fractions }
 import ./exposure
+import ./model
 import ./pgm { Shape }
 
 pub fn header(shape: Shape) -> Text {
@@ -10,6 +13,8 @@ pub fn header(shape: Shape) -> Text {
 // Whether a file that starts with these bytes is a preview. Frames are PGMs too, so only this
 // exact header counts.
 pub fn is_preview(start: [u8]) -> Bool {
+  claim if result { start.starts_with("P5\n# Eclipse Frame Stacker preview\n") }
+
   found = pgm.parse_header(start) catch _ { return false }
   start.starts_with(header(found.shape))
 }
@@ -32,6 +37,26 @@ const tenths = [
 ]
 
 inline fn grey(stored: Int) -> u8 {
+  claim never panics
+  claim model.is_grey_of(stored, result)
+  claim (result == 255) == (stored == model.marked().value)
+
+  found = unmarked_grey(stored)
+  proof start_is_exact(stored, found)
+  proof start_is_exact(stored, found + 1)
+  if stored == exposure.marked { marked_grey } else { found }
+}
+
+// Rule 11.
+pub proof fn brighter_is_never_darker(dim: Int, bright: Int) {
+  require model.marked().value < dim <= bright <= Int.max_value()
+  claim grey(dim) <= grey(bright)
+}
+
+inline fn unmarked_grey(stored: Int) -> u8 {
+  claim result <= 254 and start_of(result) <= 256 + max(stored, 0)
+  claim result == 254 or 256 + max(stored, 0) < start_of(result + 1)
+
   // This is 1 + b, in 256ths. Floats could round it across the start of a grey.
   var level = stored.clamp(0, (1 << 34) - 1 - fractions) + fractions, reached = 250
 
@@ -43,12 +68,15 @@ inline fn grey(stored: Int) -> u8 {
   }
 
   for start in tenths { reached += Int(level >= start) }
-  if stored == exposure.marked { marked_grey } else { u8(min(reached, brightest_grey)) }
+  u8(min(reached, brightest_grey))
 }
 
 // Takes a stretch of the picture as it's written to the FITS file.
 pub simd fn shade(picture: [u8], edit greys: [u8]) {
   require picture.size == 8 * greys.size
+  claim every at in 0..greys.size {
+    model.is_grey_of(Int.wrap(picture.load_be64(8 * at)), greys[at])
+  }
 
   for at in 0..greys.size { greys[at] = grey(Int.wrap(picture.load_be64(8 * at))) }
 }

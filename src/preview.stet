@@ -42,6 +42,8 @@ inline fn grey(stored: Int) -> u8 {
   claim (result == 255) == (stored == model.marked().value)
 
   found = unmarked_grey(stored)
+
+  // The value reaches this grey, and not the next.
   proof start_is_exact(stored, found)
   proof start_is_exact(stored, found + 1)
   if stored == exposure.marked { marked_grey } else { found }

@@ -109,6 +109,7 @@ fn find_same_file(stats: [io.Stat]) -> (Size, Size)? {
 
   var seen = Map<(Int, Int), Size>()
   for at, stat in stats {
+    // `seen` has just the files so far.
     invariant every i in 0..at { seen.has((stats[i].device, stats[i].inode)) }
     invariant every key, i in seen { i < at and key == (stats[i].device, stats[i].inode) }
 

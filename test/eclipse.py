@@ -9,7 +9,7 @@ from pathlib import Path
 
 sys.path.append(str(Path(__file__).resolve().parent.parent / "demo"))
 import make_eclipse as demo
-from reference import Model, read_output, refusal, stack
+from reference import Model, check_preview, read_output, refusal, stack
 
 demo.make(Path("eclipse"))
 levels = {"saturation": demo.SATURATION, "black": demo.BLACK}
@@ -24,8 +24,9 @@ Model("eclipse", **levels, trim=2, min_frames=4).check("strict.fits", places)
 heading, *lines = Path("eclipse/frames.csv").read_text().splitlines()
 random.Random(1).shuffle(lines)
 Path("eclipse/frames.csv").write_text("\n".join([heading, *lines]))
-assert stack("eclipse", "shuffled.fits", **levels) == summary
+assert stack("eclipse", "shuffled.fits", **levels, preview="look.pgm") == summary
 assert Path("shuffled.fits").read_bytes() == Path("corona.fits").read_bytes()
+check_preview("look.pgm", "corona.fits", places)
 
 
 def errors(path):
@@ -102,3 +103,27 @@ names = sorted(os.listdir())
 for out in [raw, "raw-link.fits", "pipe", "eclipse"]:
     assert refusal("eclipse", out) == f"{out}: it isn't an earlier result, so it can't be replaced"
     assert raw.read_bytes() == b"II*raw" and sorted(os.listdir()) == names
+
+# A preview that's a link stays one too.
+Path("link.pgm").symlink_to("look.pgm")
+stack("eclipse", "link.fits", **levels, trim=0, preview="link.pgm")
+assert Path("link.pgm").is_symlink()
+check_preview("look.pgm", "untrimmed.fits", places)
+
+# No link lets it replace a listed frame or another file, or be an OUT that isn't there yet.
+Path("eclipse/old.pgm").write_bytes(Path("look.pgm").read_bytes())
+Path("eclipse/frames.csv").write_text("file,exposure,dx,dy\nold.pgm,1,0,0\n")
+Path("soft.pgm").symlink_to("eclipse/old.pgm")
+os.link("eclipse/old.pgm", "hard.pgm")
+Path("ahead").symlink_to("new.fits")
+names = sorted(os.listdir())
+for out, preview, message in [
+    ("new.fits", "soft.pgm", "it's an input, so it can't be the output"),
+    ("new.fits", "hard.pgm", "it's an input, so it can't be the output"),
+    ("new.fits", "raw-link.fits", "it isn't an earlier preview, so it can't be replaced"),
+    ("new.fits", "pipe", "it isn't an earlier preview, so it can't be replaced"),
+    ("new.fits", "ahead", "it's OUT, so it can't be the preview too"),
+    ("ahead", "new.fits", "it's OUT, so it can't be the preview too"),
+]:
+    assert refusal("eclipse", out, "--preview", preview) == f"{preview}: {message}"
+    assert sorted(os.listdir()) == names

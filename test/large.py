@@ -1,11 +1,12 @@
 #!/usr/bin/env python3
 """Stacks full-size frames, a long burst and odd shapes, and checks them against a plain sort."""
+import filecmp
 import random
 import resource
 import time
 from pathlib import Path
 
-from reference import Model, stack
+from reference import Model, check_preview, stack
 
 SATURATION = 60_000
 rng = random.Random(1)
@@ -46,6 +47,10 @@ def check(name, width, height, exposures, frames, drift, **options):
     rows = {0, height // 2, height - 1}
     places += [(x, y) for y in rows for x in range(width) if x < 6000 or x > width - 200]
     Model(name, SATURATION, **options).check("out.fits", set(places))
+
+    stack(name, "both.fits", saturation=SATURATION, preview="look.pgm", **options)
+    assert filecmp.cmp("both.fits", "out.fits", shallow=False)
+    check_preview("look.pgm", "both.fits", places)
 
 
 check("full-size", 6000, 4000, ["2", "1/4", "1/30", "1/250", "1/2000"], 16, (20, 20), trim=3)

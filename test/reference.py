@@ -15,9 +15,9 @@ def stack(folder, out, **options):
     return subprocess.run(command, check=True, stdout=subprocess.PIPE, text=True).stdout
 
 
-def refusal(folder, out):
+def refusal(folder, out, *flags):
     """The message of a run that has to be refused, in one line."""
-    command = [os.environ["PROGRAM"], folder, out, "--saturation=255"]
+    command = [os.environ["PROGRAM"], folder, out, "--saturation=255", *flags]
     run = subprocess.run(command, capture_output=True, text=True)
     assert (run.returncode, run.stdout, run.stderr.count("\n")) == (1, "", 1), run
     assert run.stderr.startswith("stacker: "), run
@@ -54,6 +54,22 @@ def read_output(path):
     counts = Image(data, picture.end)
     assert counts.end == len(data)
     return picture, counts
+
+
+def grey(stored):
+    if stored is None:
+        return 255
+    return min(((256 + max(stored, 0)) ** 10).bit_length() - 81, 254)
+
+
+def check_preview(path, out, places):
+    picture, _ = read_output(out)
+    data = mapped(path)
+    header = f"P5\n# Eclipse Frame Stacker preview\n{picture.width} {picture.height}\n255\n".encode()
+    assert data[: len(header)] == header
+    assert len(data) == len(header) + picture.width * picture.height
+    for x, y in places:
+        assert data[len(header) + y * picture.width + x] == grey(picture.at(x, y)), (x, y)
 
 
 def rounded(number):

@@ -1,7 +1,7 @@
 # Notes
 
 ## Open questions
-- A preview is a second part of the result, but no system replaces two files in one step. A kill or a power cut at the instant of the two renames can leave one file new and the other as it was, though each is whole. Is that near enough to rule 7? Running again mends it.
+- A preview is a second part of the result, but no system replaces two files in one step. A kill, a power cut, a dying disk or another run at the instant of the two renames can leave files from different runs, though each is whole. Is that near enough to rule 7? Running again mends it.
 
 ## Rules that must always hold
 1. A value that's saturated as shot never enters an average, and nor does a light's value at a bad position.
@@ -41,6 +41,7 @@
 - The preview's file is treated as OUT is in the two lines above.
 - The preview can have any name, but rules 7 and 8 come first. So it can't be OUT under any name, or a listed frame, even one that's an earlier preview. Those give exit code 1.
 - A preview doesn't replace an earlier FITS result, and OUT doesn't replace an earlier preview.
+- If only the last sync of a folder fails, the run exits with 1 though both files are new.
 - `--preview -` and `--preview -x` count as giving no name. Write `./-` or `./-x` for such a file.
 - A run without `--preview` leaves an earlier preview alone, so that one no longer shows OUT.
 - A run that's killed, even by Ctrl-C, leaves a hidden `.saving~` file beside OUT, and one beside any preview. The next run with those names removes them.

@@ -7,7 +7,7 @@ This builds the program, makes up an eclipse, and stacks it:
 
     stet build -o tmp/stacker
     python3 demo/make_eclipse.py tmp/eclipse
-    tmp/stacker tmp/eclipse tmp/corona.fits --saturation 4095 --black 64
+    tmp/stacker tmp/eclipse tmp/corona.fits --saturation 4095 --black 64 --preview tmp/corona.pgm
 
 It prints how many pixels each exposure gave:
 
@@ -17,7 +17,7 @@ It prints how many pixels each exposure gave:
     1/250 s, 9 frames: 622 pixels
     marked: 0 pixels
 
-Open the result in a FITS viewer, with a logarithmic scale. Add `--trim 0` to see the specks.
+Open tmp/corona.pgm in a picture viewer, or tmp/corona.fits in a FITS viewer with a logarithmic scale. Add `--trim 0` to see the specks.
 
 ## Input
 `stacker FOLDER OUT --saturation LEVEL` reads `FOLDER/frames.csv`, which lists the frames in any order:
@@ -38,6 +38,7 @@ Open the result in a FITS viewer, with a logarithmic scale. Add `--trim 0` to se
 | `--black LEVEL` | The value of a pixel that got no light, in an exposure without darks | 0 |
 | `--trim N` | How many of a pixel's values are dropped at each end | 1 |
 | `--min-frames N` | How many have to be left | 1 |
+| `--preview FILE` | Also saves the picture as an 8-bit grey PGM | none |
 
 ## How a pixel is worked out
 With only lights, and starting with the longest exposure:
@@ -104,13 +105,33 @@ A file that's already at OUT is replaced only if it's empty or an earlier result
 
 The exit code is 1 if a file is wrong or can't be read or written, and 2 for a wrong command line. If OUT was saved but the summary can't be printed, it's 101, or 141 for a closed pipe.
 
+## Preview
+`--preview FILE` also saves the picture as an 8-bit grey PGM. OUT and the summary are the same with or without it. Its header is these four lines, with the picture's width and height:
+
+    P5
+    # Eclipse Frame Stacker preview
+    6000 4000
+    255
+
+One byte for each pixel follows, top row first. The scale is logarithmic and fixed, so two runs can be compared:
+
+- A pixel's brightness b is its stored integer over 256, or 0 if that's negative.
+- Its grey is 10 × log2(1 + b), rounded down exactly, and at most 254. So brightnesses of 0, 1 and 3 give 0, 10 and 20.
+- A marked pixel is 255, and no other is.
+
+FILE can have any name, and running again brings it up to date. A file that's already there is replaced only if it's empty or an earlier preview, which is one that begins with exactly that header, for any width and height. **A preview that another program has edited is still replaced if it kept that header.** Any other file is refused before any stacking, and so is OUT itself, or a listed frame, even one that's an earlier preview.
+
+A preview that can't be saved gives exit code 1 and one line that names it. Both files are written in full before either is replaced, so if one can't be saved, both stay as they were. They're then renamed one straight after the other. A kill, a power cut, a dying disk or another run at that instant can leave a preview and an OUT from different runs, though each is whole. Running again mends that.
+
 ## Speed
 On four cores with AVX-512, 210 frames of 24 megapixels (10 GB, in seven bursts of 30) took 0.17 s from the system's cache and 3 to 4 s from disk, in about 10 MB of memory. An eighth of the longest exposure was saturated. Shorter exposures are read only where they're needed, and about two thirds of the time is the system's work of reading frames and saving the result.
 
 With 10 darks for each burst and 20 flats as well (14 GB in all), a run took 0.9 s from the cache and 5 to 7 s from disk, in 790 MB. When every burst had to be read whole, it took 2.4 s from the cache at best. The memory is 4 bytes a pixel for each burst that has darks, and 4 more with flats, so at this size ten bursts with darks would take over 1 GB.
 
+With 30 frames of 24 megapixels in the cache, a preview took a run from 0.10 s to 0.12 s, and added under 1 MB of memory.
+
 ## What's proved, and what's tested
-src/model.stet states the four steps and the corrections above, with a plain sort. The picture is worked out in bands, and the main proof runs from the bytes that are read from the frames to a band's finished bytes. It takes it that no other program changes a frame meanwhile.
+src/model.stet states the four steps, the corrections and the greys above, with a plain sort. The picture is worked out in bands, and the main proof runs from the bytes that are read from the frames to a band's finished bytes. It takes it that no other program changes a frame meanwhile.
 
 Proved for every input:
 - Each pixel of a band, and its count, is the one that the model gives from the shifted frames and the dark levels and factors that their bursts hold. It comes from the longest exposure that has enough usable values, or is marked, and nothing of an earlier band is left.
@@ -125,6 +146,8 @@ Proved for every input:
 - While the bands are worked out, no core ignores a failed read, write or sync. The output is replaced only after the code that writes it has succeeded. That one core's failure stops the whole save is only tested.
 - The output is replaced only if every frame of every burst and set still has its recorded size and modification time after the last of the samples has been read.
 - The check of OUT passes only a file that's missing, empty or an earlier result. It has to pass before any stacking, and again between the stacking and the replacement. That it's given the file that will be replaced, and passes every result, is only tested.
+- Each grey of a band is exactly the one for the integer that it's made from, for every 64-bit integer. A brighter pixel is never darker, and just the marked ones are 255. That the greys are made from the bytes that go to OUT, and written to their places after the right header, is only tested.
+- The check of the preview's file passes only one that's missing, empty or begins with a preview's first two lines. With a preview, neither file is replaced until the code that writes both has succeeded, and both checks have passed after it. That the check asks for the whole header, and passes every preview, is only tested.
 - No PGM header can crash the code that parses it.
 
 Only tested:
@@ -132,7 +155,8 @@ Only tested:
 - Every band is worked out and written to its place, however the cores divide the work, and the summary's numbers are right. Whole outputs are compared with plain versions in Stet and in Python, also with the frames reordered, and full-size ones at a sample of pixels.
 - Specks vanish from the made-up eclipse, and its faintest light comes out right on average. Darks and flats bring the flawed one's scatter back to within a fifth of that eclipse's.
 - Seven full-size bursts with darks and flats take under 1 GB.
-- The output never replaces an input, and a kill, a power cut or a failing disk never leaves half of it.
+- Neither OUT nor the preview replaces an input or the other, and a kill, a power cut or a failing disk never leaves half a file.
+- OUT and the summary are the same with a preview. If any one call of the disk fails, both files are new or both are as they were, and a kill or another run can part them only between their renames.
 - A frame or a frames.csv that leads out of the folder by a link is refused in one line (NOTES.md has an exception), and other links are followed.
 - A frame's size and modification time are recorded when it's opened, and a run that fails for a changed frame names it.
 - The FITS layout is checked by the tests' own reader. It hasn't been opened in an astronomy program.

@@ -131,24 +131,38 @@ With 10 darks for each burst and 20 flats as well (14 GB in all), a run took 0.9
 With 30 frames of 24 megapixels in the cache, a preview took a run from 0.10 s to 0.12 s, and added under 1 MB of memory.
 
 ## What's proved, and what's tested
-src/model.stet states the four steps, the corrections and the greys above, with a plain sort. The picture is worked out in bands, and the main proof runs from the bytes that are read from the frames to a band's finished bytes. It takes it that no other program changes a frame meanwhile.
+src/model.stet is the model: the four steps, the corrections and the greys above, written out with a plain sort. The program works on one stretch of the picture at a time, called a band. The main proof runs from the bytes that are read from the frames to a finished band in memory. It assumes that no other program changes a frame meanwhile.
 
-Proved for every input:
-- Each pixel of a band, and its count, is the one that the model gives from the shifted frames and the dark levels and factors that their bursts hold. It comes from the longest exposure that has enough usable values, or is marked, and nothing of an earlier band is left.
-- Each band of a set's average is the model's, from the bytes of its frames. M, the factors and the positions that the flats make bad are the model's, given the flats' average and dark levels. A burst is corrected just if it has darks or there are flats. Joining a set's bands, and handing each burst and the flats their own dark levels, are only tested.
-- The networks sort raw and corrected values, for every length of burst up to 32,767. The averages are the model's, despite the short cuts, the wrapping sums and the division by floats. Sorting and averaging never crash.
-- A frame that's saturated at a pixel, has a bad position there, or doesn't cover it, has no effect on that pixel. Nor has the order of a burst's values, or of a set's.
+These are proved for every input, apart from what a line says is only tested.
+
+Of the picture:
+- Each pixel of a band, and its count, is the one that the model gives from the shifted frames, with their bursts' dark levels and factors. It comes from the longest exposure that has enough usable values, or is marked.
+- Sorting and averaging are exact and never crash, for bursts of up to 32,767 frames, with or without corrections.
+- A light has no effect on a pixel where it's saturated, has a bad position, or doesn't cover it.
+- The order of the values in a burst, or in a set of darks or flats, has no effect.
+- If no more of a burst's lights have a speck at a pixel than `--trim`, and that burst gives the pixel, it's within the range of the burst's usable clean values, after any correction. A speck can change which burst gives the pixel, or leave it marked (NOTES.md, rule 6).
+- Faint light isn't rounded away. In a burst that isn't corrected, a pixel is above 0 if its kept values average at least a 512th of a count above black.
+- The ratio of two exposures, and an average that's scaled by it, are rounded to the nearest. Scaling never overflows, and never makes a pixel look marked.
+
+Of darks and flats:
+- Each band of a set's average is the model's. So are M, the factors and the positions that the flats make bad, given the flats' average and dark levels. Joining the bands, and giving each burst and the flats their own dark levels, are only tested.
+- A burst is corrected if it has darks or there are flats, and otherwise it isn't.
 - Adding the same amount to a position's darks and to a light or the flats leaves the corrected value or the response as it was, unless that saturates a value. That a whole output is then unchanged is only tested.
-- With no more specks than `--trim`, a pixel is within the range of the usable clean values of the exposure that gave it, after any correction. A speck can change which exposure that is, or leave the pixel marked (NOTES.md, rule 6).
-- No two frames have the same identity on the disk, so a link can't make one count twice, though a copy can. That each frame records its own file's identity is only tested.
-- In a burst that isn't corrected, if the values that are kept average at least a 512th of a count above black, the pixel is above 0.
-- The ratio of two exposures, and an average that's scaled by it, are rounded to the nearest. Scaling never overflows, and never gives the mark.
-- While the bands are worked out, no core ignores a failed read, write or sync. The output is replaced only after the code that writes it has succeeded. That one core's failure stops the whole save is only tested.
-- The output is replaced only if every frame of every burst and set still has its recorded size and modification time after the last of the samples has been read.
-- The check of OUT passes only a file that's missing, empty or an earlier result. It has to pass before any stacking, and again between the stacking and the replacement. That it's given the file that will be replaced, and passes every result, is only tested.
-- Each grey of a band is exactly the one for the integer that it's made from, for every 64-bit integer. A brighter pixel is never darker, and just the marked ones are 255. That the greys are made from the bytes that go to OUT, and written to their places after the right header, is only tested.
-- The check of the preview's file passes only one that's missing, empty or begins with a preview's first two lines. With a preview, neither file is replaced until the code that writes both has succeeded, and both checks have passed after it. That the check asks for the whole header, and passes every preview, is only tested.
+
+Of the preview:
+- Each grey is exactly the one for the integer that it's made from, whatever that is. A brighter pixel is never darker. A marked pixel is 255, and no other is. That the greys are made from OUT's pixels, and reach their places in the file after the right header, is only tested.
+
+Of the frames' files:
+- No file counts as two frames, even through a link, though a copy of it can. Files are compared by their identity on the disk, and reading each one's identity is only tested.
 - No PGM header can crash the code that parses it.
+- Nothing is saved unless every frame still has its recorded size and modification time after the last read.
+
+Of saving:
+- A new OUT or preview replaces the old one only after the stacking has succeeded.
+- No core ignores a failed read, write or sync while it works on the bands. It's only tested that one core's failure stops the whole save, and that a failure in writing the headers or in the last syncs does.
+- OUT's check passes only a file that's missing, empty or an earlier result. It has to pass both before and after the stacking.
+- The preview's check passes only a file that's missing, empty or begins with a preview's first two lines. That it asks for all four is only tested. Both checks have to pass after the stacking, before either new file replaces the old one.
+- For both checks, it's only tested that they look at the file that will be replaced, and pass every earlier result or preview.
 
 Only tested:
 - The command line, frames.csv and the PGM headers are read as described, the options reach the code that stacks, and each frame gets its own file, kind, exposure and offset.
@@ -156,7 +170,8 @@ Only tested:
 - Specks vanish from the made-up eclipse, and its faintest light comes out right on average. Darks and flats bring the flawed one's scatter back to within a fifth of that eclipse's.
 - Seven full-size bursts with darks and flats take under 1 GB.
 - Neither OUT nor the preview replaces an input or the other, and a kill, a power cut or a failing disk never leaves half a file.
-- OUT and the summary are the same with a preview. If any one call of the disk fails, both files are new or both are as they were, and a kill or another run can part them only between their renames.
+- OUT and the summary are the same with or without a preview.
+- If any one call to the disk fails, OUT and the preview are both new or both as they were. That includes putting the old preview back if OUT can't be renamed. A kill or another run can leave them from different runs only if it comes between the two renames.
 - A frame or a frames.csv that leads out of the folder by a link is refused in one line (NOTES.md has an exception), and other links are followed.
 - A frame's size and modification time are recorded when it's opened, and a run that fails for a changed frame names it.
 - The FITS layout is checked by the tests' own reader. It hasn't been opened in an astronomy program.

@@ -878,3 +878,36 @@ test "a kill or another run can part the two files only between their renames" w
     expect parted_at == List.filled_by(5, at => parted_at[0] + at)
   })
 }
+
+// Writes frames.csv as it's given, and frames of one row from their samples as characters.
+fn write_folder(list: Str, frames: [(Str, Str)]) {
+  write_file("in/frames.csv", list)
+  for (name, values) in frames { write_file("in/{name}", "P5 {values.size} 1 255\n{values}") }
+}
+
+const untrimmed = "in out.fits --saturation 122 --trim 0"
+
+test "a column headed Kind gives the kinds" with scenarios {
+  with_tool(() => {
+    write_folder("file,exposure,dx,dy,Kind\na.pgm,1,0,0,light\nd.pgm,1,0,0,dark\n", [
+      ("a.pgm", "d"),
+      ("d.pgm", "("),
+    ])
+    expect run_command(untrimmed)
+      == CommandResult { stdout: "1 s, 1 frame, 1 dark: 1 pixel\nmarked: 0 pixels\n" }
+    expect_stored([60 * 256], [1])
+  })
+}
+
+test "a dark in a column headed type is refused" with scenarios {
+  with_tool(() => {
+    write_folder("file,exposure,dx,dy,type\na.pgm,1,0,0,Light\nd.pgm,1,0,0,Dark\n", [
+      ("a.pgm", "d"),
+      ("d.pgm", "("),
+    ])
+    expect_refusal(
+      untrimmed,
+      "frames.csv: it needs a kind column, since a cell says Dark, on line 3",
+    )
+  })
+}

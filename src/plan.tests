@@ -134,3 +134,73 @@ test "a set can have as many frames as a burst" {
   expect problem(full + "x,1,,,{kind}")
     == "a set of {kind}s can have at most 32767 frames, on line 32770"
 }
+
+fn in_any_capitals(word: Str, edit rng: random.Rng) -> Text {
+  var mixed = ""
+  for letter in word.bytes {
+    mixed.push_char(Char(if rng.below(3) == 0 { letter.upper_ascii() } else { letter }))
+  }
+
+  mixed
+}
+
+// Each frame's name and kind, in the order of the names.
+fn kinds_in(text: Str) -> List<(Text, Text)> {
+  listed = parse(text)
+  (listed.bursts + listed.sets)
+    .flat_map(burst => burst.entries.map(entry => (entry.file, Text(burst.kind.name))))
+    .sorted()
+}
+
+// Puts the columns in any order.
+fn rows_of(take columns: List<List<Text>>, edit rng: random.Rng) -> List<Text> {
+  rng.shuffle(edit columns)
+  List.filled_by(columns[0].size, row => columns.map(column => column[row]).join(","))
+}
+
+test "a frame counts as the kind that it's said to be, or the list is refused" (seed: u64) {
+  var rng = random.new(seed)
+  name = ["kind", "kind", "kind", "type", "kinds", ""][rng.below(6)]
+  kinds = ["light"] + List.filled_by(rng.below(6), _ => ["light", "dark", "flat"][rng.below(3)])
+  files = List.filled_by(kinds.size, at => "{at}.pgm")
+  columns = [
+    [in_any_capitals("file", edit rng)] + files,
+    [in_any_capitals("exposure", edit rng)] + kinds.map(_ => Text("1")),
+    [in_any_capitals("dx", edit rng)] + kinds.map(_ => Text("0")),
+    [in_any_capitals("dy", edit rng)]
+      + kinds.map(kind => Text(if kind == "light" or rng.below(2) == 0 { "0" } else { "" })),
+    [in_any_capitals(name, edit rng)] + kinds.map(kind => if name == "kind" {
+      Text(kind)
+    } else {
+      in_any_capitals(kind, edit rng)
+    }),
+    [Text("note")] + kinds.map(_ => Text(["", "dark sky", "flats"][rng.below(3)])),
+  ]
+
+  rows = rows_of(columns, edit rng)
+  text = laid_out(rows.map(row => row[..]), edit rng)
+  if name != "kind" and kinds.find_where(kind => kind != "light") is some(at) {
+    line = text[..text.find_bytes(files[at]) else panic("it's listed")].count("\n") + 1
+    expect problem(text)
+      == "it needs a kind column, since a cell says {columns[4][at + 1]}, on line {line}"
+  } else {
+    expect kinds_in(text) == List.filled_by(kinds.size, at => (files[at], Text(kinds[at])))
+  }
+}
+
+test "two columns for one name are refused, whatever their capitals" (seed: u64) {
+  var rng = random.new(seed)
+  name = in_any_capitals(["file", "exposure", "dx", "dy", "kind"][rng.below(5)], edit rng)
+  expect problem("file,exposure,dx,dy,kind, {name}\na,1,0,0,light,1")
+    == "two columns have the same name, on line 1"
+}
+
+test "other columns can differ just in capitals, and only an ignored cell hints at a kind" {
+  expect problem(
+    each(
+      "file,exposure,dx,dy,note,Note\na,1,0,0,x,y",
+      "file,exposure,dx,dy,dark\nflat,1,0,0,no",
+      "file,exposure,dx,dy,kind,sky\na,1,0,0,,dark",
+    )
+  ) == "none"
+}

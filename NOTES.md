@@ -13,12 +13,14 @@
 7. A run never damages my frames, and never leaves half a result. A preview is part of the result, so if either file can't be saved, both stay as they were.
 8. A run never replaces a file that holds anything but an earlier result. For the preview's file, that's an earlier preview.
 9. Where an exposure has darks, adding one fixed pattern to all its frames, darks included, changes no output integer, unless it saturates a value. Flats of that exposure are among its frames.
-10. A run with only lights gives the same bytes and summary as it did before there were darks and flats, and is no slower.
+10. A run with only lights gives the same bytes and summary as it did before there were darks and flats, and is no slower. That gives way to rule 13, so a heading such as `Kind` counts, and a list that may hide a dark or a flat is refused.
 11. Each grey of a preview is exactly the one for that pixel of OUT, so a brighter pixel never looks darker.
 12. OUT's bytes and the summary are the same with or without a preview, and a run without one is no slower.
+13. Every frame that I list counts, as the kind that the kind column gives it, or the list is refused.
 
 ## Other rules
-- A kind is written in small letters, so `Dark` is refused. A column headed `Kind` is ignored like any other column, which makes every frame a light. A light's dx and dy can't be empty.
+- A kind is written in small letters, so `Dark` is refused. A light's dx and dy can't be empty.
+- A heading isn't a cell that can call for a kind column, so a column can be named `dark` or `flat`. If there's a kind column, even an empty one, no other cell is looked at for a kind.
 - If the flats have a burst's exposure time, one set of darks serves both. Both of their lines in the summary count it, and `NDARKS` counts it once.
 - A response is compared with an eighth of M after M is rounded, and that eighth isn't rounded.
 - Flats with no response above 0 aren't an error. Every position is bad, so every pixel is marked.
@@ -45,7 +47,7 @@
 - `--preview -` and `--preview -x` count as giving no name. Write `./-` or `./-x` for such a file.
 - A run without `--preview` leaves an earlier preview alone, so that one no longer shows OUT.
 - A run that's killed, even by Ctrl-C, leaves a hidden `.saving~` file beside OUT, and one beside any preview. The next run with those names removes them.
-- In frames.csv, other columns, blank lines and spaces around cells are ignored. No two columns can have the same name, unless it's empty.
+- In frames.csv, other columns, blank lines and spaces around cells are ignored. No two columns can have the same name, unless it's empty. Other columns' names can differ just in capitals.
 - Each number in an exposure has at most nine decimal places, and is at most 1,000,000.
 - The output's integers set two limits: 32,767 frames in a burst, and a longest exposure of 4,000,000 times the shortest.
 - All the frames are open at once, so there can't be more than the system's hard limit on open files.

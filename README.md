@@ -32,6 +32,8 @@ Open tmp/corona.pgm in a picture viewer, or tmp/corona.fits in a FITS viewer wit
 - `dx` and `dy` are whole pixels. What belongs at (x, y) in the picture is at (x + dx, y + dy) in the frame, counting right and down.
 - `kind` is an optional column, with `light`, `dark` or `flat`. Missing or empty means light.
 
+These five names count in any mix of capitals, and two columns for one of them, such as `kind` and `Kind`, are refused. The kinds themselves are in small letters. Other columns are ignored. But if there's no `kind` column, and an ignored cell holds just `dark` or `flat`, in any capitals, the list is refused, since that frame would count as a light.
+
 | Option | Meaning | Default |
 |-|-|-|
 | `--saturation LEVEL` | Values from this one up are discarded | required |

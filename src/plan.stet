@@ -38,6 +38,8 @@ pub data Invalid { message: Text }
 data Line { file: Text, exposure: Text, dx: i32?, dy: i32?, kind: Text? }
 Line is csv.Csv
 
+const known_columns: List<Text> = csv.column_names<Line>()
+
 // Returns at least one burst, with the longest exposure first.
 pub fn parse(text: Str) -> Plan {
   claim if succeeds { result.bursts.size > 0 }
@@ -110,8 +112,9 @@ fn group_frames(text: Str) -> Map<(Kind, Exposure), List<Entry>> {
   var reader = csv.named_reader(strict, ',')
   var groups = Map<(Kind, Exposure), List<Entry>>()
   var files = Set<Text>()
-  reader.rename_columns(name => name.trim())
+  reader.rename_columns(column_name)
   while reader.next() {
+    if not reader.names.has("kind") { check_no_kind_is_ignored(reader) }
     line = reader.decode<Line>(csv.RecordOptions { allow_missing: ["kind"], trim_cells: true })
     kind = Kind.from_name(line.kind else "light")
       else fail at_line(reader.line, "the kind has to be light, dark or flat")
@@ -131,6 +134,22 @@ fn group_frames(text: Str) -> Map<(Kind, Exposure), List<Entry>> {
   }
 
   groups
+}
+
+// Other columns keep their capitals, so `note` and `Note` can both be there.
+fn column_name(heading: Str) -> Text {
+  name = heading.trim()
+  if known_columns.has(name.lower_ascii()) { name.lower_ascii() } else { name }
+}
+
+// Without a kind column every frame is a light, even one that another column calls a dark.
+fn check_no_kind_is_ignored(reader: csv.Reader) {
+  for at, cell in reader.row {
+    word = cell.trim()
+    if word.lower_ascii() is "dark" | "flat" and not known_columns.has(reader.names[at]) {
+      fail at_line(reader.line, "it needs a kind column, since a cell says {word}")
+    }
+  }
 }
 
 fn Line.offset(self, kind: Kind, number: Int) -> Offset {

@@ -911,3 +911,36 @@ test "a dark in a column headed type is refused" with scenarios {
     )
   })
 }
+
+fn needs_black(shot: Str) -> Text {
+  "frames.csv: it lists darks, but none for the {shot}, so --black has to be given"
+}
+
+test "a burst with no darks needs --black if another has some" with scenarios {
+  with_tool(() => {
+    write_listed([
+      ("a.pgm,1,0,0,light", "zd"),
+      ("b.pgm,1/100,0,0,light", "rA"),
+      ("d.pgm,1,,,dark", "@@"),
+    ])
+    expect_refusal(untrimmed, needs_black("lights of 1/100 s"))
+    for (black, inner, outer) in [(0, 11_400, 36), (64, 5000, 36)] {
+      expect run_command("{untrimmed} --black {black}") == CommandResult {
+        stdout: "1 s, 1 frame, 1 dark: 1 pixel\n1/100 s, 1 frame, 0 darks: 1 pixel\nmarked: 0 pixels\n",
+      }
+
+      expect_stored([inner * 256, outer * 256], [1, 1])
+    }
+  })
+}
+
+test "flats with no darks need --black if a burst has some" with scenarios {
+  with_tool(() => {
+    write_listed([
+      ("a.pgm,1,0,0,light", "TJ"),
+      ("d.pgm,1,,,dark", "@@"),
+      ("f.pgm,1/100,,,flat", "hT"),
+    ])
+    expect_refusal(untrimmed, needs_black("flats of 1/100 s"))
+  })
+}

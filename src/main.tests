@@ -4,6 +4,7 @@ import server/scenarios {
   CommandResult, check_all_or_nothing, read_file_bytes, run_command, write_file,
 }
 import sim
+import ./exposure
 import ./pgm { Shape }
 import ./plain { Pixel, Shot }
 import ./samples
@@ -942,5 +943,40 @@ test "flats with no darks need --black if a burst has some" with scenarios {
       ("f.pgm,1/100,,,flat", "hT"),
     ])
     expect_refusal(untrimmed, needs_black("flats of 1/100 s"))
+  })
+}
+
+test "without --black, darks take the sensor's level out of every exposure, or the list is refused" (
+  seed: u64,
+) with scenarios {
+  var rng = random.new(seed)
+  shape = Shape { width: 1 + rng.below(12), height: 1 + rng.below(3) }
+  var shots = random_shots(shape.area(), 0, 1000, edit rng)
+  command = "in out.fits --saturation 4000 --trim 0"
+  dark_times = shots.filter(shot => shot.kind is :dark).map(shot => shot.millis)
+  lacking = shots.filter(shot => not dark_times.has(shot.millis)).map(shot => {
+    time = exposure.Exposure.read("{shot.millis}/1000") else panic("that's a time")
+    "stacker: {needs_black("{shot.kind.name}s of {time.text()} s")}\n"
+  })
+
+  with_tool(() => {
+    write_shots(shots, shape)
+    result = run_command(command)
+    if not dark_times.is_empty() and not lacking.is_empty() {
+      expect result.exit_code == 1 and lacking.has(result.stderr)
+      expect read_file_bytes("out.fits") is none
+      expect run_command("{command} --black 0").exit_code == 0
+      return
+    }
+
+    before = output()
+    expect result.exit_code == 0 and run_command("{command} --black 0") == result
+    expect output() == before
+    if dark_times.is_empty() { return }
+
+    level = u16(1 + rng.below(2000))
+    for edit shot in shots { shot.samples = shot.samples.map(value => value + level) }
+    write_shots(shots, shape)
+    expect run_command(command) == result and output() == before
   })
 }

@@ -25,7 +25,8 @@
 - A response is compared with an eighth of M after M is rounded, and that eighth isn't rounded.
 - Flats with no response above 0 aren't an error. Every position is bad, so every pixel is marked.
 - A factor that rounds to 0 doesn't make its position bad.
-- `BLACKLEV` is always `--black`, even if every exposure has darks and it wasn't used.
+- `BLACKLEV` is always `--black`, or 0 if that isn't given, even if every exposure has darks and it wasn't used.
+- Beside darks, a burst with none needs `--black` even if it's too short to give a pixel, or no pixel needs it.
 - A frame has one channel. Nothing knows about a colour mosaic, so an odd offset would mix its colours.
 - A value above its header's largest is saturated, so a frame whose bytes are swapped isn't refused.
 - A copy of a frame is another frame, so listing both lets its specks survive the trim.

@@ -37,7 +37,7 @@ These five names count in any mix of capitals, and two columns for one of them, 
 | Option | Meaning | Default |
 |-|-|-|
 | `--saturation LEVEL` | Values from this one up are discarded | required |
-| `--black LEVEL` | The value of a pixel that got no light, in an exposure without darks | 0 |
+| `--black LEVEL` | The value of a pixel that got no light, in an exposure without darks | 0, but required if only some exposures have darks |
 | `--trim N` | How many of a pixel's values are dropped at each end | 1 |
 | `--min-frames N` | How many have to be left | 1 |
 | `--preview FILE` | Also saves the picture as an 8-bit grey PGM | none |
@@ -96,6 +96,7 @@ frames.csv is refused, with exit code 1 and OUT left as it was, if it has:
 - flats of different exposure times
 - darks whose time is neither a burst's nor the flats'
 - a set with no more frames than twice `--trim`, or over 32,767
+- any darks, but none for a burst or for the flats, unless `--black` is given. That exposure would keep the sensor's level while the others lost it. `--black 0` counts
 
 ## Output
 OUT is one FITS file, which is replaced whole or not at all. It has two images of the frames' size, top row first:

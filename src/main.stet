@@ -20,11 +20,13 @@ data Options {
   folder: cli.File,  // holds the PGM frames and frames.csv, with columns file,exposure,dx,dy[,kind]
   out: cli.File,  // the FITS file to write
   saturation: Saturation,  // discard values from this one up
-  black: u16 = 0,  // the value of a pixel that got no light
+  // the value of a pixel that got no light
+  // (0 by default, but required if only some exposures have darks)
+  black: u16?,
   trim: InputCount = 1,  // drop this many of a pixel's values at each end
   min_frames: MinFrames = 1,  // use an exposure only where this many values are left
   preview: cli.File?,  // also save the picture as an 8-bit grey PGM, on a fixed logarithmic scale
-} where black < saturation, "--black has to be below --saturation"
+} where (black else 0) < saturation, "--black has to be below --saturation"
 
 Options is cli.Cli {
   folder as "FOLDER"
@@ -100,7 +102,7 @@ fn run(options: Options) {
 
   frames = {
     draft.check_replaceable(out)
-    stack.open(folder, listed, rules, options.black)
+    stack.open(folder, listed, rules, listed.black_level(options.black))
   } catch e {
     // No file passes as both the output and a frame, so this only looks for a better message.
     for entry in entries { check_not_input(out, entry.path_in(folder)) }

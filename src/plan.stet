@@ -33,6 +33,34 @@ pub fn Plan.check_trim(self, trim: network.InputCount) {
   }
 }
 
+spec fn Plan.has_darks_for(self, time: Exposure) -> Bool {
+  any set in @sets { set.kind is :dark and set.exposure == time }
+}
+
+// Returns the level for exposures without darks. Darks take the sensor's level out of their own
+// exposure, so a default of 0 would leave it in just the others.
+pub fn Plan.black_level(self, given: u16?) -> u16 {
+  claim if succeeds { result == (given else 0) }
+  claim succeeds
+    == (given is not none
+      or (every set in @sets { set.kind is not :dark })
+      or (every shot in @bursts + @sets { @has_darks_for(shot.exposure) }))
+
+  if given is some(level) { return level }
+  dark_times = Set.of(@sets.filter_map(set => if set.kind is :dark { set.exposure } else { none }))
+  if dark_times.is_empty() { return 0 }
+  for shot in @bursts + @sets {
+    if not dark_times.has(shot.exposure) {
+      fail Invalid {
+        message: "it lists darks, but none for the {shot.kind.name}s of {shot.exposure.text()} s,"
+          + " so --black has to be given",
+      }
+    }
+  }
+
+  0
+}
+
 pub data Invalid { message: Text }
 
 data Line { file: Text, exposure: Text, dx: i32?, dy: i32?, kind: Text? }

@@ -980,3 +980,21 @@ test "without --black, darks take the sensor's level out of every exposure, or t
     expect run_command(command) == result and output() == before
   })
 }
+
+test "ditto marks in a column of notes are refused" with scenarios {
+  list = "file,exposure,dx,dy,note\na.pgm,1,0,0,cloud\n"
+    + ["b", "c", "d", "e"].map(name => "{name}.pgm,1,0,0,\"\n").join("")
+  with_tool(() => {
+    write_folder(list, [
+      ("a.pgm", "("),
+      ("b.pgm", "2"),
+      ("c.pgm", "<"),
+      ("d.pgm", "F"),
+      ("e.pgm", "P"),
+    ])
+    expect_refusal(
+      "in out.fits --saturation 122",
+      "frames.csv: a quote isn't closed, and a cell can't span lines, on line 3",
+    )
+  })
+}

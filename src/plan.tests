@@ -204,3 +204,38 @@ test "other columns can differ just in capitals, and only an ignored cell hints 
     )
   ) == "none"
 }
+
+fn spans_lines(line: Int) -> Text {
+  "a quote isn't closed, and a cell can't span lines, on line {line}"
+}
+
+test "every line is a frame, or the list is refused where a quote is first left open" (seed: u64) {
+  var rng = random.new(seed)
+  closed = ["", "cloud", `""`, `"cloud, thin"`, ` "a 5"" lens" `, `""""`]
+  open = [`"`, ` " `, `"cloud`, `"""`, `"a 5""`, "\"a\rb\""]
+  ending = ["\n", "\r\n"][rng.below(2)]
+  var text = "", first_open: Int? = none, expected = List<(Text, Text)>()
+  for at in 0..2 + rng.below(8) {
+    text.add(ending.repeat(rng.below(2)))
+
+    // A row has a note at one end, which the header can have too.
+    is_open = rng.below(6) == 0
+    note = if is_open { open[rng.below(open.size)] } else { closed[rng.below(closed.size)] }
+    if is_open and first_open is none { first_open = text.count("\n") + 1 }
+    cells = if at == 0 { Text("file,exposure,dx,dy") } else { "{at},1,0,0" }
+    text.add(if rng.below(2) == 0 { "{note},{cells},{ending}" } else { ",{cells},{note}{ending}" })
+    if at > 0 { expected.push(("{at}", "light")) }
+  }
+
+  if first_open is some(line) {
+    expect problem(text) == spans_lines(line)
+  } else {
+    expect kinds_in(text) == expected
+  }
+}
+
+test "a spreadsheet's cell of several lines is refused, in any column" {
+  cell = each("\"a\nb\"", "\"a\r\n\r\nb\"", "\"\n\"", "\"a\n,,,\nb\"")
+  row = each("{cell},1,0,0,", "b,1,0,0,{cell}")
+  expect problem("file,exposure,dx,dy,note\n\na,1,0,0,\n{row}\n") == spans_lines(4)
+}

@@ -13,7 +13,7 @@
 7. A run never damages my frames, and never leaves half a result. A preview is part of the result, so if either file can't be saved, both stay as they were.
 8. A run never replaces a file that holds anything but an earlier result. For the preview's file, that's an earlier preview.
 9. Where an exposure has darks, adding one fixed pattern to all its frames, darks included, changes no output integer, unless it saturates a value. Flats of that exposure are among its frames.
-10. A run with only lights gives the same bytes and summary as it did before there were darks and flats, and is no slower. That gives way to rule 13, so a heading such as `Kind` counts, and a list that may hide a dark or a flat is refused.
+10. A run with only lights gives the same bytes and summary as it did before there were darks and flats, and is no slower. That gives way to rule 13, so a heading such as `Kind` counts, and a list is refused if a cell spans lines, or says `dark` or `flat` where there's no kind column.
 11. Each grey of a preview is exactly the one for that pixel of OUT, so a brighter pixel never looks darker.
 12. OUT's bytes and the summary are the same with or without a preview, and a run without one is no slower.
 13. Every frame that I list counts, as the kind that the kind column gives it, or the list is refused.
@@ -49,6 +49,7 @@
 - A run without `--preview` leaves an earlier preview alone, so that one no longer shows OUT.
 - A run that's killed, even by Ctrl-C, leaves a hidden `.saving~` file beside OUT, and one beside any preview. The next run with those names removes them.
 - In frames.csv, other columns, blank lines and spaces around cells are ignored. No two columns can have the same name, unless it's empty. Other columns' names can differ just in capitals.
+- A quoted cell with a lone CR in it counts as spanning lines.
 - Each number in an exposure has at most nine decimal places, and is at most 1,000,000.
 - The output's integers set two limits: 32,767 frames in a burst, and a longest exposure of 4,000,000 times the shortest.
 - All the frames are open at once, so there can't be more than the system's hard limit on open files.

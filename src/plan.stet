@@ -137,6 +137,7 @@ fn check_times(sets: [Burst], burst_times: Set<Exposure>) {
 
 fn group_frames(text: Str) -> Map<(Kind, Exposure), List<Entry>> {
   strict = to_strict_csv(text)
+  check_rows_are_lines(strict)
   var reader = csv.named_reader(strict, ',')
   var groups = Map<(Kind, Exposure), List<Entry>>()
   var files = Set<Text>()
@@ -199,6 +200,27 @@ fn Line.offset(self, kind: Kind, number: Int) -> Offset {
 fn to_strict_csv(text: Str) -> Text {
   lines = text.trim_prefix("\u{feff}").lines().map(line => if line.is_blank() { "" } else { line })
   csv.repair(lines.join("\n"), ',', csv.Leniency { trim_around_quotes: true })
+}
+
+// CSV lets a quoted cell span lines, but then two ditto marks swallow the frames between them. So
+// each line has to be a row by itself.
+fn check_rows_are_lines(strict: Str) {
+  for at, line in strict.lines() {
+    if not line.has('"') { continue }
+    is_open = {
+      _ = csv.rows(line, ',')
+
+      // A lone CR is only accepted in quotes, and some programs end their lines with one.
+      line.has('\r')
+    } catch e {
+      if e.kind is not :unclosed_quote { fail csv.ParseError { ..e, line: at + 1 } }
+      true
+    }
+
+    if is_open {
+      fail at_line(at + 1, "a quote isn't closed, and a cell can't span lines")
+    }
+  }
 }
 
 fn at_line(line: Int, message: Str) -> Invalid { Invalid { message: "{message}, on line {line}" } }

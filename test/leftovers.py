@@ -1,0 +1,63 @@
+#!/usr/bin/env python3
+"""Suspends and interrupts real runs, since only they have the system's locks and the limits."""
+import os
+import signal
+import subprocess
+from pathlib import Path
+
+from reference import stack
+
+# Many frames make a run long enough to catch, and its files stay small.
+Path("in").mkdir()
+lines = ["file,exposure,dx,dy"]
+for number in range(200):
+    with open(f"in/{number}.pgm", "wb") as frame:
+        frame.truncate(frame.write(b"P5 1000 1000 65535\n") + 2_000_000)
+    lines.append(f"{number}.pgm,1,0,0")
+Path("in/frames.csv").write_text("\n".join(lines))
+runs = []
+
+
+def hidden():
+    return set(Path().glob("**/.*.saving~"))
+
+
+def suspended_run(out, preview):
+    """Returns a run that's stopped while it writes, and its two hidden files."""
+    for _ in range(100):
+        before = hidden()
+        command = [os.environ["PROGRAM"], "in", out, "--saturation=255", f"--preview={preview}"]
+        run = subprocess.Popen(command, stdout=subprocess.DEVNULL)
+        runs.append(run)
+        while run.poll() is None and len(hidden() - before) < 2:
+            pass
+        if run.returncode is None:
+            os.kill(run.pid, signal.SIGSTOP)
+            os.waitid(os.P_PID, run.pid, os.WSTOPPED | os.WEXITED | os.WNOWAIT)
+            files = hidden() - before
+            if len(files) == 2 and all(file.stat().st_size for file in files):
+                return run, files
+        finish(run)
+    raise AssertionError("no run was caught while it wrote")
+
+
+def finish(run):
+    run.send_signal(signal.SIGCONT)
+    assert run.wait() == 0
+
+
+def interrupt(run):
+    run.kill()
+    run.wait()
+
+
+try:
+    first, _ = suspended_run("out.fits", "look.pgm")
+    second, _ = suspended_run("out.fits", "look.pgm")
+    interrupt(second)
+    finish(first)
+    stack("in", "out.fits", saturation=255, preview="look.pgm")
+    assert hidden() == set(), hidden()
+finally:
+    for run in runs:
+        interrupt(run)

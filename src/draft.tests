@@ -1,3 +1,4 @@
+import random
 import system { FakeDisk }
 import ./samples
 
@@ -46,4 +47,68 @@ test "a link to a read-only preview is named, and OUT stays as it was" {
   before = saved_pair()
   expect save_new_pair("out.fits", "link") fails io.Error { path: "link", reason: :denied, .. }
   expect saved_pair() == before
+}
+
+// Another run that's still writing. Dropping it leaves its file behind, as a kill does.
+type OtherRun { folder: io.Folder, file: OpenFile, path: Text }
+
+fn start_other_run(name: Str) -> OtherRun {
+  folder = io.Folder.open_to_edit(".")
+  :ok(file) = Disk.draft(folder.handle, name, :writable, none) else panic("there's room")
+  :ok(path) = FileInfo.real_path_of(file) else panic("it has a name")
+  OtherRun { folder, file, path: path.cut_last('/').1 else panic("it's in a folder") }
+}
+
+test "however runs overlapped, a save removes just what the interrupted ones left of its files" (
+  seed: u64,
+) {
+  var rng = random.new(seed)
+
+  // The first two are saved. Hidden names only have room for the start of a long one.
+  names: List<Text> = [
+    ["out.fits", "a", "a".repeat(255)][rng.below(3)],
+    "look.pgm",
+    "a".repeat(254),
+    "out.fits.2",
+  ]
+
+  var running = List<(Size, OtherRun)>(), left = Map<Text, Size>(), kept = Set<Text>()
+  for _ in 0..1 + rng.below(4) {
+    for _ in 0..rng.below(30) {
+      at = rng.below(names.size)
+      other = start_other_run(names[at])
+      _ = left.swap_remove(other.path)
+      for mine in look_alikes(other.path) {
+        if mine.size <= 255 and rng.below(8) == 0 and kept.add(mine) { Fs.write_file(mine, "mine") }
+      }
+
+      running.push((at, other))
+    }
+
+    for _ in 0..rng.below(running.size + 1) {
+      (at, other) = running.swap_remove(rng.below(running.size))
+      if rng.below(2) == 0 { left[other.path] = at } else { _ = Disk.unlink(other.file) }
+    }
+
+    saved = 1 + rng.below(2)
+    out = system.any_path(names[0])
+    if saved == 1 {
+      save(out, _ => {})
+    } else {
+      save_both(out, "look.pgm", (_, _) => {})
+    }
+
+    kept.extend(names[..saved])
+    left.retain((_, at) => at >= saved)
+    expect io.list_names(".")
+      == (kept.keys() + left.keys() + running.map(run => run.1.path)).sorted()
+  }
+}
+
+// Names that a user might give to a copy of a hidden file, or to a file of their own.
+fn look_alikes(hidden: Str) -> List<Text> {
+  stem = hidden.trim_suffix(".saving~")
+  endings = [".saving~.bak", ".saving", "-copy.saving~", "-02.saving~", "-0.saving~", "2x.saving~"]
+  endings.map(ending => "{stem}{ending}")
+    + [hidden[1..], "._{hidden}", ".out.fits.saving~", ".out.fits.0123456789abcdef-2.saving~"]
 }

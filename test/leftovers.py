@@ -58,6 +58,32 @@ try:
     finish(first)
     stack("in", "out.fits", saturation=255, preview="look.pgm")
     assert hidden() == set(), hidden()
+
+    # Links lead the drafts to other folders. Only the last of many runs leave files, one run is
+    # still writing, and another's files have other names.
+    for link, target in [("out", "results/out.fits"), ("look", "in/look.pgm")]:
+        Path(target).parent.mkdir(exist_ok=True)
+        Path(link).symlink_to(target)
+    stranger, strangers = suspended_run("results/other.fits", "in/other.pgm")
+    overlapping = [suspended_run("out", "look") for _ in range(12)]
+    writer, writers = overlapping.pop(5)
+    interrupt(stranger)
+    for run, _ in overlapping[:8]:
+        finish(run)
+    for run, _ in overlapping[8:]:
+        interrupt(run)
+
+    # A folder, a pipe and a link aren't leftovers, whatever they're called.
+    [draft] = [str(file) for file in overlapping[0][1] if "fits" in file.name]
+    mine = [Path(draft.replace(".saving~", f"-{number}.saving~")) for number in [20, 21, 22]]
+    mine[0].mkdir()
+    os.mkfifo(mine[1])
+    mine[2].symlink_to("out.fits")
+    command = [os.environ["PROGRAM"], "in", "out", "--saturation=255", "--preview=look"]
+    assert subprocess.run(command, check=True, capture_output=True).stderr == b""
+    assert hidden() == strangers | writers | set(mine), hidden()
+    finish(writer)
+    assert hidden() == strangers | set(mine), hidden()
 finally:
     for run in runs:
         interrupt(run)

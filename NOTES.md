@@ -17,6 +17,7 @@
 11. Each grey of a preview is exactly the one for that pixel of OUT, so a brighter pixel never looks darker.
 12. OUT's bytes and the summary are the same with or without a preview, and a run without one is no slower.
 13. Every frame that I list counts, as the kind that the kind column gives it, or the list is refused.
+14. Removing leftovers never removes a file that another run is still writing, or one of mine, and never fails a run.
 
 ## Other rules
 - A kind is written in small letters, so `Dark` is refused. A light's dx and dy can't be empty.
@@ -47,7 +48,8 @@
 - If only the last sync of a folder fails, the run exits with 1 though both files are new.
 - `--preview -` and `--preview -x` count as giving no name. Write `./-` or `./-x` for such a file.
 - A run without `--preview` leaves an earlier preview alone, so that one no longer shows OUT.
-- A run that's killed, even by Ctrl-C, leaves a hidden `.saving~` file beside OUT, and one beside any preview. The next run with those names removes them.
+- A leftover is known by its exact name, such as `.out.fits.d88db883e2be48a3-2.saving~`, whose 16 digits come from OUT's or the preview's name. A plain file that's given just such a name is taken for one.
+- Leftovers stay, without a message, if they can't be written, if their folder can't be listed, or if the disk has no locks. So do those of other names, such as a preview's after a run without `--preview`.
 - In frames.csv, other columns, blank lines and spaces around cells are ignored. No two columns can have the same name, unless it's empty. Other columns' names can differ just in capitals.
 - A quoted cell with a lone CR in it counts as spanning lines.
 - Each number in an exposure has at most nine decimal places, and is at most 1,000,000.

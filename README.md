@@ -108,6 +108,8 @@ OUT is one FITS file, which is replaced whole or not at all. It has two images o
 
 A file that's already at OUT is replaced only if it's empty or an earlier result, and any other is refused before any stacking. An earlier result is a file whose first 2,880 bytes are FITS header cards that begin with `SIMPLE` and include both a `SATLEVEL` card and a `MINFRAME` card. Its name doesn't matter, and for a link it's the file that it leads to that counts. **A result that another program has edited is still replaced if it kept those cards.** OUT is checked again at the end, so only a file that arrives in the instant between that check and the rename can be lost.
 
+A run that's killed, even by Ctrl-C, leaves a hidden `.saving~` file beside OUT, and one beside any preview. The next successful run with those names removes them, however the runs overlapped. It leaves those that another run is still writing, even a suspended one, and doesn't fail if one can't be removed.
+
 The exit code is 1 if a file is wrong or can't be read or written, and 2 for a wrong command line. If OUT was saved but the summary can't be printed, it's 101, or 141 for a closed pipe.
 
 ## Preview

@@ -2,6 +2,7 @@ stet 55 sha384:26ddffcae810c9e652173bd82c143449b901fbec22662ef3d37be99e9c436ea6b
 
 // All that this program may access. If its code needs more, stet check says what to add.
 limits src/main.stet
-  // The list is named so that main can ask where it leads, and refuse it in its own words.
-  may read $1, $1/frames.csv
+  // Leftovers are found by listing the folders of OUT and the preview, which can't be named here.
+  // A frame's path still can't lead out of FOLDER, and main checks where the list leads.
+  may read anything
   may edit $2, $--preview

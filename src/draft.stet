@@ -6,6 +6,7 @@ import system { Disk, FileId, OpenFile }
 import tasks
 import unix { FileInfo }
 import ./fits
+import ./leftovers
 import ./preview
 
 // A hidden file that will take the output's place.
@@ -72,6 +73,7 @@ pub fn save(path: Path, fill: fn(Draft) fails io.Error) {
     file_details.with_parent,
     file_changes.with_uncommitted_file_in,
     file_changes.PendingFile.commit,
+    leftovers.remove,
   ]
 
   target = file_details.resolve_link(path)
@@ -93,6 +95,7 @@ pub fn save_both(out: Path, preview_path: Path, fill: fn(Draft, Draft) fails io.
     file_changes.with_uncommitted_file_in,
     file_changes.PendingFile.commit_unsynced,
     io.sync_parent,
+    leftovers.remove,
     put_back,
   ]
 
@@ -164,7 +167,13 @@ fn put_back(path: Path, earlier: io.File?) {
 fn with_pending<E>(path: Path, target: Path, work: fn(PendingFile) fails E | io.Error) {
   file_details.with_parent(target, (folder, name) => {
     if name.is_empty() { fail io.error(path, :invalid) }
-    file_changes.with_uncommitted_file_in(folder, name, SaveOptions { mode: 0o666 }, work)
+    file_changes.with_uncommitted_file_in(folder, name, SaveOptions { mode: 0o666 }, pending => {
+      family = leftovers.family_of(pending)
+      work(pending)
+
+      // This comes last, since another run may have been interrupted during this one.
+      if family is some(ours) { leftovers.remove(folder, ours) }
+    })
   })
 }
 

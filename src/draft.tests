@@ -1,5 +1,6 @@
 import random
 import system { FakeDisk }
+import ./other_run
 import ./samples
 
 with Fs, Disk, FileInfo, FileControl = FakeDisk.new()
@@ -49,16 +50,6 @@ test "a link to a read-only preview is named, and OUT stays as it was" {
   expect saved_pair() == before
 }
 
-// Another run that's still writing. Dropping it leaves its file behind, as a kill does.
-type OtherRun { folder: io.Folder, file: OpenFile, path: Text }
-
-fn start_other_run(name: Str) -> OtherRun {
-  folder = io.Folder.open_to_edit(".")
-  :ok(file) = Disk.draft(folder.handle, name, :writable, none) else panic("there's room")
-  :ok(path) = FileInfo.real_path_of(file) else panic("it has a name")
-  OtherRun { folder, file, path: path.cut_last('/').1 else panic("it's in a folder") }
-}
-
 test "however runs overlapped, a save removes just what the interrupted ones left of its files" (
   seed: u64,
 ) {
@@ -72,11 +63,11 @@ test "however runs overlapped, a save removes just what the interrupted ones lef
     "out.fits.2",
   ]
 
-  var running = List<(Size, OtherRun)>(), left = Map<Text, Size>(), kept = Set<Text>()
+  var running = List<(Size, other_run.Run)>(), left = Map<Text, Size>(), kept = Set<Text>()
   for _ in 0..1 + rng.below(4) {
     for _ in 0..rng.below(30) {
       at = rng.below(names.size)
-      other = start_other_run(names[at])
+      other = other_run.start(names[at])
       _ = left.swap_remove(other.path)
       for mine in look_alikes(other.path) {
         if mine.size <= 255 and rng.below(8) == 0 and kept.add(mine) { Fs.write_file(mine, "mine") }
@@ -111,4 +102,12 @@ fn look_alikes(hidden: Str) -> List<Text> {
   endings = [".saving~.bak", ".saving", "-copy.saving~", "-02.saving~", "-0.saving~", "2x.saving~"]
   endings.map(ending => "{stem}{ending}")
     + [hidden[1..], "._{hidden}", ".out.fits.saving~", ".out.fits.0123456789abcdef-2.saving~"]
+}
+
+test "a leftover that can't be removed stays, and the others go" {
+  paths = List.filled_by(4, _ => other_run.start("out.fits")).map(run => run.path)
+  file_details.set_metadata(io.Folder.open_to_edit("."), paths[1], mode: 0o444)
+  Fs.denied = [paths[2]]
+  save("out.fits", _ => {})
+  expect io.list_names(".") == [paths[1], paths[2], "out.fits"]
 }

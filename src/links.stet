@@ -27,7 +27,7 @@ pub fn Folder.leads_out(edit self, file: Str) -> Bool {
 }
 
 // The folder's path as it was typed, made absolute. It's none if that needs the working folder's
-// path, which the program's limits only show it if that's the folder's parent.
+// path, unless that's the folder's parent.
 fn Folder.typed_path(self) -> List<Text>? {
   text = @path.display()
   typed = names_in(text)

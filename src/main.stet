@@ -121,7 +121,7 @@ fn run(options: Options) {
 }
 
 fn check_within(path: Path, folder: Path) {
-  // If the folder were missing, `is_within` would look above it, which the limits don't allow.
+  // A path that leads nowhere is reported as missing, wherever it points.
   _ = io.real_path(path)
   if not io.is_within(path, folder) { fail leads_out(path) }
 }

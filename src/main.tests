@@ -5,6 +5,7 @@ import server/scenarios {
 }
 import sim
 import ./exposure
+import ./other_run
 import ./pgm { Shape }
 import ./plain { Pixel, Shot }
 import ./samples
@@ -996,5 +997,29 @@ test "ditto marks in a column of notes are refused" with scenarios {
       "in out.fits --saturation 122",
       "frames.csv: a quote isn't closed, and a cell can't span lines, on line 3",
     )
+  })
+}
+
+test "runs that start while another removes leftovers keep their files" with scenarios {
+  with_tool(() => {
+    write_three_frames()
+    var operation = 1
+    loop {
+      // These are dropped at once, so the runs that start later can take their names.
+      _ = List.filled_by(3, _ => other_run.start("out.fits"))
+      (result, some(started)) = sim.pause_at_file_operation(
+        operation,
+        1m,
+        () => run_command("in out.fits --saturation 255"),
+        _ => List.filled_by(3, _ => other_run.start("out.fits")),
+      ) else break
+
+      expect result.exit_code == 0
+      expect io.list_names(".").filter(name => name.starts_with("."))
+        == started.map(other => other.path).sorted()
+      operation += 1
+    }
+
+    expect operation > 1 and files_on_disk() == 5
   })
 }

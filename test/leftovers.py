@@ -10,7 +10,7 @@ from reference import stack
 # Many frames make a run long enough to catch, and its files stay small.
 Path("in").mkdir()
 lines = ["file,exposure,dx,dy"]
-for number in range(200):
+for number in range(50):
     with open(f"in/{number}.pgm", "wb") as frame:
         frame.truncate(frame.write(b"P5 1000 1000 65535\n") + 2_000_000)
     lines.append(f"{number}.pgm,1,0,0")

@@ -1023,3 +1023,26 @@ test "runs that start while another removes leftovers keep their files" with sce
     expect operation > 1 and files_on_disk() == 5
   })
 }
+
+test "./ in a frame's name changes nothing" with scenarios {
+  with_tool(() => {
+    write_folder("file,exposure,dx,dy\n./a.pgm,1,0,0\n./long/./b.pgm,1,0,0\nc.pgm,1,0,0\n", [
+      ("a.pgm", "("),
+      ("long/b.pgm", "2"),
+      ("c.pgm", "Z"),
+    ])
+    expect run_command("in out.fits --saturation 122")
+      == CommandResult { stdout: "1 s, 3 frames: 1 pixel\nmarked: 0 pixels\n" }
+    expect_stored([50 * 256], [1])
+  })
+}
+
+test "a.pgm and ./a.pgm are one frame that's listed twice" with scenarios {
+  with_tool(() => {
+    write_folder("file,exposure,dx,dy\na.pgm,1,0,0\nb.pgm,1,0,0\n./a.pgm,1,0,0\n", [
+      ("a.pgm", "("),
+      ("b.pgm", "2"),
+    ])
+    expect_refusal("in out.fits --saturation 122", "frames.csv: ./a.pgm is listed twice, on line 4")
+  })
+}

@@ -239,3 +239,29 @@ test "a spreadsheet's cell of several lines is refused, in any column" {
   row = each("{cell},1,0,0,", "b,1,0,0,{cell}")
   expect problem("file,exposure,dx,dy,note\n\na,1,0,0,\n{row}\n") == spans_lines(4)
 }
+
+fn place_of(file: Str) -> Text? {
+  entry = parse(heading + "{file},1,0,0").bursts[0].entries[0]
+  path = entry.path_in("in") catch _ { return none }
+  path.display()
+}
+
+test "./ at the start of a name or after a slash never changes which file it is, if any" (
+  seed: u64,
+) {
+  var rng = random.new(seed)
+  choices = ["a.pgm", "long", ".a", "a.", "...", "a..", "..", ""]
+  names = List.filled_by(1 + rng.below(4), _ => choices[rng.below(choices.size)])
+  [one, other] = List.filled_by(
+    2,
+    _ => names.map(name => "./".repeat(rng.below(3)) + name).join("/"),
+  ) else panic("there are two")
+
+  expected = if names.has("..") or names.has("") { none } else { some("in/{names.join("/")}") }
+  expect place_of(one) == expected
+  expect problem(heading + "{one},1,0,0\n{other},2,0,0") == "{other} is listed twice, on line 3"
+}
+
+test "a name that ends in a dot isn't a frame's" {
+  expect place_of(each(".", "./.", "a.pgm/.")) is none
+}

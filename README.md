@@ -27,7 +27,7 @@ Open tmp/corona.pgm in a picture viewer, or tmp/corona.fits in a FITS viewer wit
     a2.pgm,2,3,-1
     b1.pgm,1/250,4,-1
 
-- `file` is a binary PGM (P5) of 8 or 16 bits, inside the folder. All have the same size and largest value.
+- `file` is a binary PGM (P5) of 8 or 16 bits, inside the folder. All have the same size and largest value. A `./` at the start of a name or after a slash changes nothing, so a list with both `a.pgm` and `./a.pgm` is refused. So is a name with a `..` folder.
 - `exposure` is in seconds, such as `2`, `0.004` or `1/250`. Lights with equal times are one burst.
 - `dx` and `dy` are whole pixels. What belongs at (x, y) in the picture is at (x + dx, y + dy) in the frame, counting right and down.
 - `kind` is an optional column, with `light`, `dark` or `flat`. Missing or empty means light.

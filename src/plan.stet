@@ -7,9 +7,15 @@ import ./shift { Offset }
 pub data Entry { file: Text, offset: Offset }
 
 pub fn Entry.path_in(self, folder: Path) -> Path {
-  folder.inside(@file) else fail Invalid {
+  folder.inside(plain_name(@file)) else fail Invalid {
     message: "\"{@file}\" isn't a path inside the folder, such as a.pgm or long/a.pgm",
   }
+}
+
+// Drops each ./ that starts the name or follows a slash.
+fn plain_name(file: Str) -> Text {
+  (folders, some(name)) = file.cut_last('/') else return file
+  (folders.split('/').filter(folder => folder != ".") + [name]).join("/")
 }
 
 pub table Kind | group: Str {
@@ -152,7 +158,9 @@ fn group_frames(text: Str) -> Map<(Kind, Exposure), List<Entry>> {
       else fail at_line(reader.line, "the exposure has to be seconds, such as 2, 0.004 or 1/250")
 
     // A speck in a frame that counted twice would survive the trimming.
-    if not files.add(line.file) { fail at_line(reader.line, "{line.file} is listed twice") }
+    if not files.add(plain_name(line.file)) {
+      fail at_line(reader.line, "{line.file} is listed twice")
+    }
 
     edit entries = groups.get_or_insert((kind, time), [])
     if entries.size == network.max_inputs {

@@ -1046,3 +1046,16 @@ test "a.pgm and ./a.pgm are one frame that's listed twice" with scenarios {
     expect_refusal("in out.fits --saturation 122", "frames.csv: ./a.pgm is listed twice, on line 4")
   })
 }
+
+test "a spreadsheet's empty rows are blank lines" with scenarios {
+  with_tool(() => {
+    write_folder(
+      ",,,,\nFile,Exposure,DX,DY,Note\n./a.pgm,1,0,0,\"cloud, thin\"\n,,,,\n"
+        + "./long/./b.pgm,1,0,0,dark sky\n , , \nc.pgm,1,0,0,\n,,,,\n",
+      [("a.pgm", "("), ("long/b.pgm", "2"), ("c.pgm", "Z")],
+    )
+    expect run_command("in out.fits --saturation 122")
+      == CommandResult { stdout: "1 s, 3 frames: 1 pixel\nmarked: 0 pixels\n" }
+    expect_stored([50 * 256], [1])
+  })
+}

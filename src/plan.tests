@@ -39,13 +39,19 @@ test "a line of spaces is blank, and spaces around a quoted cell are ignored" {
   expect parse(heading + each("a,1,0,0\n \n", `"a" , "1",0,0`)) == parse(heading + "a,1,0,0")
 }
 
-// Writes rows with any spaces, quotes, blank lines and line endings, and maybe a byte-order mark.
+// Writes rows with any spaces, quotes, blank lines, empty rows and line endings, and maybe a
+// byte-order mark.
 fn laid_out(rows: [Str], edit rng: random.Rng) -> Text {
   gaps = ["", "", " ", "\t", " \t "]
   var text = Text(["", "\u{feff}"][rng.below(2)])
   for row in rows {
     ending = ["\n", "\r\n"][rng.below(2)]
-    for _ in 0..rng.below(3) { text.add(gaps[rng.below(5)] + ending) }
+    for _ in 0..rng.below(3) {
+      text.add(
+        List.filled_by(1 + rng.below(2) * rng.below(8), _ => gaps[rng.below(5)]).join(",") + ending
+      )
+    }
+
     cells = row.split(',').map(cell => {
       quote = ["", `"`][rng.below(2)]
       "{gaps[rng.below(5)]}{quote}{cell}{quote}{gaps[rng.below(5)]}"
@@ -63,6 +69,11 @@ test "a list's layout changes neither its frames nor a mistake's line" (seed: u6
   text = laid_out(rows, edit rng)
   expect parse(text) == parse(heading + "a b,1/250,3,-4\nc,2,0,1")
   expect problem(text + "c,2,,0,0") == "c is listed twice, on line {text.count("\n") + 1}"
+}
+
+test "a row with anything but commas and spaces isn't blank" {
+  row = each("a,,,,", ",1,,,", ",,0,,", ",,,,cloud", `,",",,,`)
+  expect problem("file,exposure,dx,dy,note\nb,1,0,0,\n,,,,\n{row}").ends_with(", on line 4")
 }
 
 test "mistakes are reported with their lines" {

@@ -51,6 +51,7 @@
 - A leftover is known by its exact name, such as `.out.fits.d88db883e2be48a3-2.saving~`, whose 16 digits come from OUT's or the preview's name. A plain file that's given just such a name is taken for one.
 - Leftovers stay, without a message, if they can't be written, if their folder can't be listed, or if the disk has no locks. So do those of other names, such as a preview's after a run without `--preview`.
 - In frames.csv, other columns, blank lines and spaces around cells are ignored. No two columns can have the same name, unless it's empty. Other columns' names can differ just in capitals.
+- A row isn't blank if it has quotes, as `"",""` does, or just a note. It's refused like any row that isn't a frame.
 - A quoted cell with a lone CR in it counts as spanning lines.
 - Each number in an exposure has at most nine decimal places, and is at most 1,000,000.
 - The output's integers set two limits: 32,767 frames in a burst, and a longest exposure of 4,000,000 times the shortest.

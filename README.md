@@ -34,7 +34,7 @@ Open tmp/corona.pgm in a picture viewer, or tmp/corona.fits in a FITS viewer wit
 
 These five names count in any mix of capitals, and two columns for one of them, such as `kind` and `Kind`, are refused. The kinds themselves are in small letters. Other columns are ignored. But if there's no `kind` column, and an ignored cell holds just `dark` or `flat`, in any capitals, the list is refused, since that frame would count as a light.
 
-A cell can be in quotes, but **it can't span lines.** So a ditto mark (`"`) is refused, with the line where its row starts.
+A cell can be in quotes, but **it can't span lines.** So a ditto mark (`"`) is refused, with the line where its row starts. A row of only commas and spaces is a blank line, wherever it is. Blank lines are skipped, but count in an error's line number.
 
 | Option | Meaning | Default |
 |-|-|-|

@@ -204,9 +204,13 @@ fn Line.offset(self, kind: Kind, number: Int) -> Offset {
   Offset { dx: 0, dy: 0 }
 }
 
-// Drops the spaces on blank lines and around quoted cells. Each line keeps its number.
+// Empties the lines of only commas and spaces, and drops the spaces around quoted cells. Each line
+// keeps its number.
 fn to_strict_csv(text: Str) -> Text {
-  lines = text.trim_prefix("\u{feff}").lines().map(line => if line.is_blank() { "" } else { line })
+  lines = text.trim_prefix("\u{feff}").lines().map(line => {
+    if line.split(',').all(cell => cell.is_blank()) { "" } else { line }
+  })
+
   csv.repair(lines.join("\n"), ',', csv.Leniency { trim_around_quotes: true })
 }
 

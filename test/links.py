@@ -77,3 +77,10 @@ for target in inside + ["../elsewhere/list.csv", "away/list.csv", here / "elsewh
     else:
         assert refusal("in", "out.fits") == "in/frames.csv: it leads out of the folder"
 assert refusal("no/folder", "out.fits") == "no/folder/frames.csv: no such file or folder"
+
+# A link into a missing folder, as on an unplugged disk.
+Path("in/frames.csv").unlink()
+list_frame("real.pgm")
+Path("unplugged").symlink_to("disk/result")
+assert refusal("in", "unplugged") == "unplugged: no such file or folder"
+assert refusal("in", "out.fits", "--preview", "unplugged") == "unplugged: no such file or folder"

@@ -1,6 +1,7 @@
 #!/usr/bin/env python3
 """Tries links on a real disk, since the runtime prints its own advice only there."""
 import itertools
+import os
 from pathlib import Path
 
 from reference import refusal, stack
@@ -84,3 +85,27 @@ list_frame("real.pgm")
 Path("unplugged").symlink_to("disk/result")
 assert refusal("in", "unplugged") == "unplugged: no such file or folder"
 assert refusal("in", "out.fits", "--preview", "unplugged") == "unplugged: no such file or folder"
+
+# However links lead to a place where nothing can be saved, the reason is the one that the place
+# itself gets, and the name is the one that was given. Nothing is changed.
+Path("mount").symlink_to("disk")
+Path("elsewhere/up").symlink_to("../unsaved")
+Path("chain").symlink_to("elsewhere/up")
+missing = ["disk/result", "disk/", "disk/a/result", "disk/../result", "mount/result", "in/a/result"]
+places = [(place, "no such file or folder") for place in missing]
+places += [("in/real.pgm/result", "it isn't a folder")]
+before = Path("out.fits").read_bytes()
+for (place, reason), start in itertools.product(places, ["", f"{here}/"]):
+    Path("unsaved").unlink(missing_ok=True)
+    os.symlink(start + place, "unsaved")
+    names = sorted(os.listdir())
+    for name in [start + place, "unsaved", "chain", "elsewhere/up", f"{here}/unsaved"]:
+        for files in [[name], [name, "--preview", "look.pgm"], ["out.fits", "--preview", name]]:
+            message = refusal("in", *files)
+            assert message == f"{name}: {reason}", (place, files, message)
+    assert sorted(os.listdir()) == names and Path("out.fits").read_bytes() == before
+
+# A link to a file that isn't there yet, in a folder that is, still works.
+Path("disk").mkdir()
+stack("in", "unplugged", saturation=255)
+assert Path("unplugged").is_symlink() and Path("disk/result").read_bytes() == before

@@ -42,7 +42,8 @@
 - An earlier result's cards are read as FITS defines them. All 2,880 bytes are printable ASCII, each of the three keywords fills the start of a card and is followed by `= `, and cards after `END` don't count. `END` itself may come later in the file.
 - An OUT that can't be read is refused. OUT is checked again just before it's replaced, so a file that's put there during a run fails the run, unless it arrives in the instant after that check.
 - If OUT is a link, the file that it leads to is replaced. A file that's replaced keeps its permissions.
-- The preview's file is treated as OUT is in the two lines above.
+- A link that leads to nothing, and can't be saved through, gets "no such file or folder" under the name that was given. That's mostly one into a missing folder, but also another user's broken link in a folder such as /tmp, after the runtime's warning.
+- The preview's file is treated as OUT is in the three lines above.
 - The preview can have any name, but rules 7 and 8 come first. So it can't be OUT under any name, or a listed frame, even one that's an earlier preview. Those give exit code 1.
 - A preview doesn't replace an earlier FITS result, and OUT doesn't replace an earlier preview.
 - If only the last sync of a folder fails, the run exits with 1 though both files are new.

@@ -51,12 +51,20 @@ fn is_replaceable(path: Path, is_ours: fn([u8]) -> Bool) -> Bool {
   size == 0 or is_ours(start[..size])
 }
 
+// Returns the file that a save would replace, which needn't exist.
+fn target_of(path: Path) -> Path {
+  file_details.resolve_link(path) catch e {
+    // The library denies any link that it can't follow, even if that's for a missing folder.
+    fail if e.reason is :denied and io.stat(path) is none { io.error(path, :missing) } else { e }
+  }
+}
+
 pub data SameFile { file: Text }
 
 // Fails if both names lead to one file, even one that isn't there yet.
 pub fn check_separate(out: Path, preview_path: Path) {
-  first = file_details.resolve_link(preview_path)
-  second = file_details.resolve_link(out)
+  first = target_of(preview_path)
+  second = target_of(out)
   if io.is_same_file(first, second)
       or (io.is_within(first, second) and io.is_within(second, first)) {
     fail SameFile { file: preview_path.display() }
@@ -76,7 +84,7 @@ pub fn save(path: Path, fill: fn(Draft) fails io.Error) {
     leftovers.remove,
   ]
 
-  target = file_details.resolve_link(path)
+  target = target_of(path)
   with_pending(path, target, pending => {
     fill(Draft { file: pending.file, path })
 
@@ -99,8 +107,8 @@ pub fn save_both(out: Path, preview_path: Path, fill: fn(Draft, Draft) fails io.
     put_back,
   ]
 
-  out_target = file_details.resolve_link(out)
-  preview_target = file_details.resolve_link(preview_path)
+  out_target = target_of(out)
+  preview_target = target_of(preview_path)
   with_pending(out, out_target, new_out => {
     with_pending(preview_path, preview_target, new_preview => {
       fill(
@@ -109,10 +117,7 @@ pub fn save_both(out: Path, preview_path: Path, fill: fn(Draft, Draft) fails io.
       )
 
       commit_both(new_out, out_target, new_preview, preview_target)
-    }) catch io.Error(e) {
-      // A link is reported by the name that the user gave.
-      fail if e.path == preview_target.display() { io.error(preview_path, e.reason) } else { e }
-    }
+    })
   })
 }
 
@@ -174,7 +179,10 @@ fn with_pending<E>(path: Path, target: Path, work: fn(PendingFile) fails E | io.
       // This comes last, since another run may have been interrupted during this one.
       if family is some(ours) { leftovers.remove(folder, ours) }
     })
-  })
+  }) catch io.Error(e) {
+    // A link is reported by the name that the user gave.
+    fail if e.path == target.display() { io.error(path, e.reason) } else { e }
+  }
 }
 
 // Makes writes quicker, where the disk allows it. If there's no room, the writes will say so.

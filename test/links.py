@@ -99,7 +99,10 @@ for (place, reason), start in itertools.product(places, ["", f"{here}/"]):
     Path("unsaved").unlink(missing_ok=True)
     os.symlink(start + place, "unsaved")
     names = sorted(os.listdir())
-    for name in [start + place, "unsaved", "chain", "elsewhere/up", f"{here}/unsaved"]:
+
+    # Given directly, a name with .. after a missing folder can be called invalid instead.
+    direct = [] if ".." in place else [start + place]
+    for name in direct + ["unsaved", "chain", "elsewhere/up", f"{here}/unsaved"]:
         for files in [[name], [name, "--preview", "look.pgm"], ["out.fits", "--preview", name]]:
             message = refusal("in", *files)
             assert message == f"{name}: {reason}", (place, files, message)

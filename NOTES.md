@@ -1,8 +1,5 @@
 # Notes
 
-## Open questions
-- A preview is a second part of the result, but no system replaces two files in one step. A kill, a power cut, a dying disk or another run at the instant of the two renames can leave files from different runs, though each is whole. Is that near enough to rule 7? Running again mends it.
-
 ## Rules that must always hold
 1. A value that's saturated as shot never enters an average, and nor does a light's value at a bad position.
 2. A position outside a shifted frame never enters an average.
@@ -10,7 +7,7 @@
 4. Each pixel comes from the longest exposure that has enough usable values there, and the map says how many were averaged. If no exposure has enough, the pixel is marked.
 5. The result is exactly the one that a plain sort gives.
 6. A speck that crosses a pixel in no more of a burst's frames than are trimmed can't pull it outside the range of the clean frames, and light fainter than one count isn't rounded away. The clean frames are those of the exposure that the pixel comes from under rule 4, which have a usable value there and no speck. Their range is that of their corrected values, on the picture's scale. So if a saturated speck leaves a burst with too few values, it's the shorter exposure's clean frames that count: with 1 s frames of 100, 101 and a speck, and 1/100 s frames of 1, 2 and 3, the range is 100 to 300, and the pixel is 200.
-7. A run never damages my frames, and never leaves half a result. A preview is part of the result, so if either file can't be saved, both stay as they were.
+7. A run never damages my frames, and never leaves half a result. A preview is part of the result, so if either file can't be saved, both stay as they were. But no system replaces two files in one step, so a kill between the two renames may leave two whole files from different runs. So may a power cut, a dying disk or another run at that instant. Running again mends it.
 8. A run never replaces a file that holds anything but an earlier result. For the preview's file, that's an earlier preview.
 9. Where an exposure has darks, adding one fixed pattern to all its frames, darks included, changes no output integer, unless it saturates a value. Flats of that exposure are among its frames.
 10. A run with only lights gives the same bytes and summary as it did before there were darks and flats, and is no slower. That gives way to rule 13, so a heading such as `Kind` counts, and a list is refused if a cell spans lines, or says `dark` or `flat` where there's no kind column.

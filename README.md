@@ -137,6 +137,8 @@ With 10 darks for each burst and 20 flats as well (14 GB in all), a run took 0.9
 
 With 30 frames of 24 megapixels in the cache, a preview took a run from 0.10 s to 0.12 s, and added under 1 MB of memory.
 
+Looking for leftovers lists the folders of OUT and the preview, which takes about 5 ms each for 20,000 files. For that, package.stet lets the program read anywhere. It can still change only those two files and their hidden ones.
+
 ## What's proved, and what's tested
 src/model.stet is the model: the four steps, the corrections and the greys above, written out with a plain sort. The program works on one stretch of the picture at a time, called a band. The main proof runs from the bytes that are read from the frames to a finished band in memory. It assumes that no other program changes a frame meanwhile.
 
@@ -153,6 +155,7 @@ Of the picture:
 
 Of darks and flats:
 - Each band of a set's average is the model's. So are M, the factors and the positions that the flats make bad, given the flats' average and dark levels. Joining the bands, and giving each burst and the flats their own dark levels, are only tested.
+- Given the list's bursts and sets, a missing `--black` is refused just if there are darks, and a burst or the flats have none. Otherwise it's 0. That a run asks for this check is only tested.
 - A burst is corrected if it has darks or there are flats, and otherwise it isn't.
 - Adding the same amount to a position's darks and to a light or the flats leaves the corrected value or the response as it was, unless that saturates a value. That a whole output is then unchanged is only tested.
 
@@ -170,15 +173,19 @@ Of saving:
 - OUT's check passes only a file that's missing, empty or an earlier result. It has to pass both before and after the stacking.
 - The preview's check passes only a file that's missing, empty or begins with a preview's first two lines. That it asks for all four is only tested. Both checks have to pass after the stacking, before either new file replaces the old one.
 - For both checks, it's only tested that they look at the file that will be replaced, and pass every earlier result or preview.
+- Removing leftovers never makes a save fail, and one is removed only after a lock has been taken. That it's the lock that a live run would hold on that file, and which files count as leftovers, are only tested.
 
 Only tested:
 - The command line, frames.csv and the PGM headers are read as described, the options reach the code that stacks, and each frame gets its own file, kind, exposure and offset.
+- Every line of frames.csv that isn't blank or the header counts as a frame of its kind, or the list is refused.
 - Every band is worked out and written to its place, however the cores divide the work, and the summary's numbers are right. Whole outputs are compared with plain versions in Stet and in Python, also with the frames reordered, and full-size ones at a sample of pixels.
 - Specks vanish from the made-up eclipse, and its faintest light comes out right on average. Darks and flats bring the flawed one's scatter back to within a fifth of that eclipse's.
 - Seven full-size bursts with darks and flats take under 1 GB.
 - Neither OUT nor the preview replaces an input or the other, and a kill, a power cut or a failing disk never leaves half a file.
 - OUT and the summary are the same with or without a preview.
 - If any one call to the disk fails, OUT and the preview are both new or both as they were. That includes putting the old preview back if OUT can't be renamed. A kill or another run can leave them from different runs only if it comes between the two renames.
+- A successful run removes all that interrupted runs left of its files, and nothing else.
+- A link into a missing folder, as OUT or the preview, gets "no such file or folder" under the name that was given.
 - A frame or a frames.csv that leads out of the folder by a link is refused in one line (NOTES.md has an exception), and other links are followed.
 - A frame's size and modification time are recorded when it's opened, and a run that fails for a changed frame names it.
 - The FITS layout is checked by the tests' own reader. It hasn't been opened in an astronomy program.

@@ -1,20 +1,18 @@
 # Notes
 
 ## Rules that must always hold
-1. A value that's saturated as shot never enters an average, and nor does a light's value at a bad position.
-2. A position outside a shifted frame never enters an average.
-3. Reordering any frames, darks and flats included, changes no output integer.
-4. Each pixel comes from the longest exposure that has enough usable values there, and the map says how many were averaged. If no exposure has enough, the pixel is marked.
-5. The result is exactly the one that a plain sort gives.
-6. A speck that crosses a pixel in no more of a burst's frames than are trimmed can't pull it outside the range of the clean frames, and light fainter than one count isn't rounded away. The clean frames are those of the exposure that the pixel comes from under rule 4, which have a usable value there and no speck. Their range is that of their corrected values, on the picture's scale. So if a saturated speck leaves a burst with too few values, it's the shorter exposure's clean frames that count: with 1 s frames of 100, 101 and a speck, and 1/100 s frames of 1, 2 and 3, the range is 100 to 300, and the pixel is 200.
-7. A run never damages my frames, and never leaves half a result. A preview is part of the result, so if either file can't be saved, both stay as they were. But no system replaces two files in one step, so a kill between the two renames may leave two whole files from different runs. So may a power cut, a dying disk or another run at that instant. Running again mends it.
-8. A run never replaces a file that holds anything but an earlier result. For the preview's file, that's an earlier preview.
-9. Where an exposure has darks, adding one fixed pattern to all its frames, darks included, changes no output integer, unless it saturates a value. Flats of that exposure are among its frames.
-10. A run with only lights gives the same bytes and summary as it did before there were darks and flats, and is no slower. That gives way to rule 13, so a heading such as `Kind` counts, and a list is refused if a cell spans lines, or says `dark` or `flat` where there's no kind column.
-11. Each grey of a preview is exactly the one for that pixel of OUT, so a brighter pixel never looks darker.
-12. OUT's bytes and the summary are the same with or without a preview, and a run without one is no slower.
-13. Every frame that I list counts, as the kind that the kind column gives it, or the list is refused.
-14. Removing leftovers never removes a file that another run is still writing, or one of mine, and never fails a run.
+1. No average includes a value that's saturated as shot, a light's value at a bad position, or a position outside a shifted frame.
+2. Reordering any frames, darks and flats included, changes no output integer.
+3. Each pixel comes from the longest exposure that has enough usable values there, and the map says how many were averaged. If no exposure has enough, the pixel is marked.
+4. The result is exactly the one that a plain sort gives.
+5. A speck that crosses a pixel in no more of a burst's frames than are trimmed can't pull it outside the range of the clean frames, and light fainter than one count isn't rounded away. The clean frames are those of the exposure that the pixel comes from under rule 3, which have a usable value there and no speck. Their range is that of their corrected values, on the picture's scale. So if a saturated speck leaves a burst with too few values, it's the shorter exposure's clean frames that count: with 1 s frames of 100, 101 and a speck, and 1/100 s frames of 1, 2 and 3, the range is 100 to 300, and the pixel is 200.
+6. A run never damages a file of mine, and never leaves half a result.
+   - It never changes a frame. It replaces only an empty file, an earlier result at OUT, or an earlier preview at the preview's name.
+   - It removes only what interrupted runs left, and never a file that another run is still writing. That removal never fails a run.
+   - If either OUT or the preview can't be saved, both stay as they were. But no system replaces two files in one step, so a kill between the two renames may leave two whole files from different runs. So may a power cut, a dying disk or another run at that instant. Running again mends it.
+7. Where an exposure has darks, adding one fixed pattern to all its frames, darks included, changes no output integer, unless it saturates a value. Flats of that exposure are among its frames.
+8. Each grey of a preview is exactly the one for that pixel of OUT, so a brighter pixel never looks darker. OUT's bytes and the summary are the same with or without a preview.
+9. Every frame that I list counts, as the kind that the kind column gives it, or the list is refused.
 
 ## Other rules
 - A kind is written in small letters, so `Dark` is refused. A light's dx and dy can't be empty.
@@ -38,19 +36,21 @@
 - A frame that's written to or touched during a run fails the run, and OUT stays as it was. A change that keeps the frame's size and modification time isn't noticed.
 - An earlier result's cards are read as FITS defines them. All 2,880 bytes are printable ASCII, each of the three keywords fills the start of a card and is followed by `= `, and cards after `END` don't count. `END` itself may come later in the file.
 - An OUT that can't be read is refused. OUT is checked again just before it's replaced, so a file that's put there during a run fails the run, unless it arrives in the instant after that check.
-- If OUT is a link, the file that it leads to is replaced. A file that's replaced keeps its permissions.
+- If OUT is a link, the file that it leads to is replaced. A file that's replaced keeps the permissions that it had when the save began, so a chmod during a run is undone.
 - A link that leads to nothing, and can't be saved through, gets "no such file or folder" under the name that was given. That's mostly one into a missing folder, but also another user's broken link in a folder such as /tmp, after the runtime's warning.
 - The preview's file is treated as OUT is in the three lines above.
-- The preview can have any name, but rules 7 and 8 come first. So it can't be OUT under any name, or a listed frame, even one that's an earlier preview. Those give exit code 1.
+- The preview can have any name, but rule 6 comes first. So it can't be OUT under any name, or a listed frame, even one that's an earlier preview. Those give exit code 1.
 - A preview doesn't replace an earlier FITS result, and OUT doesn't replace an earlier preview.
 - If only the last sync of a folder fails, the run exits with 1 though both files are new.
 - `--preview -` and `--preview -x` count as giving no name. Write `./-` or `./-x` for such a file.
+- `--preview /dev/stdout`, sent to a file, gets two lines of error. A preview that's a link to /proc/x is reported as /proc/x.
 - A run without `--preview` leaves an earlier preview alone, so that one no longer shows OUT.
 - A leftover is known by its exact name, such as `.out.fits.d88db883e2be48a3-2.saving~`, whose 16 digits come from OUT's or the preview's name. A plain file that's given just such a name is taken for one.
 - Leftovers stay, without a message, if they can't be written, if their folder can't be listed, or if the disk has no locks. So do those of other names, such as a preview's after a run without `--preview`.
-- In frames.csv, other columns, blank lines and spaces around cells are ignored. No two columns can have the same name, unless it's empty. Other columns' names can differ just in capitals.
+- In frames.csv, other columns, blank lines and spaces around cells are ignored. No two columns can have the same name, unless it's empty. But two unnamed columns that hold the same spaces are refused, as in the header `file, exposure, dx, dy, , `, which ends in a space. Other columns' names can differ just in capitals.
 - A row isn't blank if it has quotes, as `"",""` does, or just a note. It's refused like any row that isn't a frame.
 - A quoted cell with a lone CR in it counts as spanning lines.
+- Times are compared exactly, so `1/60` and `0.016666667` are two bursts.
 - Each number in an exposure has at most nine decimal places, and is at most 1,000,000.
 - The output's integers set two limits: 32,767 frames in a burst, and a longest exposure of 4,000,000 times the shortest.
 - All the frames are open at once, so there can't be more than the system's hard limit on open files.

@@ -128,7 +128,7 @@ One byte for each pixel follows, top row first. The scale is logarithmic and fix
 
 FILE can have any name, and running again brings it up to date. A file that's already there is replaced only if it's empty or an earlier preview, which is one that begins with exactly that header, for any width and height. **A preview that another program has edited is still replaced if it kept that header.** Any other file is refused before any stacking, and so is OUT itself, or a listed frame, even one that's an earlier preview.
 
-A preview that can't be saved gives exit code 1 and one line that names it. Both files are written in full before either is replaced, so if one can't be saved, both stay as they were. They're then renamed one straight after the other. A kill, a power cut, a dying disk or another run at that instant can leave a preview and an OUT from different runs, though each is whole. Running again mends that.
+A preview that can't be saved gives exit code 1. Both files are written in full before either is replaced, so if one can't be saved, both stay as they were. They're then renamed one straight after the other. A kill, a power cut, a dying disk or another run at that instant can leave a preview and an OUT from different runs, though each is whole. Running again mends that.
 
 ## Speed
 On four cores with AVX-512, 210 frames of 24 megapixels (10 GB, in seven bursts of 30) took 0.17 s from the system's cache and 3 to 4 s from disk, in about 10 MB of memory. An eighth of the longest exposure was saturated. Shorter exposures are read only where they're needed, and about two thirds of the time is the system's work of reading frames and saving the result.
@@ -149,7 +149,7 @@ Of the picture:
 - Sorting and averaging are exact and never crash, for bursts of up to 32,767 frames, with or without corrections.
 - A light has no effect on a pixel where it's saturated, has a bad position, or doesn't cover it.
 - The order of the values in a burst, or in a set of darks or flats, has no effect.
-- If no more of a burst's lights have a speck at a pixel than `--trim`, and that burst gives the pixel, it's within the range of the burst's usable clean values, after any correction. A speck can change which burst gives the pixel, or leave it marked (NOTES.md, rule 6).
+- If no more of a burst's lights have a speck at a pixel than `--trim`, and that burst gives the pixel, it's within the range of the burst's usable clean values, after any correction. A speck can change which burst gives the pixel, or leave it marked (NOTES.md, rule 5).
 - Faint light isn't rounded away. In a burst that isn't corrected, a pixel is above 0 if its kept values average at least a 512th of a count above black.
 - The ratio of two exposures, and an average that's scaled by it, are rounded to the nearest. Scaling never overflows, and never makes a pixel look marked.
 

@@ -90,7 +90,7 @@ pub spec fn Frame.value_at(self, contents: [u8], pixel: Int) -> u16 {
   model.sample(contents, @header, source)
 }
 
-// Rule 2. A frame that doesn't cover a pixel might as well not be there.
+// Rule 1. A frame that doesn't cover a pixel might as well not be there.
 pub proof fn outside_positions_are_ignored(
   earlier: [u16],
   frame: Frame,

@@ -51,7 +51,7 @@ claim never uses files except [
   Draft.sync,
 ]
 
-// Rule 8. The output is checked before any stacking, and again after it.
+// Rule 6. The output is checked before any stacking, and again after it.
 claim before calibration.calibrate { draft.check_replaceable returned _ }
 claim before Stack.write { draft.check_replaceable returned _ }
 claim before draft.save_both(_, path, _) { draft.check_preview_replaceable(path) returned _ }

@@ -138,7 +138,7 @@ pub proof fn saturated_values_are_ignored(earlier: [u16], value: u16, later: [u1
   claim kept(earlier + [value] + later, rules) == kept(earlier + later, rules)
 }
 
-// Rule 3. The order of a burst's frames doesn't matter.
+// Rule 2. The order of a burst's frames doesn't matter.
 pub proof fn order_is_ignored(
   values: [u16],
   reordered: [u16],
@@ -153,7 +153,7 @@ pub proof fn order_is_ignored(
     == reordered.filter(value => value < rules.saturation).sorted()
 }
 
-// Rule 6. If a burst gives a pixel, it's within the range of that burst's own usable clean values,
+// Rule 5. If a burst gives a pixel, it's within the range of that burst's own usable clean values,
 // whether the specks are dark, bright or saturated.
 pub proof fn specks_stay_in_range(
   clean: [u16],
@@ -179,7 +179,7 @@ pub proof fn specks_stay_in_range(
   }
 }
 
-// Rule 6. Light shows if the values that are kept average a 512th of a count above black.
+// Rule 5. Light shows if the values that are kept average a 512th of a count above black.
 pub proof fn faint_light_is_kept(values: [u16], rules: Rules, black: u16, gain: Int) {
   require values.size <= max_inputs, gain >= 65_536
 
@@ -206,7 +206,7 @@ pub proof fn discarded_values_are_ignored(
   ) == kept_corrected(earlier + later, rules)
 }
 
-// Rule 3, for corrected values.
+// Rule 2, for corrected values.
 pub proof fn corrected_order_is_ignored(
   values: [Corrected?],
   reordered: [Corrected?],
@@ -220,7 +220,7 @@ pub proof fn corrected_order_is_ignored(
   prove values.filter_map(value => value).sorted() == reordered.filter_map(value => value).sorted()
 }
 
-// Rule 3, for darks and flats.
+// Rule 2, for darks and flats.
 pub proof fn set_order_is_ignored(values: [u16], reordered: [u16], rules: Rules) {
   require values.size <= max_inputs, is_permutation(values, reordered)
   claim set_average(values, rules) == set_average(reordered, rules)
@@ -229,7 +229,7 @@ pub proof fn set_order_is_ignored(values: [u16], reordered: [u16], rules: Rules)
     == reordered.filter(value => value < rules.saturation).sorted()
 }
 
-// Rule 6, for corrected values.
+// Rule 5, for corrected values.
 pub proof fn corrected_specks_stay_in_range(
   clean: [Corrected?],
   specks: [Corrected?],
@@ -253,7 +253,7 @@ pub proof fn corrected_specks_stay_in_range(
   }
 }
 
-// Rule 9. A pattern that's in all of a set's values is in its average, with no error from rounding.
+// Rule 7. A pattern that's in all of a set's values is in its average, with no error from rounding.
 pub proof fn pattern_is_in_the_average(values: [u16], raised: [u16], pattern: u16, rules: Rules) {
   require values.size <= max_inputs, raised.size == values.size
   require every at in 0..values.size {

@@ -49,7 +49,7 @@ inline fn grey(stored: Int) -> u8 {
   if stored == exposure.marked { marked_grey } else { found }
 }
 
-// Rule 11.
+// Rule 8.
 pub proof fn brighter_is_never_darker(dim: Int, bright: Int) {
   require model.marked().value < dim <= bright <= Int.max_value()
   claim grey(dim) <= grey(bright)

@@ -61,7 +61,7 @@ pub fn open(folder: Path, listed: plan.Plan, rules: Rules, black: u16) -> Stack 
     }
   }
 
-  // Rule 10. With only lights, no burst has a correction.
+  // With only lights, no burst has a correction.
   claim if succeeds {
     result.sets.size == listed.sets.size and every burst in result.bursts {
       (burst.recipe.correction is not none) == calibration.is_corrected(result.sets, burst.exposure)

@@ -784,6 +784,7 @@ test "an earlier preview that's listed as a frame isn't replaced" with scenarios
 test "a preview that has nowhere to go is named, and OUT isn't saved" with scenarios {
   (name, message) = each(
     ("out.fits", "it's OUT, so it can't be the preview too"),
+    ("./out.fits", "it's OUT, so it can't be the preview too"),
     ("in/../out.fits", "it's OUT, so it can't be the preview too"),
     ("lost/look.pgm", "no such file or folder"),
     ("in", "it isn't an earlier preview, so it can't be replaced"),
@@ -1057,5 +1058,113 @@ test "a spreadsheet's empty rows are blank lines" with scenarios {
     expect run_command("in out.fits --saturation 122")
       == CommandResult { stdout: "1 s, 3 frames: 1 pixel\nmarked: 0 pixels\n" }
     expect_stored([50 * 256], [1])
+  })
+}
+
+test "of two faults, a run reports the one that it looks for first" with scenarios {
+  (lines, files, start) = each(
+    ("a.pgm,0,0,0,", "out.fits --preview notes.txt", "notes.txt: it isn't an earlier preview"),
+    ("a.pgm,1,0,0, d.pgm,2,,,dark", "in/frames.csv", "frames.csv: it lists darks of 2 s"),
+    ("../a.pgm,1,0,0,", "in/frames.csv", "in/frames.csv: it's an input"),
+    ("../a.pgm,1,0,0,", "out.fits --preview out.fits", `frames.csv: "../a.pgm" isn't a path`),
+    ("empty,1,0,0,", "in/empty --preview in/empty", "in/empty: it's OUT"),
+    ("empty,1,0,0,", "notes.txt --preview in/empty", "in/empty: it's an input"),
+    ("empty,1,0,0, b.pgm,2,0,0, d.pgm,2,,,dark", "in/empty", "in/empty: it's an input"),
+    ("a.pgm,1,0,0, b.pgm,2,0,0, d.pgm,2,,,dark", "notes.txt", "notes.txt: it isn't an earlier"),
+    ("a.pgm,1,0,0, b.pgm,2,0,0, d.pgm,2,,,dark", "out.fits", "frames.csv: it lists darks, but"),
+    ("a.pgm,1,0,0, d.pgm,1,,,dark", "out.fits", "frames.csv: a set of darks needs 3 frames"),
+  )
+
+  // Every frame is missing or empty, which is found last.
+  with_tool(() => {
+    write_file("in/frames.csv", "file,exposure,dx,dy,kind\n" + lines.replace(" ", "\n"))
+    write_file("in/empty", "")
+    write_file("notes.txt", "mine")
+    result = run_command("in {files} --saturation 122")
+    expect result.exit_code == 1 and result.stderr.starts_with("stacker: {start}")
+  })
+}
+
+test "one time can be written several ways, and a burst of one gives nothing" with scenarios {
+  with_tool(() => {
+    write_folder(
+      "file,exposure,dx,dy\nb.pgm,0.5,0,0\na.pgm,2,0,0\nc.pgm,1/2,0,0\nd.pgm,2/4,0,0\n",
+      [("a.pgm", "dd"), ("b.pgm", "(2"), ("c.pgm", "2<"), ("d.pgm", "ZF")],
+    )
+    expect run_command("in out.fits --saturation 122") == CommandResult {
+      stdout: "2 s, 1 frame: 0 pixels (a burst needs 3 frames)\n1/2 s, 3 frames: 2 pixels\n"
+        + "marked: 0 pixels\n",
+    }
+
+    expect_stored([200 * 256, 240 * 256], [1, 1])
+  })
+}
+
+test "the map counts the frames that cover a pixel and aren't saturated" with scenarios {
+  with_tool(() => {
+    write_file("in/frames.csv", "file,exposure,dx,dy\na.pgm,1,0,0\nb.pgm,1,-1,0\n")
+    write_file("in/a.pgm", "P5\n# my camera\n2 2\n65535\nAAABACzz")
+    write_file("in/b.pgm", "P5 2 2 65535\nAEAAzzAA")
+    expect run_command("in out.fits --saturation 31354 --black 16700 --trim 0")
+      == CommandResult { stdout: "1 s, 2 frames: 3 pixels\nmarked: 1 pixel\n" }
+    expect_stored([5 * 256, 15 * 128, 7 * 256, none], [1, 2, 1, 0])
+  })
+}
+
+test "--min-frames hands a pixel to a shorter exposure" with scenarios {
+  with_tool(() => {
+    write_listed([
+      ("a.pgm,1,0,0,", "dd"),
+      ("b.pgm,1,0,0,", "fz"),
+      ("c.pgm,1/10,0,0,", "!("),
+      ("d.pgm,1/10,0,0,", "!)"),
+    ])
+    expect run_command("{untrimmed} --min-frames 2") == CommandResult {
+      stdout: "1 s, 2 frames: 1 pixel\n1/10 s, 2 frames: 1 pixel\nmarked: 0 pixels\n",
+    }
+
+    expect_stored([101 * 256, 405 * 256], [2, 2])
+  })
+}
+
+test "one set of darks serves a burst and flats of the same time" with scenarios {
+  with_tool(() => {
+    write_listed([("a.pgm,1,0,0,light", "FF"), ("d.pgm,1,,,dark", "(("), ("f.pgm,1,,,flat", "dF")])
+    expect run_command(untrimmed) == CommandResult {
+      stdout: "1 s, 1 frame, 1 dark: 2 pixels\nflats, 1 s, 1 frame, 1 dark: 0 bad positions\n"
+        + "marked: 0 pixels\n",
+    }
+
+    expect_stored([45 * 128, 45 * 256], [1, 1])
+    expect_totals(1, 1)
+  })
+}
+
+test "flats that are all saturated mark every pixel" with scenarios {
+  with_tool(() => {
+    write_listed([("a.pgm,1,0,0,light", "22"), ("f.pgm,1/100,,,flat", "zz")])
+    expect run_command(untrimmed) == CommandResult {
+      stdout: "1 s, 1 frame, 0 darks: 0 pixels\n"
+        + "flats, 1/100 s, 1 frame, 0 darks: 2 bad positions\nmarked: 2 pixels\n",
+    }
+
+    expect_stored([none, none], [0, 0])
+  })
+}
+
+test "a shorter exposure's frame of another size is refused, and so is too high a level"
+    with scenarios {
+  with_tool(() => {
+    write_listed([("a.pgm,1,0,0,", "dd"), ("b.pgm,1/10,0,0,", "(((")])
+    expect_refusal(
+      untrimmed,
+      "in/b.pgm: it's 3x1 with values up to 255, but in/a.pgm is 2x1 with values up to 255",
+    )
+
+    write_listed([("a.pgm,1,0,0,", "dd")])
+    expect_refusal(
+      "in out.fits --saturation 256 --trim 0",
+      "in/a.pgm: its values stop at 255, which is below --saturation",
+    )
   })
 }

@@ -1,79 +1,29 @@
-// Saves a file whose parts are written in any order, from any core.
+// Saves files whose parts are written in any order, from any core. What they may replace is up to
+// protect.stet.
 import file_changes { PendingFile, SaveOptions }
 import file_details
 import io
 import system { Disk, FileId, OpenFile }
 import tasks
 import unix { FileInfo }
-import ./fits
 import ./leftovers
-import ./preview
+import ./protect { Outputs, check_replaceable, target_of }
 
 // A hidden file that will take the output's place.
 pub type Draft { file: FileId, path: Path }
 
-pub data NotAResult { file: Text }
+pub data Drafts { out: Draft, preview: Draft? = none }
 
-// Fails unless the file is missing, empty or an earlier result.
-pub fn check_replaceable(path: Path) {
-  claim never uses files except [files.read]
-  claim every contents: List<u8> {
-    if succeeds and io.holds(path.display(), contents) {
-      io.stat(path) returned none or contents.is_empty() or fits.is_result(contents)
-    }
-  }
-
-  if not is_replaceable(path, fits.is_result) { fail NotAResult { file: path.display() } }
-}
-
-pub data NotAPreview { file: Text }
-
-// Fails unless the file is missing, empty or an earlier preview.
-pub fn check_preview_replaceable(path: Path) {
-  claim never uses files except [files.read]
-  claim every contents: List<u8> {
-    if succeeds and io.holds(path.display(), contents) {
-      io.stat(path) returned none
-        or contents.is_empty()
-        or contents.starts_with("P5\n# Eclipse Frame Stacker preview\n")
-    }
-  }
-
-  if not is_replaceable(path, preview.is_preview) { fail NotAPreview { file: path.display() } }
-}
-
-fn is_replaceable(path: Path, is_ours: fn([u8]) -> Bool) -> Bool {
-  stat = io.stat(path) else return true
-  if stat.kind is not :file { return false }
-
-  var start = List.filled(fits.record_bytes, u8(0))
-  size = io.open(path).read_at(0, edit start)
-  size == 0 or is_ours(start[..size])
-}
-
-// Returns the file that a save would replace, which needn't exist.
-fn target_of(path: Path) -> Path {
-  file_details.resolve_link(path) catch e {
-    // The library denies any link that it can't follow, even if that's for a missing folder.
-    fail if e.reason is :denied and io.stat(path) is none { io.error(path, :missing) } else { e }
+// Replaces each output whole or not at all, once `fill` has written and synced its draft. A link is
+// followed, so these have to be paths that the user gave.
+pub fn save(outputs: Outputs, fill: fn(Drafts) fails io.Error) {
+  match outputs.preview {
+    none => save_one(outputs.out, fill)
+    some(path) => save_both(outputs.out, path, fill)
   }
 }
 
-pub data SameFile { file: Text }
-
-// Fails if both names lead to one file, even one that isn't there yet.
-pub fn check_separate(out: Path, preview_path: Path) {
-  first = target_of(preview_path)
-  second = target_of(out)
-  if io.is_same_file(first, second)
-      or (io.is_within(first, second) and io.is_within(second, first)) {
-    fail SameFile { file: preview_path.display() }
-  }
-}
-
-// Replaces the file whole or not at all, as `io.save` does. If `path` is a link, it replaces the
-// file that it leads to, so it has to be a path that the user gave.
-pub fn save(path: Path, fill: fn(Draft) fails io.Error) {
+fn save_one(path: Path, fill: fn(Drafts) fails io.Error) {
   // Only `commit` can replace the file, so main's claim about when it's called covers every way.
   claim never uses files except [
     files.read,
@@ -86,16 +36,16 @@ pub fn save(path: Path, fill: fn(Draft) fails io.Error) {
 
   target = target_of(path)
   with_pending(path, target, pending => {
-    fill(Draft { file: pending.file, path })
+    fill(Drafts { out: Draft { file: pending.file, path } })
 
     // Another program may have put a file there meanwhile.
-    check_replaceable(target)
+    check_replaceable(target, :out)
     pending.commit()
   })
 }
 
-// Like `save`, but neither file is replaced until `fill` has written and synced both.
-pub fn save_both(out: Path, preview_path: Path, fill: fn(Draft, Draft) fails io.Error) {
+// Neither file is replaced until both are ready.
+fn save_both(out: Path, preview_path: Path, fill: fn(Drafts) fails io.Error) {
   claim never uses files except [
     files.read,
     fill,
@@ -111,10 +61,10 @@ pub fn save_both(out: Path, preview_path: Path, fill: fn(Draft, Draft) fails io.
   preview_target = target_of(preview_path)
   with_pending(out, out_target, new_out => {
     with_pending(preview_path, preview_target, new_preview => {
-      fill(
-        Draft { file: new_out.file, path: out },
-        Draft { file: new_preview.file, path: preview_path },
-      )
+      fill(Drafts {
+        out: Draft { file: new_out.file, path: out },
+        preview: Draft { file: new_preview.file, path: preview_path },
+      })
 
       commit_both(new_out, out_target, new_preview, preview_target)
     })
@@ -122,23 +72,23 @@ pub fn save_both(out: Path, preview_path: Path, fill: fn(Draft, Draft) fails io.
 }
 
 fn commit_both(new_out: PendingFile, out: Path, new_preview: PendingFile, preview_path: Path) {
-  claim before PendingFile.commit_unsynced { check_replaceable(out) returned _ }
-  claim before PendingFile.commit_unsynced { check_preview_replaceable(preview_path) returned _ }
+  claim before PendingFile.commit_unsynced { check_replaceable(out, :out) returned _ }
+  claim before PendingFile.commit_unsynced { check_replaceable(preview_path, :preview) returned _ }
 
   // Only a rename is ever undone, and then the save fails.
   claim before put_back { PendingFile.commit_unsynced called }
   claim if succeeds { put_back never called }
 
   earlier = if io.exists(preview_path) { some(io.open(preview_path)) } else { none }
-  check_replaceable(out)
-  check_preview_replaceable(preview_path)
+  check_replaceable(out, :out)
+  check_replaceable(preview_path, :preview)
 
   // Nothing waits for the disk between the renames, since a kill there would part the two.
   {
     new_preview.commit_unsynced()
 
     // Only now can a disk that ignores case show that two new names are one.
-    if is_at(new_preview, out) { fail SameFile { file: preview_path.display() } }
+    if is_at(new_preview, out) { fail protect.refused(preview_path, :is_out) }
     new_out.commit_unsynced()
   } catch e {
     // A rename that fails may still have been made.

@@ -6,10 +6,11 @@ import ./samples
 with Fs, Disk, FileInfo, FileControl = FakeDisk.new()
 
 fn save_new_pair(out: Path, preview_path: Path) {
-  save_both(out, preview_path, (picture, greys) => {
-    picture.write_at(0, "new picture")
+  save(Outputs { out, preview: preview_path }, drafts => {
+    greys = drafts.preview else panic("there's a preview")
+    drafts.out.write_at(0, "new picture")
     greys.write_at(0, "new preview")
-    picture.sync()
+    drafts.out.sync()
     greys.sync()
   })
 }
@@ -36,7 +37,7 @@ test "whichever call of the disk fails, both files are new or both are as they w
 
 test "two new names that differ only in case are one file on some disks" {
   Disk.ignores_case = true
-  expect save_new_pair("look", "LOOK") fails SameFile { file: "LOOK" }
+  expect save_new_pair("look", "LOOK") fails protect.Refused { file: "LOOK", reason: :is_out }
   expect io.list_names(".") == []
 }
 
@@ -84,9 +85,9 @@ test "however runs overlapped, a save removes just what the interrupted ones lef
     saved = 1 + rng.below(2)
     out = system.any_path(names[0])
     if saved == 1 {
-      save(out, _ => {})
+      save(Outputs { out }, _ => {})
     } else {
-      save_both(out, "look.pgm", (_, _) => {})
+      save(Outputs { out, preview: "look.pgm" }, _ => {})
     }
 
     kept.extend(names[..saved])
@@ -108,6 +109,6 @@ test "a leftover that can't be removed stays, and the others go" {
   paths = List.filled_by(4, _ => other_run.start("out.fits")).map(run => run.path)
   file_details.set_metadata(io.Folder.open_to_edit("."), paths[1], mode: 0o444)
   Fs.denied = [paths[2]]
-  save("out.fits", _ => {})
+  save(Outputs { out: "out.fits" }, _ => {})
   expect io.list_names(".") == [paths[1], paths[2], "out.fits"]
 }

@@ -9,9 +9,9 @@ import ./burst { Burst }
 import ./calibration
 import ./draft { Draft }
 import ./frame
-import ./links
 import ./network { InputCount }
 import ./plan
+import ./protect { Outputs, check_replaceable }
 import ./stack { Stack }
 
 // Combines bursts of eclipse frames into one picture, with a map of how many frames each pixel
@@ -44,7 +44,7 @@ claim before file_changes.PendingFile.commit_unsynced { Stack.write returned _ }
 
 claim never uses files except [
   files.read,
-  draft.save,
+  draft.save_one,
   draft.save_both,
   Draft.reserve,
   Draft.write_at,
@@ -52,88 +52,38 @@ claim never uses files except [
 ]
 
 // Rule 6. The output is checked before any stacking, and again after it.
-claim before calibration.calibrate { draft.check_replaceable returned _ }
-claim before Stack.write { draft.check_replaceable returned _ }
-claim before draft.save_both(_, path, _) { draft.check_preview_replaceable(path) returned _ }
+claim before calibration.calibrate { check_replaceable(role: :out) returned _ }
+claim before Stack.write { check_replaceable(role: :out) returned _ }
+claim before draft.save_both(_, path, _) { check_replaceable(path, :preview) returned _ }
 
 claim before file_changes.PendingFile.commit {
-  after Stack.write returned _ { draft.check_replaceable returned _ }
+  after Stack.write returned _ { check_replaceable(role: :out) returned _ }
 }
 
 claim before file_changes.PendingFile.commit_unsynced {
-  after Stack.write returned _ { draft.check_replaceable returned _ }
+  after Stack.write returned _ { check_replaceable(role: :out) returned _ }
 }
 
 claim before file_changes.PendingFile.commit_unsynced {
-  after Stack.write returned _ { draft.check_preview_replaceable returned _ }
+  after Stack.write returned _ { check_replaceable(role: :preview) returned _ }
+}
+
+fn Options.rules(self) -> Rules {
+  Rules { saturation: @saturation, trim: @trim, min_frames: @min_frames }
 }
 
 fn run(options: Options) {
   claim before io.read_text(file, _) { io.is_within(file, options.folder.path()) returned true }
 
   folder = options.folder.path()
-  out = options.out.path()
-  preview = options.preview?.path()
-  if preview is some(path) { draft.check_preview_replaceable(path) }
-
-  list: Path = "{folder}/frames.csv"
-  check_within(list, folder)
-  listed = plan.parse(io.read_text(list))
-  check_not_input(out, list)
-  entries = (listed.bursts + listed.sets).flat_map(burst => burst.entries)
-  var linked = links.Folder(folder)
-  for entry in entries {
-    path = entry.path_in(folder)
-    if linked.leads_out(entry.file) { fail leads_out(path) }
-  }
-
-  if preview is some(path) {
-    draft.check_separate(out, path)
-
-    // An earlier preview is a PGM, so it can be a frame too.
-    for entry in entries { check_not_input(path, entry.path_in(folder)) }
-  }
-
-  rules = Rules {
-    saturation: options.saturation,
-    trim: options.trim,
-    min_frames: options.min_frames,
-  }
-
-  frames = {
-    draft.check_replaceable(out)
-    stack.open(folder, listed, rules, listed.black_level(options.black))
-  } catch e {
-    // No file passes as both the output and a frame, so this only looks for a better message.
-    for entry in entries { check_not_input(out, entry.path_in(folder)) }
-    fail e
-  }
+  outputs = Outputs { out: options.out.path(), preview: options.preview?.path() }
+  frames = protect.with_vetted_plan(folder, outputs, listed => {
+    stack.open(folder, listed, options.rules(), listed.black_level(options.black))
+  })
 
   var given = List<Int>()
-  division = frames.divide(cores.count())
-  if preview is some(path) {
-    draft.save_both(out, path, (file, greys) => { given = frames.write(file, division, greys) })
-  } else {
-    draft.save(out, file => { given = frames.write(file, division) })
-  }
-
+  draft.save(outputs, drafts => { given = frames.write(drafts, frames.divide(cores.count())) })
   print_summary(frames, given)
-}
-
-fn check_within(path: Path, folder: Path) {
-  // A path that leads nowhere is reported as missing, wherever it points.
-  _ = io.real_path(path)
-  if not io.is_within(path, folder) { fail leads_out(path) }
-}
-
-fn leads_out(path: Path) -> frame.Invalid {
-  frame.Invalid { file: path.display(), message: "it leads out of the folder" }
-}
-
-fn check_not_input(out: Path, input: Path) {
-  if io.is_same_file(out, input) {
-    fail frame.Invalid { file: out.display(), message: "it's an input, so it can't be the output" }
-  }
 }
 
 fn print_summary(frames: Stack, given: [Int]) {
@@ -167,9 +117,7 @@ fn main() -> u8 {
       io.Error(error) => error.unquoted()
       plan.Invalid(invalid) => "frames.csv: {invalid.message}"
       frame.Invalid(invalid) => "{invalid.file}: {invalid.message}"
-      draft.NotAResult(kept) => "{kept.file}: it isn't an earlier result, so it can't be replaced"
-      draft.NotAPreview(kept) => "{kept.file}: it isn't an earlier preview, so it can't be replaced"
-      draft.SameFile(same) => "{same.file}: it's OUT, so it can't be the preview too"
+      protect.Refused(refused) => "{refused.file}: {refused.reason.message}"
     }
 
     return io.report(1, "stacker: {system.unquoted_line(message)}")

@@ -30,6 +30,8 @@ pub data Burst { kind: Kind, exposure: Exposure, gain: Gain, entries: List<Entry
 // The bursts are the lights, and the sets are the rest, which are never scaled.
 pub data Plan { bursts: List<Burst>, sets: List<Burst> }
 
+pub fn Plan.entries(self) -> List<Entry> { (@bursts + @sets).flat_map(burst => burst.entries) }
+
 // Fails if the trim would leave nothing of a set.
 pub fn Plan.check_trim(self, trim: network.InputCount) {
   set = @sets.first_where(set => set.entries.size <= 2 * trim) else return

@@ -8,7 +8,7 @@ import ./average { Rules }
 import ./band { Band, Batch, block_bytes, covers, runs_in }
 import ./burst { Burst, Files, frame_stride }
 import ./calibration
-import ./draft { Draft }
+import ./draft { Draft, Drafts }
 import ./fits
 import ./frame { Frame }
 import ./model { Pixel }
@@ -186,7 +186,7 @@ fn Stack.most_frames(self) -> Int {
 }
 
 // Writes the FITS file and any preview, and returns how many pixels each burst gave.
-pub fn Stack.write(self, out: Draft, division: Division, preview_out: Draft? = none) -> List<Int> {
+pub fn Stack.write(self, drafts: Drafts, division: Division) -> List<Int> {
   // Every frame is found unchanged, and nothing is read after that.
   claim if succeeds {
     every burst in @bursts {
@@ -202,6 +202,7 @@ pub fn Stack.write(self, out: Draft, division: Division, preview_out: Draft? = n
 
   claim before Frame.read_fully { Frame.check_unchanged never called }
 
+  (out, preview_out) = (drafts.out, drafts.preview)
   longest = @bursts[0]
   layout = fits.Layout { shape: @shape }
   out.reserve(layout.map_at(@shape.area()))

@@ -4,6 +4,7 @@ import random
 import sim { Sim }
 import system { FakeDisk, FsError }
 import ./plain { Shot }
+import ./protect { Outputs }
 import ./samples
 import ./shift { Offset }
 
@@ -62,6 +63,12 @@ test "a change to a set's frame stops the save" {
   expect not io.exists("out.fits")
 }
 
+fn Stack.save(self, outputs: Outputs, division: Division) -> List<Int> {
+  var given = List<Int>()
+  draft.save(outputs, drafts => { given = @write(drafts, division) })
+  given
+}
+
 test "however cores divide the work, the result is the plain version's" (seed: u64) {
   var rng = random.new(seed)
   shape = Shape { width: 1 + rng.below(90), height: 1 + rng.below(5) }
@@ -85,14 +92,14 @@ test "however cores divide the work, the result is the plain version's" (seed: u
   }
 
   var given = List<Int>()
-  simulate(only: [], () => draft.save("out.fits", out => { given = frames.write(out, division) }))
+  simulate(only: [], () => { given = frames.save(Outputs { out: "out.fits" }, division) })
   expected = plain.combine(shots, shape, rules, 100)
   expect samples.pixels_in(io.read("out.fits"), shape.area()) == expected
   expect given.sum() == expected.count(pixel => pixel.count > 0)
 
-  simulate(only: [], () => draft.save_both("both.fits", "look.pgm", (out, greys) => {
-    expect frames.write(out, division, greys) == given
-  }))
+  simulate(only: [], () => {
+    expect frames.save(Outputs { out: "both.fits", preview: "look.pgm" }, division) == given
+  })
 
   expect io.read("both.fits") == io.read("out.fits")
   expect io.read("look.pgm") == samples.preview_of(io.read("out.fits"), shape)
@@ -110,7 +117,7 @@ fn one_frame() -> Stack {
 
 fn Stack.save_on_three_cores(self, path: Path) {
   division = Division { workers: 3, band_blocks: 1, batch_blocks: 1, sync_bands: 1 }
-  draft.save(path, out => { _ = @write(out, division) })
+  _ = @save(Outputs { out: path }, division)
 }
 
 test "a disk that fails under several cores leaves the old output or the whole new one" {
@@ -136,9 +143,7 @@ test "whatever fails, each file is old or whole, and a saved pair survives a pow
   division = Division { workers: 3, band_blocks: 3, batch_blocks: 1, sync_bands: 1 }
   var has_failed = false
   simulate(() => {
-    draft.save_both("out.fits", "sent/look.pgm", (out, greys) => {
-      _ = frames.write(out, division, greys)
-    }) catch _ {
+    _ = frames.save(Outputs { out: "out.fits", preview: "sent/look.pgm" }, division) catch _ {
       has_failed = true
     }
   })
@@ -167,10 +172,10 @@ test "an early sync's failure is reported, whatever its reason" {
   reason = each(FsError.other, :full, :busy, :read_only, :invalid, :unsupported)
   io.save("out.fits", samples.earlier_result())
   with Progress = Tally { started: 1, given: [] } {
-    expect draft.save("out.fits", out => {
-      out.write_at(0, "a band that's lost")
+    expect draft.save(Outputs { out: "out.fits" }, drafts => {
+      drafts.out.write_at(0, "a band that's lost")
       Disk.sync.answer_next(:failed(reason))
-      tasks.limit_waits(10ms, () => sync_early(out, 2, 1))
+      tasks.limit_waits(10ms, () => sync_early(drafts.out, 2, 1))
     }) fails io.Error { path: "out.fits", reason: reason, .. }
   }
 

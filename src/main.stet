@@ -110,7 +110,7 @@ fn describe(shot: Burst, sets: [Burst]) -> Text {
 
 fn pixels(count: Int) -> Text { count.with_noun("pixel", "pixels") }
 
-fn main() -> u8 {
+pub fn main() -> u8 {
   options = cli.read<Options>("stacker") catch e { return cli.report(e) }
   run(options) catch e {
     message = match e {

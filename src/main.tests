@@ -1,7 +1,7 @@
 // The command line, and the order of a run's checks. The other tests of whole runs are in
 // end_to_end/.
 import server/scenarios { run_command, write_file }
-import ./end_to_end/tool { files_on_disk, with_tool, write_three_frames }
+import ./end_to_end/tool { files_on_disk, three_frames, with_tool, write_folder }
 
 test "a wrong command line exits with 2" with scenarios {
   options = each("", "--saturation 0", "--saturation 9 --black 9", "--saturation 9 --min-frames 0")
@@ -11,7 +11,7 @@ test "a wrong command line exits with 2" with scenarios {
 test "--preview needs a name, as --help says" with scenarios {
   name = each("", "''", "--trim=0")
   with_tool(() => {
-    write_three_frames()
+    write_folder(three_frames())
     result = run_command("in out.fits --saturation 122 --preview {name}")
     expect result.exit_code == 2 and result.stdout == "" and result.stderr.contains("--preview")
     expect files_on_disk() == 4

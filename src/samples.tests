@@ -1,24 +1,48 @@
-// Turns the plain version's shots into input files, and an output file into its pixels.
+// Makes the tests' input files, and turns an output file into its pixels.
 import ./pgm { Shape }
 import ./plain { Pixel, Shot }
 
-pub fn pgm_bytes(shot: Shot, shape: Shape, max_value: Int) -> List<u8> {
+// The files of an expedition's folder, by their names.
+pub type Folder = Map<Text, List<u8>>
+
+const all_columns = "file,exposure,dx,dy,kind"
+
+// Takes each line of frames.csv, with the file that it names. A blank line names none.
+fn folder_of(heading: Str, frames: [(Text, List<u8>)]) -> Folder {
+  var folder = Folder(), list = "{heading}\n"
+  for (line, contents) in frames {
+    list.add("{line}\n")
+    name = line.cut(',').0.replace("./", "")
+    if not name.is_blank() { folder[name] = contents }
+  }
+
+  folder["frames.csv"] = list.into_bytes()
+  folder
+}
+
+// Frames of one row, each from its line of frames.csv and its samples as characters.
+pub fn from_rows(frames: [(Str, Str)], heading: Str = all_columns) -> Folder {
+  folder_of(heading, frames.map(((line, values)) => {
+    (Text(line), "P5 {values.size} 1 255\n{values}".into_bytes())
+  }))
+}
+
+// Names the frames 0.pgm, 1.pgm and so on.
+pub fn from_shots(shots: [Shot], shape: Shape, max_value: Int = 4095) -> Folder {
+  folder_of(all_columns, List.filled_by(shots.size, at => {
+    shot = shots[at]
+    line = "{at}.pgm,{shot.millis}/1000,{shot.offset.dx},{shot.offset.dy},{shot.kind.name}"
+    (line, pgm_bytes(shot, shape, max_value))
+  }))
+}
+
+fn pgm_bytes(shot: Shot, shape: Shape, max_value: Int) -> List<u8> {
   var bytes = "P5 {shape.width} {shape.height} {max_value}\n".into_bytes()
   for sample in shot.samples {
     if max_value < 256 { bytes.push(u8(sample)) } else { bytes.put_be16(sample) }
   }
 
   bytes
-}
-
-// Names the frames 0.pgm, 1.pgm and so on.
-pub fn frame_list(shots: [Shot]) -> Text {
-  var list = "file,exposure,dx,dy,kind\n"
-  for at, shot in shots {
-    list.add("{at}.pgm,{shot.millis}/1000,{shot.offset.dx},{shot.offset.dy},{shot.kind.name}\n")
-  }
-
-  list
 }
 
 pub fn fits_header(cards: [Text]) -> Text {

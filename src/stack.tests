@@ -12,8 +12,8 @@ with Fs, Disk, FileInfo, FileControl = FakeDisk.new()
 
 fn opened(shots: [Shot], shape: Shape, rules: Rules) -> Stack {
   io.make_folders("in")
-  for at, shot in shots { io.save("in/{at}.pgm", samples.pgm_bytes(shot, shape, 4095)) }
-  open("in", plan.parse(samples.frame_list(shots)), rules, 100)
+  for name, contents in samples.from_shots(shots, shape) { io.save("in/{name}", contents) }
+  open("in", plan.parse(io.read_text("in/frames.csv")), rules, 100)
 }
 
 test "a frame that's listed again under another name is refused" {

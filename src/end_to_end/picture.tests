@@ -4,16 +4,16 @@ import server/scenarios { CommandResult, read_file_bytes, run_command, write_fil
 import ../average { Rules }
 import ../pgm { Shape }
 import ../plain { Pixel, Shot }
-import ../samples
 import ../shift { Offset }
+import ../samples { from_rows, from_shots }
 import ./tool {
-  example, expect_stored, output, output_pixels, random_shots, row, untrimmed, usual, with_tool,
-  write_folder, write_listed, write_shots,
+  example, expect_stored, output, output_pixels, random_shots, untrimmed, usual, with_tool,
+  write_folder,
 }
 
 test "an example that's worked out by hand" with scenarios {
   with_tool(() => {
-    write_shots(example(), row)
+    write_folder(example())
     expect run_command(usual) == CommandResult {
       stdout: "2 s, 4 frames: 1 pixel\n1/4 s, 3 frames: 1 pixel\nmarked: 2 pixels\n",
     }
@@ -41,8 +41,15 @@ test "the map counts the frames that cover a pixel and aren't saturated" with sc
 test "one time can be written several ways, and a burst of one gives nothing" with scenarios {
   with_tool(() => {
     write_folder(
-      "file,exposure,dx,dy\nb.pgm,0.5,0,0\na.pgm,2,0,0\nc.pgm,1/2,0,0\nd.pgm,2/4,0,0\n",
-      [("a.pgm", "dd"), ("b.pgm", "(2"), ("c.pgm", "2<"), ("d.pgm", "ZF")],
+      from_rows(
+        [
+          ("b.pgm,0.5,0,0", "(2"),
+          ("a.pgm,2,0,0", "dd"),
+          ("c.pgm,1/2,0,0", "2<"),
+          ("d.pgm,2/4,0,0", "ZF"),
+        ],
+        "file,exposure,dx,dy",
+      )
     )
     expect run_command("in out.fits --saturation 122") == CommandResult {
       stdout: "2 s, 1 frame: 0 pixels (a burst needs 3 frames)\n1/2 s, 3 frames: 2 pixels\n"
@@ -55,12 +62,12 @@ test "one time can be written several ways, and a burst of one gives nothing" wi
 
 test "--min-frames hands a pixel to a shorter exposure" with scenarios {
   with_tool(() => {
-    write_listed([
+    write_folder(from_rows([
       ("a.pgm,1,0,0,", "dd"),
       ("b.pgm,1,0,0,", "fz"),
       ("c.pgm,1/10,0,0,", "!("),
       ("d.pgm,1/10,0,0,", "!)"),
-    ])
+    ]))
     expect run_command("{untrimmed} --min-frames 2") == CommandResult {
       stdout: "1 s, 2 frames: 1 pixel\n1/10 s, 2 frames: 1 pixel\nmarked: 0 pixels\n",
     }
@@ -71,7 +78,7 @@ test "--min-frames hands a pixel to a shorter exposure" with scenarios {
 
 test "the summary points out a burst that's too short to use" with scenarios {
   with_tool(() => {
-    write_shots(example(), row)
+    write_folder(example())
     expect run_command("{usual} --min-frames 2").stdout
       .contains("1/4 s, 3 frames: 0 pixels (a burst needs 4 frames)\n")
   })
@@ -82,7 +89,7 @@ fn stack_pixel(long: [u16], short: [u16]) -> Pixel {
   still = Offset { dx: 0, dy: 0 }
   shots = long.map(value => Shot { millis: 1000, offset: still, samples: [value] })
     + short.map(value => Shot { millis: 10, offset: still, samples: [value] })
-  write_shots(shots, Shape { width: 1, height: 1 })
+  write_folder(from_shots(shots, Shape { width: 1, height: 1 }))
   expect run_command("in out.fits --saturation 1000").exit_code == 0
   output_pixels(1)[0]
 }
@@ -128,14 +135,14 @@ test "random expeditions match the plain version, in any order" (seed: u64) with
   command = "in out.fits --saturation {saturation} --black {black}"
     + " --trim {rules.trim} --min-frames {rules.min_frames}"
   with_tool(() => {
-    write_shots(shots, shape, max_value)
+    write_folder(from_shots(shots, shape, max_value))
     result = run_command(command)
     expect result.exit_code == 0
     expect output_pixels(shape.area()) == plain.combine(shots, shape, rules, black)
 
     before = output()
     rng.shuffle(edit shots)
-    write_shots(shots, shape, max_value)
+    write_folder(from_shots(shots, shape, max_value))
     expect run_command(command) == result
     expect output() == before
 
@@ -157,7 +164,7 @@ test "random darks and flats give the plain version's result, in any order" (see
   command = "in out.fits --saturation {saturation} --black {black}"
     + " --trim {rules.trim} --min-frames {rules.min_frames}"
   with_tool(() => {
-    write_shots(shots, shape, max_value)
+    write_folder(from_shots(shots, shape, max_value))
     result = run_command(command)
     expect result.exit_code == 0
     expect output_pixels(shape.area()) == plain.correct_and_combine(shots, shape, rules, black)
@@ -167,7 +174,7 @@ test "random darks and flats give the plain version's result, in any order" (see
 
     before = output()
     rng.shuffle(edit shots)
-    write_shots(shots, shape, max_value)
+    write_folder(from_shots(shots, shape, max_value))
     expect run_command(command) == result
     expect output() == before
 

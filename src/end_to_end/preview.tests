@@ -1,8 +1,8 @@
 // Rule 8: what a preview shows.
 import server/scenarios { CommandResult, read_file_bytes, run_command, write_file }
 import ../pgm { Shape }
-import ../samples
-import ./tool { with_tool, write_listed, write_three_frames }
+import ../samples { from_rows }
+import ./tool { three_frames, with_tool, write_folder }
 
 fn expect_preview(
   options: Str,
@@ -19,7 +19,7 @@ fn expect_preview(
 
 test "a preview is saved, and running again brings it up to date" with scenarios {
   with_tool(() => {
-    write_three_frames()
+    write_folder(three_frames())
     for (name, values) in [("a", "@ABDdz"), ("b", "@ABDez"), ("c", "@BnEfx")] {
       write_file("in/{name}.pgm", "P5 3 2 255\n{values}")
     }
@@ -38,7 +38,10 @@ test "a preview is saved, and running again brings it up to date" with scenarios
 
 test "the brightest pixels stop short of the marked ones' grey" with scenarios {
   with_tool(() => {
-    write_listed([("a.pgm,1,0,0,light", "g~~~~"), ("b.pgm,1/1000000,0,0,light", "()TU}")])
+    write_folder(from_rows([
+      ("a.pgm,1,0,0,light", "g~~~~"),
+      ("b.pgm,1/1000000,0,0,light", "()TU}"),
+    ]))
     expect_preview(
       "--saturation 126 --black 40 --trim 0",
       "1 s, 1 frame: 1 pixel\n1/1000000 s, 1 frame: 4 pixels\nmarked: 0 pixels\n",
@@ -68,12 +71,12 @@ test "a preview of shifted frames has its top row first, and can go among them" 
 
 test "a preview shows the corrected picture" with scenarios {
   with_tool(() => {
-    write_listed([
+    write_folder(from_rows([
       ("a.pgm,1,0,0,light", "<FF"),
       ("b.pgm,1,0,0,light", "=FF"),
       ("c.pgm,1,0,0,dark", "222"),
       ("d.pgm,1/100,0,0,flat", "Fd("),
-    ])
+    ]))
     expect_preview(
       "--saturation 255 --black 40 --trim 0",
       "1 s, 2 frames, 1 dark: 2 pixels\n"

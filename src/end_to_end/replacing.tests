@@ -2,31 +2,25 @@
 import random
 import server/scenarios { CommandResult, read_file_bytes, run_command, write_file }
 import ../pgm { Shape }
-import ../samples
+import ../samples { from_rows }
 import ./tool {
-  example, expect_refusal, files_on_disk, not_a_preview, not_replaced, output, previewed, row,
-  with_tool, write_listed, write_shots, write_three_frames,
+  example, expect_refusal, is_input, not_a_preview, not_a_result, output, previewed, three_frames,
+  with_tool, write_folder,
 }
 
 test "the output can't replace an input" with scenarios {
   input = each("in/6.pgm", "in/frames.csv")
   with_tool(() => {
-    write_shots(example(), row)
-    before = read_file_bytes(input)
-    expect_refusal(
-      "in {input} --saturation 4000",
-      "{input}: it's an input, so it can't be the output",
-    )
-    expect read_file_bytes(input) == before
+    write_folder(example())
+    expect_refusal("in {input} --saturation 4000", "{input}: {is_input}")
   })
 }
 
 test "the output can't replace a frame that isn't listed" with scenarios {
   with_tool(() => {
-    write_shots(example(), row)
+    write_folder(example())
     write_file("in/spare.pgm", "P5 1 1 255\nA")
-    expect run_command("in in/spare.pgm --saturation 4000") == not_replaced("in/spare.pgm")
-    expect scenarios.read_file("in/spare.pgm") == "P5 1 1 255\nA"
+    expect_refusal("in in/spare.pgm --saturation 4000", "in/spare.pgm: {not_a_result}")
   })
 }
 
@@ -34,9 +28,9 @@ test "a run leaves every frame as it was, whichever file it's told to replace" (
     with scenarios {
   var rng = random.new(seed)
   others = ["in/spare.pgm", "in/rejected/a.PGM", "2024/a.pgm", "misnamed.fits"]
-  frames = List.filled_by(example().size, at => "in/{at}.pgm") + others.map(name => Text(name))
+  frames = example().keys().map(name => "in/{name}") + others.map(name => Text(name))
   with_tool(() => {
-    write_shots(example(), row)
+    write_folder(example())
 
     // These have any shape, and most are damaged, but they may be all that's left of a frame.
     for name in others {
@@ -79,27 +73,26 @@ test "the output can't replace a camera's file, notes or another folder's list" 
   )
 
   with_tool(() => {
-    write_three_frames()
+    write_folder(three_frames())
     write_file(out, contents)
-    expect run_command("in {out} --saturation 255") == not_replaced(out)
-    expect scenarios.read_file(out) == contents
+    expect_refusal("in {out} --saturation 255", "{out}: {not_a_result}")
   })
 }
 
 test "the output replaces an empty file, and then another folder's result" with scenarios {
   with_tool(() => {
-    var list = "file,exposure,dx,dy\n"
-    for (name, values) in [("a", "ABC"), ("b", "DEF"), ("c", "GHz"), ("d", "JKz")] {
-      write_file("2024/{name}.pgm", "P5 3 1 255\n{values}")
-      list.add("{name}.pgm,1,0,0\n")
-    }
-
-    write_file("2024/frames.csv", list)
+    rows = [
+      ("a.pgm,1,0,0", "ABC"),
+      ("b.pgm,1,0,0", "DEF"),
+      ("c.pgm,1,0,0", "GHz"),
+      ("d.pgm,1,0,0", "JKz"),
+    ]
+    write_folder(from_rows(rows, "file,exposure,dx,dy"), "2024")
     write_file("empty", "")
     expect run_command("2024 empty --saturation 122")
       == CommandResult { stdout: "1 s, 4 frames: 2 pixels\nmarked: 1 pixel\n" }
 
-    write_three_frames()
+    write_folder(three_frames())
     for out in ["empty", "out.fits"] {
       expect run_command("in {out} --saturation 122 --trim 0")
         == CommandResult { stdout: "1 s, 3 frames: 2 pixels\nmarked: 0 pixels\n" }
@@ -155,11 +148,10 @@ test "a file is replaced just if it's an earlier result, whatever its name" (see
   out = ["out.fits", "in/IMG_0412.CR2", "in/spare.pgm", "2024/frames.csv"][rng.below(4)]
   cards = edited_cards(edit rng)
   with_tool(() => {
-    write_three_frames()
+    write_folder(three_frames())
     for contents in near_misses(cards, edit rng) {
       write_file(out, contents)
-      expect run_command("in {out} --saturation 255") == not_replaced(out)
-      expect read_file_bytes(out) == contents and files_on_disk() == 5
+      expect_refusal("in {out} --saturation 255", "{out}: {not_a_result}")
     }
 
     pixels = List.filled_by(rng.below(100), _ => u8(rng.below(256)))
@@ -174,14 +166,12 @@ test "a file is replaced just if it's an earlier result, whatever its name" (see
 
 test "a preview replaces only an empty file or an earlier preview" with scenarios {
   with_tool(() => {
-    write_three_frames()
+    write_folder(three_frames())
     write_file("in/spare.pgm", "P5\n# my camera\n2 1\n255\nAB")
     write_file("notes.txt", "# Eclipse Frame Stacker preview\n")
     write_file("best.fits", samples.earlier_result())
     for name in ["in/a.pgm", "in/frames.csv", "in/spare.pgm", "notes.txt", "best.fits"] {
-      before = read_file_bytes(name)
-      expect_refusal("{previewed} {name}", not_a_preview(name))
-      expect read_file_bytes(name) == before and files_on_disk() == 7
+      expect_refusal("{previewed} {name}", "{name}: {not_a_preview}")
     }
 
     for contents in [List<u8>(), samples.earlier_preview()] {
@@ -191,7 +181,7 @@ test "a preview replaces only an empty file or an earlier preview" with scenario
         == samples.preview_of(output(), Shape { width: 2, height: 1 })
     }
 
-    expect run_command("in notes.txt --saturation 255") == not_replaced("notes.txt")
+    expect_refusal("in notes.txt --saturation 255", "notes.txt: {not_a_result}")
   })
 }
 
@@ -199,13 +189,9 @@ test "an earlier preview that's listed as a frame isn't replaced" with scenarios
   kind = each("light", "dark", "flat")
   name = each("in/look.pgm", "in/../in/look.pgm")
   with_tool(() => {
-    write_listed([("a.pgm,1,0,0,", "PZ"), ("look.pgm,1,0,0,{kind}", "")])
+    write_folder(from_rows([("a.pgm,1,0,0,", "PZ"), ("look.pgm,1,0,0,{kind}", "")]))
     write_file("in/look.pgm", samples.earlier_preview())
-    expect_refusal(
-      "{previewed} {name} --trim 0",
-      "{name}: it's an input, so it can't be the output",
-    )
-    expect read_file_bytes("in/look.pgm") == samples.earlier_preview()
+    expect_refusal("{previewed} {name} --trim 0", "{name}: {is_input}")
   })
 }
 
@@ -215,12 +201,11 @@ test "a preview that has nowhere to go is named, and OUT isn't saved" with scena
     ("./out.fits", "it's OUT, so it can't be the preview too"),
     ("in/../out.fits", "it's OUT, so it can't be the preview too"),
     ("lost/look.pgm", "no such file or folder"),
-    ("in", "it isn't an earlier preview, so it can't be replaced"),
+    ("in", not_a_preview),
   )
 
   with_tool(() => {
-    write_three_frames()
+    write_folder(three_frames())
     expect_refusal("{previewed} {name}", "{name}: {message}")
-    expect files_on_disk() == 4
   })
 }

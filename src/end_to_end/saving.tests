@@ -6,13 +6,13 @@ import ../other_run
 import ../pgm { Shape }
 import ../samples
 import ./tool {
-  example, files_on_disk, not_replaced, output, previewed, row, usual, with_tool, write_shots,
-  write_three_frames,
+  example, files_on_disk, not_a_result, output, previewed, refusal, three_frames, usual, with_tool,
+  write_folder,
 }
 
 test "whatever fails, the output is the old one or the whole new one" with scenarios {
   with_tool(() => {
-    write_shots(example(), row)
+    write_folder(example())
     write_file("out.fits", samples.earlier_result())
     check_all_or_nothing(usual)
   })
@@ -20,7 +20,7 @@ test "whatever fails, the output is the old one or the whole new one" with scena
 
 test "two runs at once can replace each other's result" with scenarios {
   with_tool(() => {
-    write_three_frames()
+    write_folder(three_frames())
     scenarios.check_concurrent("in out.fits --saturation 255", "in out.fits --saturation 122")
   })
 }
@@ -45,7 +45,7 @@ fn is_matching_pair() -> Bool {
 test "a file that's put at OUT before the last look is kept" with scenarios {
   has_result = each(false, true)
   with_tool(() => {
-    write_three_frames()
+    write_folder(three_frames())
 
     // Another program writes the file before each of the run's file operations in turn.
     var operation = 1, lost_at = List<Int>()
@@ -66,7 +66,7 @@ test "a file that's put at OUT before the last look is kept" with scenarios {
 
       if was_saved != false { break }
       if output() == "a camera's file".bytes {
-        expect result == not_replaced("out.fits") and files_on_disk() == 5
+        expect result == refusal("out.fits: {not_a_result}") and files_on_disk() == 5
       } else {
         lost_at.push(operation)
       }
@@ -85,7 +85,7 @@ test "a file that's put at either name before the last looks is kept, and so is 
     with scenarios {
   name = each("out.fits", "look.pgm")
   with_tool(() => {
-    write_three_frames()
+    write_folder(three_frames())
     var operation = 1, lost_at = List<Int>()
     loop {
       write_earlier_pair()
@@ -120,7 +120,7 @@ test "a file that's put at either name before the last looks is kept, and so is 
 test "a kill or another run can part the two files only between their renames" with scenarios {
   is_killed = each(true, false)
   with_tool(() => {
-    write_three_frames()
+    write_folder(three_frames())
     var operation = 1, parted_at = List<Int>()
     loop {
       write_earlier_pair()
@@ -151,7 +151,7 @@ test "a kill or another run can part the two files only between their renames" w
 
 test "runs that start while another removes leftovers keep their files" with scenarios {
   with_tool(() => {
-    write_three_frames()
+    write_folder(three_frames())
     var operation = 1
     loop {
       // These are dropped at once, so the runs that start later can take their names.

@@ -3,10 +3,10 @@ import random
 import server/scenarios { CommandResult, read_file_bytes, run_command, write_file }
 import ../exposure
 import ../pgm { Shape }
-import ../samples
+import ../samples { from_rows, from_shots }
 import ./tool {
-  expect_refusal, expect_stored, output, random_shots, untrimmed, usual, with_tool, write_listed,
-  write_shots,
+  expect_refusal, expect_stored, output, random_shots, refusal, untrimmed, usual, with_tool,
+  write_folder,
 }
 
 fn expect_totals(darks: Int, flats: Int) {
@@ -16,7 +16,7 @@ fn expect_totals(darks: Int, flats: Int) {
 
 test "darks are subtracted before the shift" with scenarios {
   with_tool(() => {
-    write_listed([
+    write_folder(from_rows([
       ("a.pgm,1,0,0,light", ":ZP"),
       ("b.pgm,1,0,0,", `<\Q`),
       ("c.pgm,1,1,0,light", "7PG"),
@@ -24,7 +24,7 @@ test "darks are subtracted before the shift" with scenarios {
       ("d2.pgm,1.0,,,dark", "0F2"),
       ("d3.pgm,1,0,0,dark", "1F2"),
       ("d4.pgm,1,0,0,dark", "<F2"),
-    ])
+    ]))
 
     expect run_command("in out.fits --saturation 255")
       == CommandResult { stdout: "1 s, 3 frames, 4 darks: 2 pixels\nmarked: 1 pixel\n" }
@@ -37,7 +37,7 @@ test "darks are subtracted before the shift" with scenarios {
 
 test "a position that darks leave bad goes to a shorter exposure, which uses black" with scenarios {
   with_tool(() => {
-    write_listed([
+    write_folder(from_rows([
       ("a.pgm,1,0,0,light", "zdd"),
       ("b.pgm,1,0,0,light", "zdd"),
       ("c.pgm,1,0,0,light", "zdd"),
@@ -47,7 +47,7 @@ test "a position that darks leave bad goes to a shorter exposure, which uses bla
       ("d1.pgm,1,0,0,dark", "2z2"),
       ("d2.pgm,1,0,0,dark", "2Z2"),
       ("d3.pgm,1,0,0,dark", "2[2"),
-    ])
+    ]))
 
     expect run_command("in out.fits --saturation 122 --black 40") == CommandResult {
       stdout: "1 s, 3 frames, 3 darks: 1 pixel\n1/4 s, 3 frames, 0 darks: 2 pixels\n"
@@ -60,14 +60,14 @@ test "a position that darks leave bad goes to a shorter exposure, which uses bla
 
 test "flats even out the response, and a weak one makes its position bad" with scenarios {
   with_tool(() => {
-    write_listed([
+    write_folder(from_rows([
       ("a.pgm,1,0,0,light", `HC"$(`),
       ("b.pgm,1,0,0,light", "ID#$("),
       ("c.pgm,1,0,0,light", "JE$$("),
       ("f1.pgm,1/100,0,0,flat", "of&%!"),
       ("f2.pgm,1/100,0,0,flat", "qh&%!"),
       ("f3.pgm,1/100,0,0,flat", "zq&%!"),
-    ])
+    ]))
 
     expect run_command("in out.fits --saturation 255 --black 33") == CommandResult {
       stdout: "1 s, 3 frames, 0 darks: 3 pixels\n"
@@ -81,13 +81,13 @@ test "flats even out the response, and a weak one makes its position bad" with s
 
 test "flats have their own darks, and --min-frames doesn't apply to a set" with scenarios {
   with_tool(() => {
-    write_listed([
+    write_folder(from_rows([
       ("f.pgm,2,,,flat", "xPF"),
       ("fd.pgm,2,,,dark", "<2F"),
       ("a.pgm,1/2,0,0,light", "1<Z"),
       ("b.pgm,1/2,0,0,light", "2=Z"),
       ("d.pgm,0.5,0,0,dark", "222"),
-    ])
+    ]))
 
     expect run_command("in out.fits --saturation 255 --black 33 --trim 0 --min-frames 2")
       == CommandResult {
@@ -102,7 +102,11 @@ test "flats have their own darks, and --min-frames doesn't apply to a set" with 
 
 test "one set of darks serves a burst and flats of the same time" with scenarios {
   with_tool(() => {
-    write_listed([("a.pgm,1,0,0,light", "FF"), ("d.pgm,1,,,dark", "(("), ("f.pgm,1,,,flat", "dF")])
+    write_folder(from_rows([
+      ("a.pgm,1,0,0,light", "FF"),
+      ("d.pgm,1,,,dark", "(("),
+      ("f.pgm,1,,,flat", "dF"),
+    ]))
     expect run_command(untrimmed) == CommandResult {
       stdout: "1 s, 1 frame, 1 dark: 2 pixels\nflats, 1 s, 1 frame, 1 dark: 0 bad positions\n"
         + "marked: 0 pixels\n",
@@ -115,7 +119,7 @@ test "one set of darks serves a burst and flats of the same time" with scenarios
 
 test "flats that are all saturated mark every pixel" with scenarios {
   with_tool(() => {
-    write_listed([("a.pgm,1,0,0,light", "22"), ("f.pgm,1/100,,,flat", "zz")])
+    write_folder(from_rows([("a.pgm,1,0,0,light", "22"), ("f.pgm,1/100,,,flat", "zz")]))
     expect run_command(untrimmed) == CommandResult {
       stdout: "1 s, 1 frame, 0 darks: 0 pixels\n"
         + "flats, 1/100 s, 1 frame, 0 darks: 2 bad positions\nmarked: 2 pixels\n",
@@ -131,7 +135,7 @@ test "a fixed pattern in all the frames of an exposure with darks changes nothin
   shape = Shape { width: 1 + rng.below(30), height: 1 + rng.below(6) }
   var shots = random_shots(shape.area(), 1, 4095, edit rng)
   with_tool(() => {
-    write_shots(shots, shape)
+    write_folder(from_shots(shots, shape))
     result = run_command(usual)
     before = output()
 
@@ -148,7 +152,7 @@ test "a fixed pattern in all the frames of an exposure with darks changes nothin
       }
     }
 
-    write_shots(shots, shape)
+    write_folder(from_shots(shots, shape))
     expect run_command(usual) == result
     expect output() == before
   })
@@ -174,25 +178,25 @@ test "a list whose sets can't be used is refused, and OUT stays as it was" with 
 
   lights = ["a.pgm,1,0,0,light", "b.pgm,1,0,0,light", "c.pgm,1,0,0,light"]
   with_tool(() => {
-    write_listed(lights.map(line => (line, "PZ")) + lines.words().map(line => (line, "22")))
+    write_folder(
+      from_rows(lights.map(line => (line, "PZ")) + lines.words().map(line => (line, "22")))
+    )
     write_file("out.fits", samples.earlier_result())
-    expect run_command("in out.fits --saturation 255")
-      == CommandResult { exit_code: 1, stderr: "stacker: frames.csv: {message}\n" }
-    expect output() == samples.earlier_result().bytes
+    expect_refusal("in out.fits --saturation 255", "frames.csv: {message}")
   })
 }
 
-fn needs_black(shot: Str) -> Text {
-  "frames.csv: it lists darks, but none for the {shot}, so --black has to be given"
+fn needs_black(frames: Str) -> Text {
+  "frames.csv: it lists darks, but none for the {frames}, so --black has to be given"
 }
 
 test "a burst with no darks needs --black if another has some" with scenarios {
   with_tool(() => {
-    write_listed([
+    write_folder(from_rows([
       ("a.pgm,1,0,0,light", "zd"),
       ("b.pgm,1/100,0,0,light", "rA"),
       ("d.pgm,1,,,dark", "@@"),
-    ])
+    ]))
     expect_refusal(untrimmed, needs_black("lights of 1/100 s"))
     for (black, inner, outer) in [(0, 11_400, 36), (64, 5000, 36)] {
       expect run_command("{untrimmed} --black {black}") == CommandResult {
@@ -206,11 +210,11 @@ test "a burst with no darks needs --black if another has some" with scenarios {
 
 test "flats with no darks need --black if a burst has some" with scenarios {
   with_tool(() => {
-    write_listed([
+    write_folder(from_rows([
       ("a.pgm,1,0,0,light", "TJ"),
       ("d.pgm,1,,,dark", "@@"),
       ("f.pgm,1/100,,,flat", "hT"),
-    ])
+    ]))
     expect_refusal(untrimmed, needs_black("flats of 1/100 s"))
   })
 }
@@ -225,14 +229,14 @@ test "without --black, darks take the sensor's level out of every exposure, or t
   dark_times = shots.filter(shot => shot.kind is :dark).map(shot => shot.millis)
   lacking = shots.filter(shot => not dark_times.has(shot.millis)).map(shot => {
     time = exposure.Exposure.read("{shot.millis}/1000") else panic("that's a time")
-    "stacker: {needs_black("{shot.kind.name}s of {time.text()} s")}\n"
+    refusal(needs_black("{shot.kind.name}s of {time.text()} s"))
   })
 
   with_tool(() => {
-    write_shots(shots, shape)
+    write_folder(from_shots(shots, shape))
     result = run_command(command)
     if not dark_times.is_empty() and not lacking.is_empty() {
-      expect result.exit_code == 1 and lacking.has(result.stderr)
+      expect lacking.has(result)
       expect read_file_bytes("out.fits") is none
       expect run_command("{command} --black 0").exit_code == 0
       return
@@ -245,7 +249,7 @@ test "without --black, darks take the sensor's level out of every exposure, or t
 
     level = u16(1 + rng.below(2000))
     for edit shot in shots { shot.samples = shot.samples.map(value => value + level) }
-    write_shots(shots, shape)
+    write_folder(from_shots(shots, shape))
     expect run_command(command) == result and output() == before
   })
 }

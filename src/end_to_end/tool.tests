@@ -4,52 +4,29 @@ import server/scenarios { CommandResult, read_file_bytes, run_command, write_fil
 import ../main
 import ../pgm { Shape }
 import ../plain { Pixel, Shot }
-import ../samples
+import ../samples { Folder, from_rows, from_shots }
 import ../shift { Offset }
 
 pub fn with_tool(scene: fn()) {
   scenarios.run(main.main, autostart: false, files: [("in/frames.csv", "")], scene)
 }
 
-pub fn write_shots(shots: [Shot], shape: Shape, max_value: Int = 4095) {
-  for at, shot in shots {
-    write_file("in/{at}.pgm", samples.pgm_bytes(shot, shape, max_value))
-  }
-
-  write_file("in/frames.csv", samples.frame_list(shots))
+pub fn write_folder(folder: Folder, path: Str = "in") {
+  for name, contents in folder { write_file("{path}/{name}", contents) }
 }
 
-// Writes frames of one row, each from its line of frames.csv and its samples as characters.
-pub fn write_listed(frames: [(Str, Str)]) {
-  var list = "file,exposure,dx,dy,kind\n"
-  for (line, values) in frames {
-    write_file("in/{line.cut(',').0}", "P5 {values.size} 1 255\n{values}")
-    list.add("{line}\n")
-  }
-
-  write_file("in/frames.csv", list)
-}
-
-// Writes frames.csv as it's given, and frames of one row from their samples as characters.
-pub fn write_folder(list: Str, frames: [(Str, Str)]) {
-  write_file("in/frames.csv", list)
-  for (name, values) in frames { write_file("in/{name}", "P5 {values.size} 1 255\n{values}") }
-}
-
-pub fn write_three_frames() {
-  write_file("in/frames.csv", "file,exposure,dx,dy\na.pgm,1,0,0\nb.pgm,1,0,0\nc.pgm,1,0,0\n")
-  for (name, values) in [("a", "AB"), ("b", "CD"), ("c", "Ez")] {
-    write_file("in/{name}.pgm", "P5 2 1 255\n{values}")
-  }
+pub fn three_frames() -> Folder {
+  from_rows(
+    [("a.pgm,1,0,0", "AB"), ("b.pgm,1,0,0", "CD"), ("c.pgm,1,0,0", "Ez")],
+    "file,exposure,dx,dy",
+  )
 }
 
 // A row of four pixels: faint corona, bright corona, a prominence, and an edge that drifts away.
-pub const row = Shape { width: 4, height: 1 }
-
-pub fn example() -> List<Shot> {
+pub fn example() -> Folder {
   still = Offset { dx: 0, dy: 0 }
   drifted = Offset { dx: 1, dy: 0 }
-  [
+  shots = [
     Shot { millis: 2000, offset: still, samples: [100, 4095, 4095, 150] },
     Shot { millis: 2000, offset: still, samples: [3000, 4000, 4095, 150] },
     Shot { millis: 2000, offset: drifted, samples: [0, 101, 4095, 4095] },
@@ -58,6 +35,8 @@ pub fn example() -> List<Shot> {
     Shot { millis: 250, offset: still, samples: [100, 702, 4095, 106] },
     Shot { millis: 250, offset: drifted, samples: [0, 100, 701, 4095] },
   ]
+
+  from_shots(shots, Shape { width: 4, height: 1 })
 }
 
 pub const usual = "in out.fits --saturation 4000 --black 100"
@@ -75,23 +54,24 @@ pub fn expect_stored(picture: [Int?], map: [Int]) {
   expect output_pixels(map.size).map(pixel => pixel.count) == map
 }
 
-pub fn files_on_disk() -> Int { scenarios.main_host().edit_disk(disk => disk.files.size) }
+fn all_files() -> Map<Text, List<u8>> { scenarios.main_host().edit_disk(disk => disk.files) }
 
+pub fn files_on_disk() -> Int { all_files().size }
+
+pub fn refusal(message: Str) -> CommandResult {
+  CommandResult { exit_code: 1, stderr: "stacker: {message}\n" }
+}
+
+// A run that's refused says why in one line, and no file is made, changed or removed.
 pub fn expect_refusal(command: Str, message: Str) {
-  expect run_command(command) == CommandResult { exit_code: 1, stderr: "stacker: {message}\n" }
-  expect read_file_bytes("out.fits") is none
+  before = all_files()
+  expect run_command(command) == refusal(message)
+  expect all_files() == before
 }
 
-pub fn not_replaced(out: Str) -> CommandResult {
-  CommandResult {
-    exit_code: 1,
-    stderr: "stacker: {out}: it isn't an earlier result, so it can't be replaced\n",
-  }
-}
-
-pub fn not_a_preview(name: Str) -> Text {
-  "{name}: it isn't an earlier preview, so it can't be replaced"
-}
+pub const is_input = "it's an input, so it can't be the output"
+pub const not_a_result = "it isn't an earlier result, so it can't be replaced"
+pub const not_a_preview = "it isn't an earlier preview, so it can't be replaced"
 
 // Any of the exposures may have darks. There may be flats, of a burst's time or their own.
 pub fn random_shots(area: Int, trim: Int, max_value: Int, edit rng: random.Rng) -> List<Shot> {

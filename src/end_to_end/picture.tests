@@ -119,6 +119,36 @@ test "a dark speck can hand a pixel to a longer exposure's clean frames" with sc
   })
 }
 
+// Checks a run against the plain version's pixels. Then checks that neither the frames' order nor a
+// preview changes anything, and returns the summary.
+fn expect_pixels_in_any_order(
+  expected: [Pixel],
+  take shots: List<Shot>,
+  shape: Shape,
+  max_value: Int,
+  rules: Rules,
+  black: Int,
+  edit rng: random.Rng,
+) -> Text {
+  command = "in out.fits --saturation {rules.saturation} --black {black}"
+    + " --trim {rules.trim} --min-frames {rules.min_frames}"
+  write_folder(from_shots(shots, shape, max_value))
+  result = run_command(command)
+  expect result.exit_code == 0
+  expect output_pixels(shape.area()) == expected
+
+  before = output()
+  rng.shuffle(edit shots)
+  write_folder(from_shots(shots, shape, max_value))
+  expect run_command(command) == result
+  expect output() == before
+
+  expect run_command("{command} --preview look.pgm") == result
+  expect output() == before
+  expect read_file_bytes("look.pgm") == samples.preview_of(before, shape)
+  result.stdout
+}
+
 test "random expeditions match the plain version, in any order" (seed: u64) with scenarios {
   var rng = random.new(seed)
   shape = Shape { width: 1 + rng.below(30), height: 1 + rng.below(12) }
@@ -126,29 +156,15 @@ test "random expeditions match the plain version, in any order" (seed: u64) with
   saturation = u16(max_value - rng.below(max_value / 2) * rng.below(2))
   rules = Rules { saturation, trim: rng.below(3), min_frames: 1 + rng.below(3) }
   black = rng.below(saturation)
-  var shots = List.filled_by(1 + rng.below(30), _ => Shot {
+  shots = List.filled_by(1 + rng.below(30), _ => Shot {
     samples: List.filled_by(shape.area(), _ => u16(min(rng.below(max_value * 3 / 2), max_value))),
     millis: [3000, 700, 1][rng.below(3)],
     offset: Offset { dx: i32(rng.below(7) - 3), dy: i32(rng.below(5) - 2) },
   })
 
-  command = "in out.fits --saturation {saturation} --black {black}"
-    + " --trim {rules.trim} --min-frames {rules.min_frames}"
+  expected = plain.combine(shots, shape, rules, black)
   with_tool(() => {
-    write_folder(from_shots(shots, shape, max_value))
-    result = run_command(command)
-    expect result.exit_code == 0
-    expect output_pixels(shape.area()) == plain.combine(shots, shape, rules, black)
-
-    before = output()
-    rng.shuffle(edit shots)
-    write_folder(from_shots(shots, shape, max_value))
-    expect run_command(command) == result
-    expect output() == before
-
-    expect run_command("{command} --preview look.pgm") == result
-    expect output() == before
-    expect read_file_bytes("look.pgm") == samples.preview_of(before, shape)
+    _ = expect_pixels_in_any_order(expected, shots, shape, max_value, rules, black, edit rng)
   })
 }
 
@@ -160,26 +176,11 @@ test "random darks and flats give the plain version's result, in any order" (see
   saturation = u16(max_value - rng.below(max_value / 3))
   rules = Rules { saturation, trim: rng.below(3), min_frames: 1 + rng.below(3) }
   black = rng.below(saturation)
-  var shots = random_shots(shape.area(), rules.trim, max_value, edit rng)
-  command = "in out.fits --saturation {saturation} --black {black}"
-    + " --trim {rules.trim} --min-frames {rules.min_frames}"
+  shots = random_shots(shape.area(), rules.trim, max_value, edit rng)
+  expected = plain.correct_and_combine(shots, shape, rules, black)
+  bad = plain.factors(shots, rules, black).count(factor => factor is none)
   with_tool(() => {
-    write_folder(from_shots(shots, shape, max_value))
-    result = run_command(command)
-    expect result.exit_code == 0
-    expect output_pixels(shape.area()) == plain.correct_and_combine(shots, shape, rules, black)
-
-    bad = plain.factors(shots, rules, black).count(factor => factor is none)
-    expect result.stdout.contains(": {bad} bad position") == shots.any(shot => shot.kind is :flat)
-
-    before = output()
-    rng.shuffle(edit shots)
-    write_folder(from_shots(shots, shape, max_value))
-    expect run_command(command) == result
-    expect output() == before
-
-    expect run_command("{command} --preview look.pgm") == result
-    expect output() == before
-    expect read_file_bytes("look.pgm") == samples.preview_of(before, shape)
+    summary = expect_pixels_in_any_order(expected, shots, shape, max_value, rules, black, edit rng)
+    expect summary.contains(": {bad} bad position") == shots.any(shot => shot.kind is :flat)
   })
 }

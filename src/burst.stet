@@ -6,13 +6,14 @@ import ./band { Band, Batch, Recipe, Run, block_bytes, blocks_in, covers, runs_i
 import ./correction { Correction, Factor, Level, PerPosition }
 import ./exposure { Exposure }
 import ./frame { Frame }
+import ./frame_list { Kind }
 import ./model { Pixel }
 import ./network { Network, lanes }
 import ./plan
 
 // A set of darks or flats is held as a burst too, since it's read and averaged in the same way.
 pub type Burst {
-  pub readonly kind: plan.Kind,
+  pub readonly kind: Kind,
   pub readonly exposure: Exposure,
   pub readonly recipe: Recipe,
   pub readonly frames: List<Frame>,

@@ -9,8 +9,8 @@ import ./burst { Burst }
 import ./calibration
 import ./draft { Draft }
 import ./frame
+import ./frame_list
 import ./network { InputCount }
-import ./plan
 import ./protect { Outputs, check_replaceable }
 import ./stack { Stack }
 
@@ -78,7 +78,7 @@ fn run(options: Options) {
   folder = options.folder.path()
   outputs = Outputs { out: options.out.path(), preview: options.preview?.path() }
   frames = protect.with_vetted_plan(folder, outputs, listed => {
-    stack.open(folder, listed, options.rules(), listed.black_level(options.black))
+    stack.open(folder, listed, options.rules(), options.black)
   })
 
   var given = List<Int>()
@@ -115,7 +115,7 @@ pub fn main() -> u8 {
   run(options) catch e {
     message = match e {
       io.Error(error) => error.unquoted()
-      plan.Invalid(invalid) => "frames.csv: {invalid.message}"
+      frame_list.Invalid(invalid) => "frames.csv: {invalid.message}"
       frame.Invalid(invalid) => "{invalid.file}: {invalid.message}"
       protect.Refused(refused) => "{refused.file}: {refused.reason.message}"
     }

@@ -3,8 +3,9 @@
 import file_details
 import io
 import ./fits
+import ./frame_list { Entry }
 import ./links
-import ./plan { Entry, Plan }
+import ./plan { Plan }
 import ./preview
 
 // The files that a run saves, by the names that the user gave.

@@ -11,6 +11,7 @@ import ./calibration
 import ./draft { Draft, Drafts }
 import ./fits
 import ./frame { Frame }
+import ./frame_list { Kind }
 import ./model { Pixel }
 import ./network { lanes }
 import ./pgm { Header, Shape }
@@ -49,14 +50,14 @@ spec fn pixel_from(bursts: [Burst], files: Files, pixel: Int) -> Pixel {
   model.combined(bursts.map(burst => burst.pixel(files, pixel)))
 }
 
-pub fn open(folder: Path, listed: plan.Plan, rules: Rules, black: u16) -> Stack {
+pub fn open(folder: Path, listed: plan.Plan, rules: Rules, given_black: u16?) -> Stack {
   require listed.bursts.size > 0
   claim if succeeds {
     result.bursts.size == listed.bursts.size and every at, burst in result.bursts {
       burst.exposure == listed.bursts[at].exposure
         and burst.recipe.gain == listed.bursts[at].gain
         and burst.recipe.rules == rules
-        and burst.recipe.black == black
+        and burst.recipe.black == (given_black else 0)
         and burst.frames.size == listed.bursts[at].entries.size
     }
   }
@@ -68,7 +69,8 @@ pub fn open(folder: Path, listed: plan.Plan, rules: Rules, black: u16) -> Stack 
     }
   }
 
-  listed.check_trim(rules.trim)
+  listed.check_options(rules.trim, given_black)
+  black = given_black else 0
   var bursts = listed.bursts.map(burst => Burst.open(folder, burst, rules, black))
   sets = listed.sets.map(set => Burst.open(folder, set, Rules { ..rules, min_frames: 1 }, 0))
   first = bursts[0].frames[0]
@@ -99,7 +101,7 @@ fn names_of(bursts: [Burst]) -> List<Text> {
 }
 
 // How many darks or flats are listed.
-fn Stack.total(self, kind: plan.Kind) -> Int {
+fn Stack.total(self, kind: Kind) -> Int {
   @sets.sum(set => if set.kind == kind { set.frames.size } else { 0 })
 }
 

@@ -1,4 +1,5 @@
-// Averages each pixel's values across a burst, without the saturated values and the extremes.
+// Averages each pixel's values across a group of frames, without the saturated values and the
+// extremes.
 part proofs/average
 
 import ./model

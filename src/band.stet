@@ -7,13 +7,13 @@ import ./exposure { Gain }
 import ./model { Pixel }
 import ./network { Network, Row, lane, lanes }
 
-// How one burst's samples become pixels.
+// How one group's samples become pixels. By default, a pixel is just their average.
 pub data Recipe {
   sorter: Network<u16>,
   rules: Rules,
-  black: u16,
-  gain: Gain,
-  correction: Correction? = none,  // There's none for a burst with no darks and no flats.
+  black: u16 = 0,
+  gain: Gain = exposure.unit_gain,
+  correction: Correction? = none,  // Only a burst has one, if it has darks or there are flats.
 }
 
 // What's still to be subtracted from an average.
@@ -51,7 +51,7 @@ pub spec fn Band.pixel(self, at: Int) -> Pixel {
 pub fn Band.new() -> Band { Band { picture: [], map: [] } }
 
 // Starts again with this many blocks of marked pixels. Their values aren't cleared, since the first
-// burst that fills a block writes them all.
+// group that fills a block writes them all.
 pub fn Band.reset(edit self, blocks: Size) {
   claim @size() == blocks * lanes
   claim every at in 0..@size() { @pixel(at).count == 0 }
@@ -174,7 +174,7 @@ pub spec fn values_at(samples: [u8], stride: Int, frames: Int, at: Int) -> [u16]
   range_list(0, frames).map(frame => sample_at(samples, frame * stride + 2 * at))
 }
 
-// Gives each marked pixel of the run the burst's average, if it has one, and returns how many got
+// Gives each marked pixel of the run the group's average, if it has one, and returns how many got
 // one. Each frame's samples for the run start `stride` bytes after those of the frame before. The
 // band starts at the picture's pixel `first`.
 pub fn Band.fill(
@@ -249,7 +249,7 @@ simd fn Band.fill_blocks<corrections>(
   filled
 }
 
-// The pixel that a burst gives from its own samples.
+// The pixel that a group gives from its own samples.
 pub spec fn pixel_for(
   first: Int,
   run: Run,
@@ -293,7 +293,7 @@ inline fn Band.merge_block(edit self, block: Size, averages: Averages, recipe: R
   merge(edit values, edit counts, averages, recipe.black_left(), recipe.gain)
 }
 
-// Merges a burst's averages into a block, and returns how many pixels got one.
+// Merges a group's averages into a block, and returns how many pixels got one.
 simd fn merge(
   edit values: [u8],
   edit counts: [u8],
@@ -311,7 +311,7 @@ simd fn merge(
     }
   }
 
-  // Any other takes this burst's average and its count, or is marked if there's none.
+  // Any other takes this group's average and its count, or is marked if there's none.
   claim every k in 0..lanes {
     if old counts.load_be16(2 * k) == 0 {
       counts.load_be16(2 * k) == averages.counts[k]

@@ -17,7 +17,7 @@ fn plain_name(file: Str) -> Text {
   (folders.split('/').filter(folder => folder != ".") + [name]).join("/")
 }
 
-pub table Kind | group: Str {
+pub table Kind | group_name: Str {
   light        | "a burst"
   dark         | "a set of darks"
   flat         | "a set of flats"

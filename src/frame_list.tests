@@ -85,9 +85,9 @@ fn in_any_capitals(word: Str, edit rng: random.Rng) -> Text {
 // Each frame's name and kind, in the order of the names.
 fn kinds_in(text: Str) -> List<(Text, Text)> {
   listed = parse(text)
-  (listed.bursts + listed.sets)
-    .flat_map(burst => burst.entries.map(entry => (entry.file, Text(burst.kind.name))))
-    .sorted()
+  lights = listed.bursts.flat_map(burst => burst.entries.map(entry => (entry.file, Text("light"))))
+  others = listed.sets.flat_map(set => set.entries.map(entry => (entry.file, Text(set.kind.name))))
+  (lights + others).sorted()
 }
 
 // Puts the columns in any order.

@@ -5,11 +5,12 @@ import file_changes
 import io
 import system
 import ./average { MinFrames, Rules, Saturation }
-import ./burst { Burst }
-import ./calibration
+import ./calibration { FrameSet }
 import ./draft { Draft }
+import ./exposure { Exposure }
 import ./frame
 import ./frame_list
+import ./group { Group }
 import ./network { InputCount }
 import ./protect { Outputs, check_replaceable }
 import ./stack { Stack }
@@ -88,23 +89,25 @@ fn run(options: Options) {
 
 fn print_summary(frames: Stack, given: [Int]) {
   for at, burst in frames.bursts {
-    needed = burst.recipe.rules.frames_needed()
-    note = if burst.frames.size < needed { " (a burst needs {needed} frames)" } else { "" }
-    Console.print("{describe(burst, frames.sets)}: {pixels(given[at])}{note}")
+    needed = burst.lights.recipe.rules.frames_needed()
+    note = if burst.lights.frames.size < needed { " (a burst needs {needed} frames)" } else { "" }
+    Console.print(
+      "{describe(burst.exposure, burst.lights, frames.sets)}: {pixels(given[at])}{note}"
+    )
   }
 
   if calibration.flats_of(frames.sets) is some(flats) {
     bad = frames.bad_positions.with_noun("bad position", "bad positions")
-    Console.print("flats, {describe(flats, frames.sets)}: {bad}")
+    Console.print("flats, {describe(flats.exposure, flats.group, frames.sets)}: {bad}")
   }
 
   Console.print("marked: {pixels(frames.shape.area() - given.sum())}")
 }
 
-fn describe(shot: Burst, sets: [Burst]) -> Text {
-  text = "{shot.exposure.text()} s, {shot.frames.size.with_noun("frame", "frames")}"
+fn describe(time: Exposure, described: Group, sets: [FrameSet]) -> Text {
+  text = "{time.text()} s, {described.frames.size.with_noun("frame", "frames")}"
   if sets.is_empty() { return text }
-  darks = calibration.darks_of(sets, shot.exposure)?.frames.size else 0
+  darks = calibration.darks_of(sets, time)?.group.frames.size else 0
   "{text}, {darks.with_noun("dark", "darks")}"
 }
 

@@ -4,13 +4,19 @@ import ./exposure { Exposure, Gain }
 import ./frame_list { Entry, Invalid, Kind, at_line }
 import ./network
 
-// All the frames of one kind with one exposure time.
-pub data Burst { kind: Kind, exposure: Exposure, gain: Gain, entries: List<Entry> }
+// All the lights of one exposure time.
+pub data ListedBurst { exposure: Exposure, gain: Gain, entries: List<Entry> }
 
-// The bursts are the lights, and the sets are the rest, which are never scaled.
-pub data Plan { bursts: List<Burst>, sets: List<Burst> }
+pub type SetKind = Kind where it is not :light
 
-pub fn Plan.entries(self) -> List<Entry> { (@bursts + @sets).flat_map(burst => burst.entries) }
+// All the darks of one exposure time, or all the flats.
+pub data ListedSet { kind: SetKind, exposure: Exposure, entries: List<Entry> }
+
+pub data Plan { bursts: List<ListedBurst>, sets: List<ListedSet> }
+
+pub fn Plan.entries(self) -> List<Entry> {
+  @bursts.flat_map(burst => burst.entries) + @sets.flat_map(set => set.entries)
+}
 
 // Returns at least one burst, with the longest exposure first.
 pub fn parse(text: Str) -> Plan {
@@ -32,12 +38,12 @@ pub fn parse(text: Str) -> Plan {
   groups = group_frames(text)
   if groups.is_empty() { fail Invalid { message: "it lists no frames" } }
 
-  var exposures = List<Exposure>(), sets = List<Burst>()
+  var exposures = List<Exposure>(), sets = List<ListedSet>()
   for (kind, time), entries in groups {
     if kind is :light {
       exposures.push(time)
     } else {
-      sets.push(Burst { kind, exposure: time, gain: exposure.unit_gain, entries })
+      sets.push(ListedSet { kind, exposure: time, entries })
     }
   }
 
@@ -48,14 +54,14 @@ pub fn parse(text: Str) -> Plan {
       message: "{longest.text()} s is over {exposure.max_ratio} times as long as {time.text()} s",
     }
 
-    Burst { kind: :light, exposure: time, gain, entries: groups[(:light, time)] }
+    ListedBurst { exposure: time, gain, entries: groups[(:light, time)] }
   })
 
   check_times(sets, Set.of(exposures))
   Plan { bursts, sets }
 }
 
-fn check_times(sets: [Burst], burst_times: Set<Exposure>) {
+fn check_times(sets: [ListedSet], burst_times: Set<Exposure>) {
   flat_times = sets.filter_map(set => if set.kind is :flat { set.exposure } else { none })
   if flat_times is [one, other, ..] {
     fail Invalid {
@@ -77,7 +83,7 @@ fn group_frames(text: Str) -> Map<(Kind, Exposure), List<Entry>> {
   frame_list.each_row(text, row => {
     edit entries = groups.get_or_insert((row.kind, row.exposure), [])
     if entries.size == network.max_inputs {
-      fail at_line(row.line, "{row.kind.group} can have at most {network.max_inputs} frames")
+      fail at_line(row.line, "{row.kind.group_name} can have at most {network.max_inputs} frames")
     }
 
     entries.push(row.entry)
@@ -102,18 +108,25 @@ fn Plan.check_black(self, given: u16?) {
   claim succeeds
     == (given is not none
       or (every set in @sets { set.kind is not :dark })
-      or (every shot in @bursts + @sets { @has_darks_for(shot.exposure) }))
+      or ((every burst in @bursts { @has_darks_for(burst.exposure) })
+        and (every set in @sets { @has_darks_for(set.exposure) })))
 
   if given is not none { return }
   dark_times = Set.of(@sets.filter_map(set => if set.kind is :dark { set.exposure } else { none }))
   if dark_times.is_empty() { return }
-  for shot in @bursts + @sets {
-    if not dark_times.has(shot.exposure) {
-      fail Invalid {
-        message: "it lists darks, but none for the {shot.kind.name}s of {shot.exposure.text()} s,"
-          + " so --black has to be given",
-      }
-    }
+  for burst in @bursts {
+    if not dark_times.has(burst.exposure) { fail needs_black(:light, burst.exposure) }
+  }
+
+  for set in @sets {
+    if not dark_times.has(set.exposure) { fail needs_black(set.kind, set.exposure) }
+  }
+}
+
+fn needs_black(kind: Kind, time: Exposure) -> Invalid {
+  Invalid {
+    message: "it lists darks, but none for the {kind.name}s of {time.text()} s,"
+      + " so --black has to be given",
   }
 }
 
@@ -121,7 +134,7 @@ fn Plan.check_black(self, given: u16?) {
 fn Plan.check_trim(self, trim: network.InputCount) {
   set = @sets.first_where(set => set.entries.size <= 2 * trim) else return
   fail Invalid {
-    message: "{set.kind.group} needs {2 * trim + 1} frames with --trim {trim},"
+    message: "{set.kind.group_name} needs {2 * trim + 1} frames with --trim {trim},"
       + " but the one of {set.exposure.text()} s has {set.entries.size}",
   }
 }

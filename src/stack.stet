@@ -6,12 +6,13 @@ import io
 import tasks
 import ./average { Rules }
 import ./band { Band, Batch, block_bytes, covers, runs_in }
-import ./burst { Burst, Files, frame_stride }
-import ./calibration
+import ./burst { Burst }
+import ./calibration { FrameSet }
 import ./draft { Draft, Drafts }
 import ./fits
 import ./frame { Frame }
 import ./frame_list { Kind }
+import ./group { Files, frame_stride }
 import ./model { Pixel }
 import ./network { lanes }
 import ./pgm { Header, Shape }
@@ -22,15 +23,16 @@ import ./preview
 pub type Stack {
   pub readonly shape: Shape,
   pub readonly bursts: List<Burst>,
-  pub readonly sets: List<Burst>,
+  pub readonly sets: List<FrameSet>,
   pub readonly bad_positions: Int,  // These are the ones that the flats make bad.
 }
   claim @bursts.size > 0
   // A speck in a frame that counted twice would survive the trimming.
-  claim are_different_files(files_of(@bursts) + files_of(@sets))
+  claim are_different_files(files_of(@bursts, @sets))
 
-spec fn files_of(bursts: [Burst]) -> [io.Stat] {
-  bursts.flat_map(burst => burst.frames.map(source => source.stat))
+spec fn files_of(bursts: [Burst], sets: [FrameSet]) -> [io.Stat] {
+  bursts.flat_map(burst => burst.lights.frames.map(source => source.stat))
+    + sets.flat_map(set => set.group.frames.map(source => source.stat))
 }
 
 spec fn are_different_files(stats: [io.Stat]) -> Bool {
@@ -40,14 +42,14 @@ spec fn are_different_files(stats: [io.Stat]) -> Bool {
 }
 
 spec fn Stack.is_in(self, files: Files) -> Bool {
-  every burst in @bursts { burst.is_in(files) }
+  every burst in @bursts { burst.lights.is_in(files) }
 }
 
 // What the picture should hold.
 spec fn pixel_from(bursts: [Burst], files: Files, pixel: Int) -> Pixel {
   opaque
 
-  model.combined(bursts.map(burst => burst.pixel(files, pixel)))
+  model.combined(bursts.map(burst => burst.lights.pixel(files, pixel)))
 }
 
 pub fn open(folder: Path, listed: plan.Plan, rules: Rules, given_black: u16?) -> Stack {
@@ -55,54 +57,56 @@ pub fn open(folder: Path, listed: plan.Plan, rules: Rules, given_black: u16?) ->
   claim if succeeds {
     result.bursts.size == listed.bursts.size and every at, burst in result.bursts {
       burst.exposure == listed.bursts[at].exposure
-        and burst.recipe.gain == listed.bursts[at].gain
-        and burst.recipe.rules == rules
-        and burst.recipe.black == (given_black else 0)
-        and burst.frames.size == listed.bursts[at].entries.size
+        and burst.lights.recipe.gain == listed.bursts[at].gain
+        and burst.lights.recipe.rules == rules
+        and burst.lights.recipe.black == (given_black else 0)
+        and burst.lights.frames.size == listed.bursts[at].entries.size
     }
   }
 
   // With only lights, no burst has a correction.
   claim if succeeds {
     result.sets.size == listed.sets.size and every burst in result.bursts {
-      (burst.recipe.correction is not none) == calibration.is_corrected(result.sets, burst.exposure)
+      (burst.lights.recipe.correction is not none)
+        == calibration.is_corrected(result.sets, burst.exposure)
     }
   }
 
   listed.check_options(rules.trim, given_black)
   black = given_black else 0
   var bursts = listed.bursts.map(burst => Burst.open(folder, burst, rules, black))
-  sets = listed.sets.map(set => Burst.open(folder, set, Rules { ..rules, min_frames: 1 }, 0))
-  first = bursts[0].frames[0]
-  shape = first.header.shape
-  for group in [bursts[..], sets[..]] {
-    for burst in group {
-      for other in burst.frames { check_frame(other, first, rules) }
-    }
-  }
-
-  if find_same_file(stats_of(bursts) + stats_of(sets)) is some((earlier, later)) {
-    names = names_of(bursts) + names_of(sets)
-    fail frame.Invalid { file: names[later], message: "it's the same file as {names[earlier]}" }
-  }
+  sets = listed.sets.map(set => FrameSet.open(folder, set, rules))
+  check_frames(bursts, sets, rules)
+  shape = bursts[0].lights.frames[0].header.shape
 
   spec uncorrected = bursts
   bad_positions = calibration.calibrate(edit bursts, sets, shape.area(), black)
-  proof corrections_keep_the_files(uncorrected, bursts)
+  proof corrections_keep_the_files(uncorrected, bursts, sets)
   Stack { shape, bursts, sets, bad_positions }
 }
 
-fn stats_of(bursts: [Burst]) -> List<io.Stat> {
-  bursts.flat_map(burst => burst.frames.map(source => source.stat))
-}
+// Fails unless the frames are different files, which can be combined.
+fn check_frames(bursts: [Burst], sets: [FrameSet], rules: Rules) {
+  claim if succeeds { are_different_files(files_of(bursts, sets)) }
 
-fn names_of(bursts: [Burst]) -> List<Text> {
-  bursts.flat_map(burst => burst.frames.map(source => Text(source.name())))
+  var frames = List<read Frame>()
+  for burst in bursts {
+    for source in burst.lights.frames { frames.push(source) }
+  }
+
+  for set in sets {
+    for source in set.group.frames { frames.push(source) }
+  }
+
+  for other in frames { check_frame(other, frames[0], rules) }
+  if find_same_file(frames.map(source => source.stat)) is some((earlier, later)) {
+    fail frames[later].invalid("it's the same file as {frames[earlier].name()}")
+  }
 }
 
 // How many darks or flats are listed.
 fn Stack.total(self, kind: Kind) -> Int {
-  @sets.sum(set => if set.kind == kind { set.frames.size } else { 0 })
+  @sets.sum(set => if set.kind == kind { set.group.frames.size } else { 0 })
 }
 
 // Returns two positions that have the same file, whatever names it was opened by.
@@ -184,24 +188,13 @@ pub fn Division.new(area: Int, frames: Int, max_workers: Int) -> Division {
 }
 
 fn Stack.most_frames(self) -> Int {
-  @bursts.map(burst => burst.frames.size).max() else panic("a stack has a burst")
+  @bursts.map(burst => burst.lights.frames.size).max() else panic("a stack has a burst")
 }
 
 // Writes the FITS file and any preview, and returns how many pixels each burst gave.
 pub fn Stack.write(self, drafts: Drafts, division: Division) -> List<Int> {
   // Every frame is found unchanged, and nothing is read after that.
-  claim if succeeds {
-    every burst in @bursts {
-      every source in burst.frames { source.was_found_unchanged() }
-    }
-  }
-
-  claim if succeeds {
-    every set in @sets {
-      every source in set.frames { source.was_found_unchanged() }
-    }
-  }
-
+  claim if succeeds { @was_found_unchanged() }
   claim before Frame.read_fully { Frame.check_unchanged never called }
 
   (out, preview_out) = (drafts.out, drafts.preview)
@@ -209,7 +202,9 @@ pub fn Stack.write(self, drafts: Drafts, division: Division) -> List<Int> {
   layout = fits.Layout { shape: @shape }
   out.reserve(layout.map_at(@shape.area()))
   totals = fits.Totals { darks: @total(:dark), flats: @total(:flat) }
-  framing = layout.framing(longest.exposure, longest.recipe.rules, longest.recipe.black, totals)
+  framing = layout.framing(
+    longest.exposure, longest.lights.recipe.rules, longest.lights.recipe.black, totals,
+  )
   for (at, bytes) in framing { out.write_at(at, bytes) }
   if preview_out is some(file) {
     header = preview.header(@shape)
@@ -237,22 +232,21 @@ pub fn Stack.write(self, drafts: Drafts, division: Division) -> List<Int> {
     if preview_out is some(file) { file.sync() }
 
     // A frame that changed between two reads would leave bands from both of its versions.
-    check_unchanged(@bursts)
-    check_unchanged(@sets)
+    @check_unchanged()
     Progress.totals()
   }
 }
 
-fn check_unchanged(bursts: [Burst]) {
-  claim if succeeds {
-    every burst in bursts {
-      every source in burst.frames { source.was_found_unchanged() }
-    }
-  }
+fn Stack.check_unchanged(self) {
+  claim if succeeds { @was_found_unchanged() }
 
-  for burst in bursts {
-    for source in burst.frames { source.check_unchanged() }
-  }
+  for burst in @bursts { burst.lights.check_unchanged() }
+  for set in @sets { set.group.check_unchanged() }
+}
+
+spec fn Stack.was_found_unchanged(self) -> Bool {
+  (every burst in @bursts { burst.lights.was_found_unchanged() })
+    and (every set in @sets { set.group.was_found_unchanged() })
 }
 
 // Has the disk store the output while the rest is worked out, so the last sync is short.
@@ -345,7 +339,7 @@ inline fn Stack.combine(
     }
 
     spec before = combined
-    given[at] += burst.fill_all(edit combined, first, batches, edit buffer)
+    given[at] += burst.lights.fill_all(edit combined, first, batches, edit buffer)
     prove every files: Files {
       if @is_in(files) { is_from(combined, @bursts[..at + 1], files, first) }
     } by {

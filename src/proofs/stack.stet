@@ -19,7 +19,7 @@ proof fn longer_ones_come_first(bursts: [Burst], done: Int, files: Files, pixel:
   claim if done == 0 { so_far.count == 0 }
   claim if so_far.count != 0 { pixel_from(bursts, files, pixel) == so_far }
   claim pixel_from(bursts[..done + 1], files, pixel)
-    == if so_far.count == 0 { bursts[done].pixel(files, pixel) } else { so_far }
+    == if so_far.count == 0 { bursts[done].lights.pixel(files, pixel) } else { so_far }
 }
 
 proof fn shorter_ones_are_not_needed(
@@ -57,7 +57,7 @@ proof fn one_more_burst(
   }
 
   require after.size() == before.size()
-  require bursts[done].has_filled(files, first, runs_in(batches), before, after)
+  require bursts[done].lights.has_filled(files, first, runs_in(batches), before, after)
   claim is_from(after, bursts[..done + 1], files, first)
 
   prove every at in 0..after.size() {
@@ -67,12 +67,14 @@ proof fn one_more_burst(
   }
 }
 
-proof fn corrections_keep_the_files(before: [Burst], after: [Burst]) {
+proof fn corrections_keep_the_files(before: [Burst], after: [Burst], sets: [FrameSet]) {
   require after.size == before.size
   require every at, burst in after { burst.is_same_but_for_correction(before[at]) }
   decreases after.size
-  claim files_of(after) == files_of(before)
+  claim files_of(after, sets) == files_of(before, sets)
 
   last = after.size - 1
-  if last >= 0 { corrections_keep_the_files(before[..last], after[..last]) }
+  if last >= 0 {
+    corrections_keep_the_files(before[..last], after[..last], sets)
+  }
 }

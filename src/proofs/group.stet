@@ -1,5 +1,5 @@
 // Follows each sample from its file, through a core's buffer, to its pixel.
-part of burst
+part of group
 
 // Where a run's samples start, among one frame's.
 spec fn start_of(runs: [Run], number: Int) -> Int {
@@ -44,7 +44,7 @@ spec fn share_of(buffer: [u8], stride: Int, number: Int) -> [u8] {
 }
 
 // Whether the buffer has the samples of the first `done` frames.
-spec fn Burst.is_read(
+spec fn Group.is_read(
   self,
   files: Files,
   first: Int,
@@ -75,7 +75,7 @@ proof fn other_frames_are_kept(before: [u8], after: [u8], stride: Size, number: 
 }
 
 proof fn run_has_its_samples(
-  burst: Burst,
+  group: Group,
   files: Files,
   first: Size,
   runs: [Run],
@@ -84,7 +84,7 @@ proof fn run_has_its_samples(
   number: Int,
 ) {
   require 0 <= number < runs.size,
-    burst.is_read(files, first, runs, stride, buffer, burst.frames.size)
+    group.is_read(files, first, runs, stride, buffer, group.frames.size)
 
   spec run = runs[number]
   spec start = start_of(runs, number)
@@ -92,19 +92,19 @@ proof fn run_has_its_samples(
   require start <= buffer.size
 
   claim every at in run.start * lanes..run.end * lanes {
-    band.pixel_for(first, run, buffer[start..], stride, burst.recipe, at)
-      == burst.pixel(files, first + at)
+    band.pixel_for(first, run, buffer[start..], stride, group.recipe, at)
+      == group.pixel(files, first + at)
   } by {
     i = at - run.start * lanes
-    values = band.values_at(buffer[start..], stride, burst.frames.size, i)
+    values = band.values_at(buffer[start..], stride, group.frames.size, i)
 
     prove values
-      == burst.frames.map(source => source.value_at(contents_of(source, files), first + at))
+      == group.frames.map(source => source.value_at(contents_of(source, files), first + at))
   }
 }
 
 proof fn fills_add_up(
-  burst: Burst,
+  group: Group,
   files: Files,
   first: Int,
   earlier: [Run],
@@ -114,7 +114,7 @@ proof fn fills_add_up(
   after: Band,
 ) {
   require between.size() == before.size()
-  require burst.has_filled(files, first, earlier, before, between)
-  require burst.has_filled(files, first, later, between, after)
-  claim burst.has_filled(files, first, earlier + later, before, after)
+  require group.has_filled(files, first, earlier, before, between)
+  require group.has_filled(files, first, later, between, after)
+  claim group.has_filled(files, first, earlier + later, before, after)
 }

@@ -5,13 +5,13 @@ import ./average { Rules, fractions }
 import ./band { Band, Recipe }
 import ./burst { Burst }
 import ./correction { Factor, Level, PerPosition, bad, unit_factor }
+import ./division { Division }
 import ./exposure { Exposure }
 import ./frame
 import ./group { Files, Group, frame_stride }
 import ./model
 import ./network { Network, lanes }
 import ./plan { ListedSet, SetKind }
-import ./stack { Division }
 
 // The darks of one exposure time, or the flats.
 pub data FrameSet { kind: SetKind, exposure: Exposure, group: Group }

@@ -154,3 +154,8 @@ pub fn Draft.sync(self) {
 
   OpenFile.sync(@file) catch reason { fail io.error(@path, reason) }
 }
+
+pub fn Drafts.sync(self) {
+  @out.sync()
+  if @preview is some(file) { file.sync() }
+}

@@ -10,8 +10,7 @@ fn save_new_pair(out: Path, preview_path: Path) {
     greys = drafts.preview else panic("there's a preview")
     drafts.out.write_at(0, "new picture")
     greys.write_at(0, "new preview")
-    drafts.out.sync()
-    greys.sync()
+    drafts.sync()
   })
 }
 

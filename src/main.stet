@@ -12,6 +12,7 @@ import ./frame
 import ./frame_list
 import ./group { Group }
 import ./network { InputCount }
+import ./output
 import ./protect { Outputs, check_replaceable }
 import ./stack { Stack }
 
@@ -39,9 +40,9 @@ Options is cli.Cli {
 
 // The output is only replaced once all of it has been written, and files are changed only by way of
 // its draft.
-claim before file_changes.PendingFile.commit { Stack.write returned _ }
+claim before file_changes.PendingFile.commit { output.write returned _ }
 
-claim before file_changes.PendingFile.commit_unsynced { Stack.write returned _ }
+claim before file_changes.PendingFile.commit_unsynced { output.write returned _ }
 
 claim never uses files except [
   files.read,
@@ -54,19 +55,19 @@ claim never uses files except [
 
 // Rule 6. The output is checked before any stacking, and again after it.
 claim before calibration.calibrate { check_replaceable(role: :out) returned _ }
-claim before Stack.write { check_replaceable(role: :out) returned _ }
+claim before output.write { check_replaceable(role: :out) returned _ }
 claim before draft.save_both(_, path, _) { check_replaceable(path, :preview) returned _ }
 
 claim before file_changes.PendingFile.commit {
-  after Stack.write returned _ { check_replaceable(role: :out) returned _ }
+  after output.write returned _ { check_replaceable(role: :out) returned _ }
 }
 
 claim before file_changes.PendingFile.commit_unsynced {
-  after Stack.write returned _ { check_replaceable(role: :out) returned _ }
+  after output.write returned _ { check_replaceable(role: :out) returned _ }
 }
 
 claim before file_changes.PendingFile.commit_unsynced {
-  after Stack.write returned _ { check_replaceable(role: :preview) returned _ }
+  after output.write returned _ { check_replaceable(role: :preview) returned _ }
 }
 
 fn Options.rules(self) -> Rules {
@@ -83,7 +84,10 @@ fn run(options: Options) {
   })
 
   var given = List<Int>()
-  draft.save(outputs, drafts => { given = frames.write(drafts, frames.divide(cores.count())) })
+  draft.save(outputs, drafts => {
+    given = output.write(frames, drafts, frames.divide(cores.count()))
+  })
+
   print_summary(frames, given)
 }
 

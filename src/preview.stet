@@ -6,7 +6,14 @@ import ./exposure
 import ./model
 import ./pgm { Shape }
 
-pub fn header(shape: Shape) -> Text {
+// Where everything goes in the file, so that bands can be written in any order.
+pub type Layout { pub readonly header: Text }
+
+pub fn Layout.new(shape: Shape) -> Layout { Layout { header: header(shape) } }
+
+pub fn Layout.grey_at(self, pixel: Int) -> Int { @header.size + pixel }
+
+fn header(shape: Shape) -> Text {
   "P5\n# Eclipse Frame Stacker preview\n{shape.width} {shape.height}\n255\n"
 }
 

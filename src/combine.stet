@@ -29,6 +29,7 @@ pub inline fn fill_band(
   edit buffer: [u8],
   edit given: [Int],
 ) {
+  proved require bursts.size > 0
   claim never uses files except [files.read]
   claim if succeeds { Frame.read_fully never failed }
 

@@ -69,6 +69,14 @@ pub fn open(folder: Path, listed: Plan, rules: Rules, given_black: u16?) -> Stac
 fn check_frames(bursts: [Burst], sets: [FrameSet], rules: Rules) {
   claim if succeeds { are_different_files(files_of(bursts, sets)) }
 
+  frames = frames_of(bursts, sets)
+  for other in frames { check_frame(other, frames[0], rules) }
+  if find_same_file(stats_of(bursts, sets)) is some((earlier, later)) {
+    fail frames[later].invalid("it's the same file as {frames[earlier].name()}")
+  }
+}
+
+fn frames_of(bursts: [Burst], sets: [FrameSet]) -> List<read Frame> {
   var frames = List<read Frame>()
   for burst in bursts {
     for source in burst.lights.frames { frames.push(source) }
@@ -78,10 +86,13 @@ fn check_frames(bursts: [Burst], sets: [FrameSet], rules: Rules) {
     for source in set.group.frames { frames.push(source) }
   }
 
-  for other in frames { check_frame(other, frames[0], rules) }
-  if find_same_file(frames.map(source => source.stat)) is some((earlier, later)) {
-    fail frames[later].invalid("it's the same file as {frames[earlier].name()}")
-  }
+  frames
+}
+
+// These are in the order of `frames_of`.
+fn stats_of(bursts: [Burst], sets: [FrameSet]) -> List<io.Stat> {
+  bursts.flat_map(burst => burst.lights.frames.map(source => source.stat))
+    + sets.flat_map(set => set.group.frames.map(source => source.stat))
 }
 
 // Returns two positions that have the same file, whatever names it was opened by.

@@ -3,7 +3,7 @@ import cli
 import cores
 import file_changes
 import io
-import system
+import system { Fs }
 import ./average { MinFrames, Rules, Saturation }
 import ./calibration { FrameSet }
 import ./draft { Draft }
@@ -11,6 +11,7 @@ import ./exposure { Exposure }
 import ./frame
 import ./frame_list
 import ./group { Group }
+import ./leftovers
 import ./network { InputCount }
 import ./output
 import ./protect { Outputs, check_replaceable }
@@ -51,6 +52,17 @@ claim never uses files except [
   Draft.reserve,
   Draft.write_at,
   Draft.sync,
+]
+
+// package.stet can't limit what's read, so just these list a folder or read a file's bytes.
+claim never uses Fs.list except [leftovers.remove]
+
+claim never uses Fs.read except [
+  protect.read_inside,
+  check_replaceable,
+  frame.open,
+  frame.Frame.read_fully,
+  draft.put_back,
 ]
 
 // Rule 6. The output is checked before any stacking, and again after it.

@@ -9,7 +9,8 @@ from pathlib import Path
 
 sys.path.append(str(Path(__file__).resolve().parent.parent / "demo"))
 import make_eclipse as demo
-from reference import Model, check_preview, read_output, refusal, stack
+from program import refusal, stack
+from reference import Model, check_preview, read_output
 
 demo.make(Path("eclipse"))
 levels = {"saturation": demo.SATURATION, "black": demo.BLACK}

@@ -5,7 +5,7 @@ import signal
 import subprocess
 from pathlib import Path
 
-from reference import stack
+from program import command, stack
 
 # Many frames make a run long enough to catch, and its files stay small.
 Path("in").mkdir()
@@ -26,8 +26,8 @@ def suspended_run(out, preview):
     """Returns a run that's stopped while it writes, and its two hidden files."""
     for _ in range(100):
         before = hidden()
-        command = [os.environ["PROGRAM"], "in", out, "--saturation=255", f"--preview={preview}"]
-        run = subprocess.Popen(command, stdout=subprocess.DEVNULL)
+        arguments = command("in", out, saturation=255, preview=preview)
+        run = subprocess.Popen(arguments, stdout=subprocess.DEVNULL)
         runs.append(run)
         while run.poll() is None and len(hidden() - before) < 2:
             pass
@@ -79,8 +79,7 @@ try:
     mine[0].mkdir()
     os.mkfifo(mine[1])
     mine[2].symlink_to("out.fits")
-    command = [os.environ["PROGRAM"], "in", "out", "--saturation=255", "--preview=look"]
-    assert subprocess.run(command, check=True, capture_output=True).stderr == b""
+    stack("in", "out", saturation=255, preview="look")
     assert hidden() == strangers | writers | set(mine), hidden()
     finish(writer)
     assert hidden() == strangers | set(mine), hidden()

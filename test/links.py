@@ -4,7 +4,7 @@ import itertools
 import os
 from pathlib import Path
 
-from reference import refusal, stack
+from program import refusal, stack
 
 FRAME = b"P5 2 1 255\nAB"
 

@@ -1,27 +1,10 @@
-"""What the scripts share: a FITS reader, and README.md's rules worked out with a plain sort."""
+"""A FITS reader, and README.md's rules worked out with a plain sort."""
 import csv
 import math
 import mmap
-import os
 import struct
-import subprocess
 from collections import defaultdict
 from fractions import Fraction
-
-
-def stack(folder, out, **options):
-    flags = [f"--{name.replace('_', '-')}={value}" for name, value in options.items()]
-    command = [os.environ["PROGRAM"], folder, out, *flags]
-    return subprocess.run(command, check=True, stdout=subprocess.PIPE, text=True).stdout
-
-
-def refusal(folder, out, *flags):
-    """The message of a run that has to be refused, in one line."""
-    command = [os.environ["PROGRAM"], folder, out, "--saturation=255", *flags]
-    run = subprocess.run(command, capture_output=True, text=True)
-    assert (run.returncode, run.stdout, run.stderr.count("\n")) == (1, "", 1), run
-    assert run.stderr.startswith("stacker: "), run
-    return run.stderr[len("stacker: ") : -1]
 
 
 def mapped(path):

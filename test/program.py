@@ -17,7 +17,8 @@ def stack(folder, out, **options):
 
 def refusal(folder, out, *flags):
     """The message of a run that has to be refused, in one line."""
-    run = subprocess.run(command(folder, out, *flags, saturation=255), capture_output=True, text=True)
+    arguments = command(folder, out, *flags, saturation=255)
+    run = subprocess.run(arguments, capture_output=True, text=True)
     assert (run.returncode, run.stdout, run.stderr.count("\n")) == (1, "", 1), run
     assert run.stderr.startswith("stacker: "), run
     return run.stderr[len("stacker: ") : -1]

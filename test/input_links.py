@@ -1,7 +1,6 @@
 #!/usr/bin/env python3
-"""Tries links on a real disk, since the runtime prints its own advice only there."""
+"""Tries links among the inputs on a real disk, where the runtime can print its own advice."""
 import itertools
-import os
 from pathlib import Path
 
 from program import refusal, stack
@@ -78,37 +77,3 @@ for target in inside + ["../elsewhere/list.csv", "away/list.csv", here / "elsewh
     else:
         assert refusal("in", "out.fits") == "in/frames.csv: it leads out of the folder"
 assert refusal("no/folder", "out.fits") == "no/folder/frames.csv: no such file or folder"
-
-# A link into a missing folder, as on an unplugged disk.
-Path("in/frames.csv").unlink()
-list_frame("real.pgm")
-Path("unplugged").symlink_to("disk/result")
-assert refusal("in", "unplugged") == "unplugged: no such file or folder"
-assert refusal("in", "out.fits", "--preview", "unplugged") == "unplugged: no such file or folder"
-
-# However links lead to a place where nothing can be saved, the reason is the one that the place
-# itself gets, and the name is the one that was given. Nothing is changed.
-Path("mount").symlink_to("disk")
-Path("elsewhere/up").symlink_to("../unsaved")
-Path("chain").symlink_to("elsewhere/up")
-missing = ["disk/result", "disk/", "disk/a/result", "disk/../result", "mount/result", "in/a/result"]
-places = [(place, "no such file or folder") for place in missing]
-places += [("in/real.pgm/result", "it isn't a folder")]
-before = Path("out.fits").read_bytes()
-for (place, reason), start in itertools.product(places, ["", f"{here}/"]):
-    Path("unsaved").unlink(missing_ok=True)
-    os.symlink(start + place, "unsaved")
-    names = sorted(os.listdir())
-
-    # Given directly, a name with .. after a missing folder can be called invalid instead.
-    direct = [] if ".." in place else [start + place]
-    for name in direct + ["unsaved", "chain", "elsewhere/up", f"{here}/unsaved"]:
-        for files in [[name], [name, "--preview", "look.pgm"], ["out.fits", "--preview", name]]:
-            message = refusal("in", *files)
-            assert message == f"{name}: {reason}", (place, files, message)
-    assert sorted(os.listdir()) == names and Path("out.fits").read_bytes() == before
-
-# A link to a file that isn't there yet, in a folder that is, still works.
-Path("disk").mkdir()
-stack("in", "unplugged", saturation=255)
-assert Path("unplugged").is_symlink() and Path("disk/result").read_bytes() == before

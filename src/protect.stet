@@ -1,5 +1,5 @@
 // Decides which files a run may read and which it may replace (rule 6). Every check is made before
-// any stacking, and draft.stet asks again at the last moment.
+// any stacking, and draft.stet repeats those on the outputs at the last moment.
 import file_details
 import io
 import ./fits
